@@ -1,0 +1,30 @@
+// Lines of bytes. A line includes its ending, so that joining the lines gives back the file.
+
+pub type Line = [u8]
+
+pub fn split(bytes: [u8]) -> List<Line> { bytes.split_inclusive('\n') }
+
+// Only a file's last line can lack an ending.
+pub fn has_ending(line: Line) -> Bool { line.ends_with("\n") }
+
+// Returns the line without its LF or CR LF.
+pub fn text_of(line: Line) -> [u8] {
+  line.strip_suffix("\r\n") else line.strip_suffix("\n") else line
+}
+
+pub fn ending_of(line: Line) -> [u8] { line[text_of(line).size..] }
+
+// Whether the lines are the same, apart from one ending in LF and the other in CR LF.
+pub fn is_alike(a: Line, b: Line) -> Bool {
+  text_of(a) == text_of(b) and has_ending(a) == has_ending(b)
+}
+
+// Whether `file` has lines like `wanted`, starting at the index `at`.
+pub fn has_at(file: [Line], at: Int, wanted: [Line]) -> Bool {
+  if at < 0 or at > file.size - wanted.size { return false }
+  for i, line in wanted {
+    if not is_alike(file[at + i], line) { return false }
+  }
+
+  true
+}
