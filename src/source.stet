@@ -1,0 +1,29 @@
+// The text of a patch as it's being read, and what can be wrong with it.
+import ./lines { Line }
+
+pub table Problem | message: Str {
+  bad_range       | "expected a line like @@ -1,3 +1,4 @@"
+  short_edit      | "the edit has fewer lines than its @@ line says"
+  long_edit       | "the edit has more lines than its @@ line says"
+  cut_off         | "the patch ends in the middle of a line"
+  after_last_line | "a line follows the one that was marked as having no newline"
+  empty_edit      | "the edit changes nothing"
+}
+
+pub data Malformed { line_number: Int, problem: Problem }
+
+pub type Source { rows: List<Line>, read_count: Size = 0 }
+
+pub fn Source.new(patch: [u8]) -> Source { Source { rows: lines.split(patch) } }
+
+// Returns an unread line with its ending, or nothing if the patch ends before it.
+pub fn Source.peek(self, ahead: Size = 0) -> Line { @rows.get(@read_count + ahead) else "".bytes }
+
+pub fn Source.is_at_end(self) -> Bool { @read_count == @rows.size }
+
+pub fn Source.advance(edit self) { @read_count += 1 }
+
+// Blames the line that `peek` returns.
+pub fn Source.malformed(self, problem: Problem) -> Malformed {
+  Malformed { line_number: @read_count + 1, problem }
+}
