@@ -8,6 +8,9 @@ pub table Problem | message: Str {
   cut_off         | "the patch ends in the middle of a line"
   after_last_line | "a line follows the one that was marked as having no newline"
   empty_edit      | "the edit changes nothing"
+  bad_quotes      | "the file's name is badly quoted"
+  nothing_left    | "--strip leaves nothing of the file's name"
+  unsafe_name     | "the file's name leads outside the folder, or into .git or .whole-staging"
 }
 
 pub data Malformed { line_number: Int, problem: Problem }

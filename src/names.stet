@@ -1,0 +1,56 @@
+// File names as a patch's headers spell them.
+import system
+import time
+import ./source { Problem }
+import ./tree_path { TreePath }
+
+// Reads what follows "--- " or "+++ ". Returns none if the file is absent on that side. A real file
+// can have the date that stands for that, so it doesn't count on a side that `has_lines`.
+pub fn parse_label(label: [u8], strip: Size, has_lines: Bool) -> TreePath? {
+  (name, stamp) = label.cut('\t')
+  if name == "/dev/null".bytes { return none }
+  if not has_lines and stamp is some(text) and is_epoch(text) { return none }
+  parse(name, strip)
+}
+
+// Drops the first `strip` folders, unless the name has no folder at all.
+pub fn parse(spelled: [u8], strip: Size) -> TreePath {
+  name = system.decode_file_name(unquote(spelled) else fail Problem.bad_quotes)
+  if name.starts_with("/") { fail Problem.unsafe_name }
+
+  parts = name.split('/').filter(part => not part.is_empty())
+  dropped = if parts.size == 1 { 0 } else { strip }
+  if dropped >= parts.size { fail Problem.nothing_left }
+  TreePath.of(parts[dropped..].filter(part => part != ".").join("/")) else fail Problem.unsafe_name
+}
+
+// `diff -N` dates an absent file at the start of 1970, as in "1969-12-31 19:00:00.000000000 -0500".
+fn is_epoch(stamp: [u8]) -> Bool {
+  [date, clock, zone] = stamp.words().list() else return false
+  zone.size == 5
+    and time.parse(concat([date, "T", clock, zone[..3], ":", zone[3..]])) == Moment.epoch()
+}
+
+// An unusual name is written as a C string.
+fn unquote(spelled: [u8]) -> List<u8>? {
+  quoted = spelled.strip_prefix("\"") else return copy spelled
+  var rest = try quoted.strip_suffix("\""), name = List<u8>()
+  while rest.cut('\\') is (plain, some(escape)) {
+    (byte, size) = try unescape(escape)
+    name.extend(plain)
+    name.push(byte)
+    rest = escape[size..]
+  }
+
+  name.extend(rest)
+  name
+}
+
+// Returns the byte that an escape stands for, and how many bytes follow its backslash.
+fn unescape(escape: [u8]) -> (u8, Size)? {
+  if "abtnvfr\"\\".find(try escape.first()) is some(index) {
+    return ("\u{7}\u{8}\t\n\u{b}\u{c}\r\"\\"[index], 1)
+  }
+
+  (try u8.of(try (try escape.slice(0, 3)).parse_digits(8)), 3)
+}

@@ -1,0 +1,25 @@
+expect parse("a/src/x.c", 1) == "src/x.c"
+expect parse("./src//x.c", 0) == "src/x.c"
+expect parse("x.c", 1) == "x.c"
+expect parse("a/x.c", 2) fails Problem.nothing_left
+
+test "a name that leads out is refused" {
+  expect parse(
+    each("/etc/passwd", "a/../x", "a/.git/config", `"a/\056\056/x"`),
+    1,
+  ) fails Problem.unsafe_name
+}
+
+test "a quoted name is read as a C string" {
+  expect parse(`"a/caf\303\251 \"x\"\t\\"`, 1) == "café \"x\"\t\\"
+  expect system.raw_name_bytes(parse(`"\377"`, 1)) == [255]
+  expect parse(each(`"a`, `"a\"`, `"\q"`, `"\777"`, `"`), 1) fails Problem.bad_quotes
+}
+
+test "a label may have a date, which can say that the file is absent" {
+  expect parse_label("b/my file\t2026-05-01 10:00:00.000000000 +0000", 1, false) == "my file"
+  expect parse_label("b/x\t1970-01-01 00:00:00.000000000 +0100", 1, false) == "x"
+  expect parse_label("b/x\t1969-12-31 19:00:00.000000000 -0500", 1, false) is none
+  expect parse_label("b/x\t1969-12-31 19:00:00.000000000 -0500", 1, true) == "x"
+  expect parse_label("/dev/null", 1, false) is none
+}

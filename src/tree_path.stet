@@ -1,0 +1,29 @@
+// The paths that a patch may name.
+
+// Results wait in this folder, at the top of the tree, until they're installed.
+pub const staging_folder = ".whole-staging"
+
+// A path such as a/b.txt that stays below the top of the tree. Each file has one spelling.
+pub type TreePath = Text where is_safe(it)
+
+fn is_safe(path: Str) -> Bool {
+  not path.has(0) and path.split('/').all(name => is_safe_name(name))
+}
+
+// A file in .git can be a hook that git runs. Some disks ignore case.
+fn is_safe_name(name: Str) -> Bool {
+  name is not ("" | "." | "..")
+    and not name.equals_no_case_ascii(".git")
+    and not name.equals_no_case_ascii(staging_folder)
+}
+
+// Returns the folders that hold `path`, from the nearest outward, without the top of the tree.
+pub fn folders_above(path: Str) -> List<Text> {
+  var folders = List<Text>(), rest = path
+  while rest.cut_last('/') is (folder, some(_)) {
+    folders.push(folder)
+    rest = folder
+  }
+
+  folders
+}
