@@ -98,7 +98,6 @@ fn parse_row(line: Line) -> Row? {
 // next file's header and an e-mail's signature only look like rows.
 fn looks_like_row(patch: Source) -> Bool {
   text = lines.text_of(patch.peek())
-  is_header = text.starts_with("--- ") and patch.peek(1).starts_with("+++ ")
   is_signature = text == "-- ".bytes and parse_row(patch.peek(1))?.role is not (:added | :removed)
-  text.first() is some('+' | '-' | ' ') and not is_header and not is_signature
+  text.first() is some('+' | '-' | ' ') and not patch.is_at_labels() and not is_signature
 }

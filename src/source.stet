@@ -11,6 +11,12 @@ pub table Problem | message: Str {
   bad_quotes      | "the file's name is badly quoted"
   nothing_left    | "--strip leaves nothing of the file's name"
   unsafe_name     | "the file's name leads outside the folder, or into .git or .whole-staging"
+  no_header       | "the edit has no --- and +++ lines to name its file"
+  no_edits        | "no edit follows the file's name"
+  absent_file     | "the edits have lines on a side where the file doesn't exist"
+  binary          | "changes to binary files aren't supported"
+  not_unified     | "only unified diffs are supported, as from diff -u or git diff"
+  no_sections     | "the patch ends without naming a file, so it isn't a unified diff"
 }
 
 pub data Malformed { line_number: Int, problem: Problem }
@@ -22,11 +28,17 @@ pub fn Source.new(patch: [u8]) -> Source { Source { rows: lines.split(patch) } }
 // Returns an unread line with its ending, or nothing if the patch ends before it.
 pub fn Source.peek(self, ahead: Size = 0) -> Line { @rows.get(@read_count + ahead) else "".bytes }
 
+pub fn Source.is_at_labels(self) -> Bool {
+  @peek().starts_with("--- ") and @peek(1).starts_with("+++ ")
+}
+
 pub fn Source.is_at_end(self) -> Bool { @read_count == @rows.size }
 
 pub fn Source.advance(edit self) { @read_count += 1 }
 
-// Blames the line that `peek` returns.
+// The number of the line that `peek` returns.
+pub fn Source.line_number(self) -> Int { @read_count + 1 }
+
 pub fn Source.malformed(self, problem: Problem) -> Malformed {
-  Malformed { line_number: @read_count + 1, problem }
+  Malformed { line_number: @line_number(), problem }
 }

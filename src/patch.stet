@@ -1,0 +1,92 @@
+// Reads a whole unified diff. Text between the files, such as a commit message, is skipped.
+import ./hunk { Hunk }
+import ./lines
+import ./names
+import ./source { Malformed, Problem, Source }
+import ./tree_path { TreePath }
+
+// What a patch does to one file. A new file has no `old_path`, and a deleted one no `new_path`.
+pub data Section { old_path: TreePath?, new_path: TreePath?, hunks: List<Hunk> }
+  where old_path is not none or new_path is not none
+
+pub fn Section.path(self) -> TreePath {
+  @new_path else @old_path else panic("a section has at least one path")
+}
+
+// If even the headers end in CR LF, the patch was converted on its way here. This undoes that.
+pub fn restore_endings(take text: List<u8>) -> List<u8> {
+  is_converted = lines.split(text).all(line => lines.ending_of(line) != "\n".bytes)
+  if is_converted { text.replace("\r\n", "\n") } else { text }
+}
+
+// `strip` is the number of folders to drop from the start of each name.
+pub fn parse(text: [u8], strip: Size) -> List<Section> {
+  var patch = Source.new(text), sections = List<Section>()
+  while not patch.is_at_end() {
+    if patch.is_at_labels() {
+      sections.push(read_plain_section(edit patch, strip))
+    } else if unsupported_change(patch) is some(problem) {
+      fail patch.malformed(problem)
+    } else {
+      patch.advance()
+    }
+  }
+
+  if sections.is_empty() { fail patch.malformed(:no_sections) }
+  sections
+}
+
+// To skip one of these as prose would be to apply only a part of the patch.
+fn unsupported_change(patch: Source) -> Problem? {
+  line = lines.text_of(patch.peek())
+  if hunk.is_next(patch) { return :no_header }
+  if line.starts_with("Binary files ") and line.ends_with(" differ") { return :binary }
+  if line.starts_with("diff --cc ") or line.starts_with("diff --combined ") { return :not_unified }
+  if line.starts_with("*** ") and patch.peek(1).starts_with("--- ") { return :not_unified }
+  none
+}
+
+// Two names in a plain diff, as from `diff -u x.orig x`, are two versions of one file.
+fn read_plain_section(edit patch: Source, strip: Size) -> Section {
+  section = read_labeled_edits(edit patch, strip)
+  (some(old_path), some(new_path)) = (section.old_path, section.new_path) else return section
+  path = if new_path.starts_with(old_path) { old_path } else { new_path }
+  Section { ..section, old_path: path, new_path: path }
+}
+
+// Reads the --- and +++ lines, and the edits below them.
+fn read_labeled_edits(edit patch: Source, strip: Size) -> Section {
+  line_number = patch.line_number()
+  old_label = read_label(edit patch)
+  new_label = read_label(edit patch)
+  var hunks = List<Hunk>()
+  while hunk.is_next(patch) { hunks.push(hunk.read(edit patch)) }
+
+  labeled_section(old_label, new_label, hunks, strip) catch problem {
+    fail Malformed { line_number, problem }
+  }
+}
+
+fn read_label(edit patch: Source) -> [u8] {
+  label = lines.text_of(patch.peek())["--- ".size..]
+  patch.advance()
+  label
+}
+
+fn labeled_section(
+  old_label: [u8],
+  new_label: [u8],
+  take hunks: List<Hunk>,
+  strip: Size,
+) -> Section {
+  if hunks.is_empty() { fail Problem.no_edits }
+  has_old_lines = hunks.any(each => not each.before.is_empty())
+  has_new_lines = hunks.any(each => not each.after.is_empty())
+  old_path = names.parse_label(old_label, strip, has_old_lines)
+  new_path = names.parse_label(new_label, strip, has_new_lines)
+  if (old_path is none and has_old_lines) or (new_path is none and has_new_lines) {
+    fail Problem.absent_file
+  }
+
+  Section { old_path, new_path, hunks }
+}

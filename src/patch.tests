@@ -1,0 +1,73 @@
+import tasks
+
+const edit_text = "@@ -1 +1 @@\n-a\n+b\n"
+
+// Describes each section as "OLD>NEW:EDITS", or else says what's wrong.
+fn outline(text: Str) -> Text {
+  sections = parse(text, 1) catch e { return "line {e.line_number}: {e.problem.name}" }
+  sections
+    .map(each => "{each.old_path else ""}>{each.new_path else ""}:{each.hunks.size}")
+    .join(" ")
+}
+
+const sample = """
+  Subject: a commit message
+
+  ---
+  --- a/x
+  +++ b/x
+  @@ -1,2 +1,2 @@
+   a
+  -b
+  +c
+  @@ -9 +9 @@
+  -d
+  \\ No newline at end of file
+  +e
+  Only in b: notes
+  --- /dev/null
+  +++ "b/caf\\303\\251"
+  @@ -0,0 +1 @@
+  +f
+  --- a/z\t2026-05-01 10:00:00.000000000 +0000
+  +++ b/z\t1970-01-01 00:00:00.000000000 +0000
+  @@ -1 +0,0 @@
+  -g
+
+  """
+
+expect outline(sample) == "x>x:2 >café:1 z>:1"
+
+test "two names for one file give the one without a suffix, or else the new one" {
+  (old_name, new_name) = each(("x.orig", "x"), ("x", "x.new"), ("y", "x"))
+  expect outline("--- {old_name}\n+++ {new_name}\n{edit_text}") == "x>x:1"
+}
+
+test "a change that can't be applied is never skipped" {
+  good = "--- a/x\n+++ b/x\n{edit_text}"
+  expect outline("{good}Binary files a/y and b/y differ\n") == "line 6: binary"
+  expect outline("{good}*** a/y\n--- b/y\n") == "line 6: not_unified"
+  expect outline("{good}diff --cc y\n") == "line 6: not_unified"
+  expect outline("{good}prose\n{edit_text}") == "line 7: no_header"
+  expect outline("{good}--- a/y\n+++ b/y\n") == "line 6: no_edits"
+  expect outline("{good}--- /dev/null\n+++ b/y\n{edit_text}") == "line 6: absent_file"
+  expect outline("{good}--- a/y\n+++ b/../y\n{edit_text}") == "line 6: unsafe_name"
+  expect outline("1c1\n< a\n---\n> b\n") == "line 5: no_sections"
+  expect outline("") == "line 1: no_sections"
+}
+
+test "a patch that was converted to CR LF is converted back" {
+  expect restore_endings(sample.replace("\n", "\r\n").into_bytes()) == sample.bytes
+  for_dos_file = "--- a/x\n+++ b/x\n@@ -1 +1 @@\n-a\r\n+b\r\n"
+  expect restore_endings(for_dos_file.bytes) == for_dos_file.bytes
+}
+
+test "a damaged patch doesn't hang or crash the parser" (position: u16, new_byte: u8?) {
+  var text = copy sample.bytes
+  index = Int(position) % text.size
+  if new_byte is some(byte) { text[index] = byte } else { text.truncate(index) }
+  _ = tasks.isolated(
+    limits: tasks.Limits { cpu: :total(1s), memory: 1 << 28 },
+    () => parse(text, 1).size catch _ { 0 },
+  )
+}
