@@ -1,0 +1,20 @@
+// Finds the position that fits best, where the nearer of two positions is the better.
+
+pub type Nearest = one(Size) | tie(Size, Size) | nowhere
+
+// Searches `0..=last` outward from `expected`, so the time depends on how far a match has moved,
+// and not on the size of the file.
+pub fn find(expected: Int, last: Size, fits: fn(Size) -> Bool) -> Nearest {
+  // From outside the range, its nearer end gives the positions in the same order.
+  origin = expected.clamp(0, last)
+  for distance in 0..=max(origin, last - origin) {
+    (above, below) = (origin - distance, origin + distance)
+    fits_above = above >= 0 and fits(above)
+    fits_below = distance > 0 and below <= last and fits(below)
+    if fits_above and fits_below { return :tie(above, below) }
+    if fits_above { return :one(above) }
+    if fits_below { return :one(below) }
+  }
+
+  :nowhere
+}
