@@ -21,6 +21,26 @@ pub fn Hunk.new(take rows: List<Row>, before_start: Size, after_start: Size) -> 
   Hunk { rows, before, after, before_start, after_start }
 }
 
+// A diff gives as much context below an edit as above it, unless the file ends first.
+pub fn Hunk.is_at_end_of_file(self) -> Bool {
+  first_change = @rows.find_where(row => row.role != :context) else return false
+  @rows.last_items(first_change).any(row => row.role != :context)
+}
+
+// Whether the edit begins by removing lines, with no context above them and nothing in their place.
+pub fn Hunk.removes_first_lines(self) -> Bool {
+  @rows.first()?.role == :removed and @rows.first_where(row => row.role != :removed)?.role != :added
+}
+
+// Like `removes_first_lines`, at the other end.
+pub fn Hunk.removes_last_lines(self) -> Bool {
+  @rows.last()?.role == :removed and @rows.last_where(row => row.role != :removed)?.role != :added
+}
+
+pub fn Hunk.lacks_final_newline(self) -> Bool {
+  [@before.last(), @after.last()].any(last => last is some(line) and not lines.has_ending(line))
+}
+
 pub fn is_next(patch: Source) -> Bool { patch.peek().starts_with("@@ ") }
 
 pub fn read(edit patch: Source) -> Hunk {

@@ -1,0 +1,105 @@
+// Finds where one edit belongs in a file, and whether it has already been made there. The lines
+// from before the edit and the lines from after it compete for the nearest match.
+import ./hunk { Hunk }
+import ./lines { Line }
+import ./nearest
+
+// `unclear` is a place whose lines read as well before the edit as after it.
+pub type State = pending | made | unclear
+pub type Match = found(at: Size, state: State) | tie(Size, Size) | nowhere
+
+// `expected` is the index of the line where the edit should begin if nothing else has moved.
+pub fn locate(file: [Line], hunk: Hunk, expected: Int) -> Match {
+  search = Search.new(file, hunk, expected)
+  match nearest.find(expected, file.size, at => search.state_at(at) is not none) {
+    :one(at) => {
+      state = search.state_at(at) else panic("the search only stops at a match")
+      if state == :pending and at != expected and search.match_at_end() is some(found) {
+        return found
+      }
+
+      :found(at, state)
+    }
+    :tie(above, below) => :tie(above, below)
+    :nowhere => :nowhere
+  }
+}
+
+table Side | state: State {
+  before   | :pending
+  after    | :made
+}
+
+type Search { file: [Line], hunk: read Hunk, expected: Int, longer: Side, shorter: Side }
+
+fn Search.new(file: [Line], hunk: Hunk, expected: Int) -> Search {
+  if hunk.after.size > hunk.before.size {
+    Search { file, hunk, expected, longer: :after, shorter: :before }
+  } else {
+    Search { file, hunk, expected, longer: :before, shorter: :after }
+  }
+}
+
+fn Search.lines_of(self, side: Side) -> [Line] {
+  if side == :before { @hunk.before } else { @hunk.after }
+}
+
+fn Search.fits(self, side: Side, at: Int) -> Bool {
+  wanted = @lines_of(side)
+  if wanted.is_empty() { return @file.is_empty() and at == 0 }
+  if not lines.has_at(@file, at, wanted) { return false }
+
+  // Context on one side of removed lines doesn't show that they're gone. The file's edge does.
+  needs_start = side == :after and @hunk.removes_first_lines()
+  needs_end = @hunk.lacks_final_newline() or (side == :after and @hunk.removes_last_lines())
+  (at == 0 or not needs_start) and (at + wanted.size == @file.size or not needs_end)
+}
+
+// The shorter side can be a part of the longer one, as when an added function ends like the one
+// above it. Both then match, and the longer match is the one that counts.
+fn Search.state_at(self, at: Size) -> State? {
+  if @fits(@longer, at) { return @state_of_longer(at) }
+  if not @fits(@shorter, at) { return none }
+  if not @is_inside_longer(at) { return @shorter.state }
+  if at != @expected { return none }
+
+  // The line number speaks for the shorter side. That isn't enough to call an edit made while the
+  // lines that it removes are in sight, unless they are just more of the same.
+  if @shorter == :before or @is_repetition() { @shorter.state } else { :unclear }
+}
+
+fn Search.state_of_longer(self, at: Size) -> State {
+  if @size_difference() == 0 and @fits(@shorter, at) { return @state_by_endings(at) }
+  if at != @expected and @is_repetition() { :unclear } else { @longer.state }
+}
+
+// For an edit that changes nothing but line endings.
+fn Search.state_by_endings(self, at: Size) -> State {
+  found = @file[at..at + @hunk.before.size]
+  if found == @hunk.before { :pending } else if found == @hunk.after { :made } else { :unclear }
+}
+
+fn Search.size_difference(self) -> Int { @lines_of(@longer).size - @lines_of(@shorter).size }
+
+fn Search.is_inside_longer(self, at: Size) -> Bool {
+  any start in max(at - @size_difference(), 0)..at { @fits(@longer, start) }
+}
+
+// Whether the edit only changes the length of a run of repeated lines. Then the run may be longer
+// than the edit shows, and only its line number can tell one side from the other.
+fn Search.is_repetition(self) -> Bool {
+  (longer, shorter) = (@lines_of(@longer), @lines_of(@shorter))
+  extra = @size_difference()
+  extra > 0 and lines.has_at(longer, extra, shorter) and lines.has_at(shorter, 0, longer[..extra])
+}
+
+// A file's last lines are often just closing brackets, which also match nearer places.
+fn Search.match_at_end(self) -> Match? {
+  if not @hunk.is_at_end_of_file() { return none }
+  for side in [@longer, @shorter] {
+    at = @file.size - @lines_of(side).size
+    if @fits(side, at) and @state_at(at) is some(state) { return :found(at, state) }
+  }
+
+  none
+}

@@ -1,0 +1,88 @@
+import ./source { Source }
+
+// A file is written as a letter for each line, and an edit as its rows, with _ for the space.
+fn find(letters: Str, rows: Str, expected: Int) -> Match {
+  file = letters.char_list().map(letter => "{letter}\n").join("")
+  find_in(file, rows.words().map(row => "{row.replace("_", " ")}\n").join(""), expected)
+}
+
+fn find_in(file: Str, rows: Str, expected: Int) -> Match {
+  before = rows.lines().count(row => row[0] is ' ' | '-')
+  after = rows.lines().count(row => row[0] is ' ' | '+')
+  text = "@@ -1,{before} +1,{after} @@\n{rows}"
+  var patch = Source.new(text)
+  locate(lines.split(file), hunk.read(edit patch), expected)
+}
+
+const replace_b = "_a -b +B _c"
+
+test "an edit is found wherever it has moved" {
+  expected = each(0..9)
+  expect find("..abc..", replace_b, expected) == :found(2, :pending)
+  expect find("..aBc..", replace_b, expected) == :found(2, :made)
+  expect find(each("", "ab", "a.c", "ab.c", "Abc"), replace_b, expected) == :nowhere
+}
+
+test "the nearer match wins, and two at one distance are a tie" {
+  expect find("abc.abc", replace_b, 1) == :found(0, :pending)
+  expect find("abc.abc", replace_b, 2) == :tie(0, 4)
+  expect find("abc.abc", replace_b, 3) == :found(4, :pending)
+}
+
+test "an edit that was made isn't made again in a copy further away" {
+  expect find("aBc.abc", replace_b, 1) == :found(0, :made)
+  expect find("aBc.abc", replace_b, 2) == :tie(0, 4)
+  expect find("aBc.abc", replace_b, 3) == :found(4, :pending)
+}
+
+test "a block that ends like the one above it is told from that one" {
+  expected = each(0, 1, 2, 3, 5)
+  expect find("..xyFxyG", "_x _y +F +x +y _G _H", expected) == :nowhere
+  expect find("..xyFxyGH", "_x _y +F +x +y _G _H", expected)
+    == if expected == 5 { :found(5, :pending) } else { :found(2, :made) }
+  expect find("..xyFxyGH", "_x _y -F -x -y _G _H", expected)
+    == if expected == 5 { :found(5, :unclear) } else { :found(2, :pending) }
+  expect find("..xyFxyGH", "_x _y +F +x +y _G _H", each(4, 6, 9)) == :found(2, :made)
+}
+
+test "in a run of equal lines, only the line number shows whether one was added" {
+  expect find("xxxab", "_x _x +x _a _b", 1) == :found(1, :pending)
+  expect find("xxxab", "_x _x +x _a _b", 0) == :found(0, :made)
+  expect find("xxxab", "_x _x +x _a _b", 3) == :found(0, :unclear)
+  expect find("xxxab", "_x _x -x _a _b", 0) == :found(0, :pending)
+  expect find("xxxab", "_x _x -x _a _b", 1) == :found(1, :made)
+}
+
+test "lines that were added at an edge are seen, though the context still matches" {
+  expect find("..abN", "_a _b +N", each(0..5)) == :found(2, :made)
+  expect find("..Nab", "+N _a _b", each(0, 1, 2, 4)) == :found(2, :made)
+}
+
+test "lines that were to be removed at an edge aren't gone just because they were changed" {
+  expect find("ab", each("_a _b -r", "-r _a _b"), 0) == :found(0, :made)
+  expect find("abR", "_a _b -r", 0) == :nowhere
+  expect find("Rab", "-r _a _b", 0) == :nowhere
+}
+
+test "an edit that was at the end of its file stays there" {
+  expect find(".xy...xy", "_x _y +N", 0) == :found(6, :pending)
+  expect find(".xy...xyN", "_x _y +N", 0) == :found(6, :made)
+  expect find(".xyN..xy", "_x _y +N", 0) == :found(1, :made)
+}
+
+test "lines with no context can only be added to an empty file" {
+  expect find("", "+N", 0) == :found(0, :pending)
+  expect find("ab", "+N", 1) == :nowhere
+}
+
+test "line endings only count in an edit that changes nothing else" {
+  expect find_in("a\r\nb\r\n", " a\n-b\n+B\n", 0) == :found(0, :pending)
+  expect find_in("a\r\nb\r\n", "-a\r\n-b\r\n+a\n+b\n", 0) == :found(0, :pending)
+  expect find_in("a\nb\n", "-a\r\n-b\r\n+a\n+b\n", 0) == :found(0, :made)
+  expect find_in("a\nb\r\n", "-a\r\n-b\r\n+a\n+b\n", 0) == :found(0, :unclear)
+}
+
+test "a line can lose its newline only at the end of the file" {
+  expect find_in("a\n", "-a\n+b\n\\\n", 0) == :found(0, :pending)
+  expect find_in("a\nc\n", "-a\n+b\n\\\n", 0) == :nowhere
+}
