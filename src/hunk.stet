@@ -21,6 +21,18 @@ pub fn Hunk.new(take rows: List<Row>, before_start: Size, after_start: Size) -> 
   Hunk { rows, before, after, before_start, after_start }
 }
 
+// Returns the edit that undoes this one.
+pub fn Hunk.reversed(self) -> Hunk {
+  rows = @rows.map(row => Row { ..row, role: opposite(row.role) })
+  Hunk.new(rows, @after_start, @before_start)
+}
+
+table opposite(role: Role) -> Role {
+  :context => :context
+  :removed => :added
+  :added   => :removed
+}
+
 // A diff gives as much context below an edit as above it, unless the file ends first.
 pub fn Hunk.is_at_end_of_file(self) -> Bool {
   first_change = @rows.find_where(row => row.role != :context) else return false

@@ -1,0 +1,44 @@
+import ./patch
+
+// A file is written as a letter for each line. Returns the result, or else the last finding.
+fn outcome(letters: Str, edits: Str, direction: Direction = :forward) -> Text {
+  file = letters.char_list().map(letter => "{letter}\n").join("")
+  text = "--- x\n+++ x\n{edits}"
+  edited = apply(file, patch.parse(text, 0)[0].hunks, direction)
+  bytes = edited.bytes else return edited.findings[edited.findings.size - 1].describe()
+  bytes.utf8_lossy().replace("\n", "")
+}
+
+const first = "@@ -1,3 +1,4 @@\n a\n+B\n b\n c\n"
+const second = "@@ -5,3 +6,3 @@\n x\n-y\n+Y\n z\n"
+
+test "edits are made wherever each has moved, even past one another" {
+  expect outcome("abc.xyz", "{first}{second}") == "aBbc.xYz"
+  expect outcome("..abcxyz.", "{first}{second}") == "..aBbcxYz."
+  expect outcome("xyz..abc", "{first}{second}") == "xYz..aBbc"
+}
+
+test "an edit is expected to have moved as far as the one before it" {
+  expect outcome("xyz.xyzabc.xyz", "{first}{second}") == "xyz.xyzaBbc.xYz"
+  expect outcome("aBbcxyzxYz", "{first}@@ -7,3 +8,3 @@\n x\n-y\n+Y\n z\n", :backward) == "abcxyzxyz"
+}
+
+test "one edit that isn't pending stops them all" {
+  expect outcome("abc.x.z", "{first}{second}") == "edit 2 has no match"
+  expect outcome("abc..xYz", "{first}{second}") == "edit 2 is already at line 6, not moved"
+  expect outcome("xyz...xyz", "@@ -4,3 +4,3 @@\n x\n-y\n+Y\n z\n")
+    == "edit 1 matches equally well at lines 1 and 7"
+}
+
+test "two edits can't have the same lines" {
+  expect outcome("abc", "{first}{first}") == "edit 2 overlaps edit 1"
+}
+
+test "how far each edit moved is measured from the patch's line numbers" {
+  text = "--- x\n+++ x\n{first}{second}"
+  edited = apply("0\n1\na\nb\nc\n", patch.parse(text, 0)[0].hunks, :forward)
+  expect edited.findings[0].describe() == "edit 1 at line 3, moved down 2 lines"
+  closer = apply("a\nb\nc\nx\ny\nz\n", patch.parse(text, 0)[0].hunks, :forward)
+  expect closer.findings.map(finding => finding.describe())
+    == ["edit 1 at line 1, not moved", "edit 2 at line 4, moved up 1 line"]
+}

@@ -1,0 +1,45 @@
+// What was found for each change in a patch, and how that's reported.
+import ./locate { State }
+
+// Edits are numbered from 1 within their section, and positions count lines from 0.
+pub data Spot { number: Int, at: Size, moved: Int }
+
+pub type Finding =
+  | pending(Spot)
+  | made(Spot)
+  | unclear(number: Int, at: Size)
+  | tie(number: Int, above: Size, below: Size)
+  | no_match(number: Int)
+  | overlap(number: Int, other: Int)
+
+// A change that can't be placed is `unclear`.
+pub fn Finding.state(self) -> State {
+  match self {
+    :pending(_) => :pending
+    :made(_) => :made
+    :unclear(_, _) | :tie(_, _, _) | :no_match(_) | :overlap(_, _) => :unclear
+  }
+}
+
+pub fn Finding.spot(self) -> Spot? {
+  if self is :pending(spot) | :made(spot) { spot } else { none }
+}
+
+pub fn Finding.describe(self) -> Text {
+  match self {
+    :pending(spot) => "edit {spot.number} at {spot.describe()}"
+    :made(spot) => "edit {spot.number} is already at {spot.describe()}"
+    :unclear(number, at) =>
+      "edit {number} matches at line {at + 1} both as made and as not yet made"
+    :tie(number, above, below) =>
+      "edit {number} matches equally well at lines {above + 1} and {below + 1}"
+    :no_match(number) => "edit {number} has no match"
+    :overlap(number, other) => "edit {number} overlaps edit {other}"
+  }
+}
+
+fn Spot.describe(self) -> Text {
+  if @moved == 0 { return "line {@at + 1}, not moved" }
+  way = if @moved > 0 { "down" } else { "up" }
+  "line {@at + 1}, moved {way} {@moved.abs().with_noun("line", "lines")}"
+}
