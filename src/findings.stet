@@ -1,6 +1,16 @@
 // What was found for each change in a patch, and how that's reported.
 import ./locate { State }
 
+pub table FileFinding | state: State | message: Str {
+  to_create           | :pending     | "created"
+  created             | :made        | "already created"
+  to_delete           | :pending     | "deleted"
+  deleted             | :made        | "already deleted"
+  missing             | :unclear     | "no such file"
+  taken               | :unclear     | "can't be created, as it exists with other contents"
+  differs             | :unclear     | "can't be deleted, as its lines aren't the ones in the patch"
+}
+
 // Edits are numbered from 1 within their section, and positions count lines from 0.
 pub data Spot { number: Int, at: Size, moved: Int }
 
@@ -11,6 +21,7 @@ pub type Finding =
   | tie(number: Int, above: Size, below: Size)
   | no_match(number: Int)
   | overlap(number: Int, other: Int)
+  | file(FileFinding)
 
 // A change that can't be placed is `unclear`.
 pub fn Finding.state(self) -> State {
@@ -18,6 +29,7 @@ pub fn Finding.state(self) -> State {
     :pending(_) => :pending
     :made(_) => :made
     :unclear(_, _) | :tie(_, _, _) | :no_match(_) | :overlap(_, _) => :unclear
+    :file(finding) => finding.state
   }
 }
 
@@ -35,6 +47,7 @@ pub fn Finding.describe(self) -> Text {
       "edit {number} matches equally well at lines {above + 1} and {below + 1}"
     :no_match(number) => "edit {number} has no match"
     :overlap(number, other) => "edit {number} overlaps edit {other}"
+    :file(finding) => finding.message
   }
 }
 

@@ -1,0 +1,97 @@
+// Decides what a patch does to a set of files, all in memory.
+import ./edits { Direction }
+import ./findings { FileFinding, Finding }
+import ./lines { Line }
+import ./patch { Section }
+import ./tree_path { TreePath }
+
+pub data File { bytes: List<u8> }
+
+// Of the paths that a patch names, those that are files.
+pub type Files = Map<TreePath, File>
+
+pub data Entry { path: TreePath, finding: Finding }
+
+pub type Verdict =
+  | apply(Files)  // the files as they should become
+  | already_applied
+  | no_fit  // an edit can't be placed
+  | partly_applied
+  | would_repeat  // a second run wouldn't see that it had been applied
+
+pub data Plan { verdict: Verdict, report: List<Entry> }
+
+pub fn decide(sections: [Section], files: Files) -> Plan {
+  forward = run(sections, files, :forward)
+  if forward.files is some(patched) {
+    // Someone whose run was killed can't know how far it got, so a second run has to be harmless.
+    would_repeat = run(sections, patched, :forward).files is some(again) and again != patched
+    verdict: Verdict = if would_repeat { :would_repeat } else { :apply(patched) }
+    return Plan { verdict, report: forward.report }
+  }
+
+  // In a series of commits, a later one may hide an earlier one's result until it's undone.
+  backward = run(sections, files, :backward)
+  if backward.files is not none {
+    return Plan { verdict: :already_applied, report: backward.report }
+  }
+
+  has_misfit = forward.report.any(entry => entry.finding.state() == :unclear)
+  Plan { verdict: if has_misfit { :no_fit } else { :partly_applied }, report: forward.report }
+}
+
+// `files` is none unless every change was in the state that the direction needs.
+data Run { files: Files?, report: List<Entry> }
+
+fn run(sections: [Section], take files: Files, direction: Direction) -> Run {
+  var reports = List.filled(sections.size, List<Entry>())
+  for step in 0..sections.size {
+    index = if direction == :forward { step } else { sections.size - 1 - step }
+    section = sections[index]
+    findings = run_section(section, edit files, direction)
+    reports[index] = findings.map(finding => Entry { path: section.path(), finding })
+  }
+
+  report = reports.flat_map(entries => entries)
+  is_complete = report.all(entry => entry.finding.state() == direction.needs)
+  Run { files: if is_complete { files } else { none }, report }
+}
+
+fn run_section(section: Section, edit files: Files, direction: Direction) -> List<Finding> {
+  path = section.path()
+  if section.old_path is not none and section.new_path is not none {
+    edit file = files.get(path) else return [:file(:missing)]
+    edits.Edited { findings, bytes } = edits.apply(file.bytes, section.hunks, direction)
+    if take bytes is some(edited) { file.bytes = edited }
+    return findings
+  }
+
+  is_creation = section.old_path is none
+  contents = section.hunks.flat_map(hunk => if is_creation { hunk.after } else { hunk.before })
+  finding = whole_file_finding(is_creation, presence(files.get(path), contents))
+  if finding.state == direction.needs {
+    if files.has(path) {
+      _ = files.swap_remove(path)
+    } else {
+      files[path] = File { bytes: concat(contents) }
+    }
+  }
+
+  [:file(finding)]
+}
+
+type Presence = absent | same | different
+
+fn presence(file: read File?, contents: [Line]) -> Presence {
+  found = lines.split((file else return :absent).bytes)
+  if found.size == contents.size and lines.has_at(found, 0, contents) { :same } else { :different }
+}
+
+table whole_file_finding(is_creation: Bool, presence: Presence) -> FileFinding {
+  true  | :absent    => :to_create
+  true  | :same      => :created
+  true  | :different => :taken
+  false | :same      => :to_delete
+  false | :absent    => :deleted
+  false | :different => :differs
+}
