@@ -10,6 +10,16 @@ pub data File { bytes: List<u8> }
 // Of the paths that a patch names, those that are files.
 pub type Files = Map<TreePath, File>
 
+// None means that there's no file.
+pub data Change { path: TreePath, before: File?, after: File? }
+
+pub fn changes(before: Files, after: Files) -> List<Change> {
+  paths = Set.of(before.keys() + after.keys()).keys()
+  paths
+    .filter(path => before.get(path) != after.get(path))
+    .map(path => Change { path, before: before.get(path), after: after.get(path) })
+}
+
 pub data Entry { path: TreePath, finding: Finding }
 
 pub type Verdict =

@@ -1,0 +1,111 @@
+// Makes all of a set of changes or none, even across a kill or a power cut.
+//
+// 1. Each new version and a draft of the intent are written to the staging folder, and synced.
+// 2. The draft is renamed. Before this the tree is untouched, and after it the work gets finished.
+// 3. The files are moved into place and synced, and then the staging folder is removed.
+//
+// The caller holds the tree's lock.
+import bytes
+import file_changes
+import io
+import ./intent { Fingerprint, Intent, Step }
+import ./plan { Change }
+import ./tree
+import ./tree_path { TreePath, staging_folder }
+
+const draft_path = "{staging_folder}/draft"
+const intent_path = "{staging_folder}/intent"
+
+fn staged_path(index: Int) -> Text { "{staging_folder}/{index}" }
+
+// The tree may be part old and part new. Any other failure leaves it as it was.
+pub type Unfinished = disk(io.Error) | edited(TreePath) | reverted(TreePath) | damaged(Text)
+
+pub fn land(root: io.Folder, changes: [Change]) {
+  steps = stage(root, changes) catch e {
+    discard_staging(root) catch _ {}  // The next run tries again, and e says more.
+    fail e
+  }
+
+  {
+    root.rename(draft_path, intent_path)
+    install(root, steps)
+  } catch io.Error(e) {
+    fail Unfinished.disk(e)
+  }
+}
+
+fn stage(root: io.Folder, changes: [Change]) -> List<Step> {
+  root.make_folders(staging_folder, mode: 0o700)
+  var steps = List<Step>(), written: List<Text> = [draft_path, staging_folder]
+  for index, change in changes {
+    if change.after is some(file) {
+      root.stage(change.path, file.bytes, at: staged_path(index), durable: false)
+      written.push(staged_path(index))
+    }
+
+    before = change.before.map(file => intent.fingerprint(file))
+    after = change.after.map(file => intent.fingerprint(file))
+    steps.push(Step { path: change.path, before, after })
+  }
+
+  root.stage(draft_path, bytes.encode(Intent { steps }), at: draft_path, durable: false)
+  root.sync_all(written)
+
+  // An editor doesn't take our lock, and this is the last moment to back out.
+  for step in steps {
+    if current(root, step.path) != step.before { fail root.error(step.path, :changed) }
+  }
+
+  steps
+}
+
+// Removals come first, since a folder may take a file's name or a file a folder's.
+fn install(root: io.Folder, steps: [Step]) {
+  for index, step in steps {
+    if step.after is none and is_to_do(root, index, step) { root.remove(step.path, durable: false) }
+  }
+
+  needed = folders_of(steps.filter(step => step.after is not none))
+  touched = folders_of(steps).keys().sorted()
+  for folder in reverse touched {
+    if not needed.has(folder) { _ = root.remove_folder_if_empty(folder, durable: false) }
+  }
+
+  // A file that's moved into a folder would be lost with it, so new folders are synced first.
+  for folder in needed { root.make_folders(folder, durable: false) }
+  sync_folders(root, touched)
+
+  for index, step in steps {
+    if step.after is not none and is_to_do(root, index, step) {
+      root.rename(staged_path(index), step.path, durable: false)
+    }
+  }
+
+  sync_folders(root, touched)
+  discard_staging(root)
+}
+
+fn folders_of(steps: [Step]) -> Set<Text> {
+  Set.of(steps.flat_map(step => tree_path.folders_above(step.path)))
+}
+
+fn sync_folders(root: io.Folder, folders: [Text]) {
+  file_changes.sync_reachable(root, folders)
+  root.sync()
+}
+
+fn is_to_do(root: io.Folder, index: Int, step: Step) -> Bool {
+  match step.progress(current(root, step.path), root.exists(staged_path(index))) {
+    :to_do => true
+    :done => false
+    :edited => fail Unfinished.edited(step.path)
+    :reverted => fail Unfinished.reverted(step.path)
+  }
+}
+
+fn current(root: io.Folder, path: TreePath) -> Fingerprint? {
+  tree.read_file(root, path).map(file => intent.fingerprint(file))
+}
+
+fn discard_staging(root: io.Folder) { root.remove_tree(staging_folder) }
