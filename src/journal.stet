@@ -19,7 +19,7 @@ const intent_path = "{staging_folder}/intent"
 fn staged_path(index: Int) -> Text { "{staging_folder}/{index}" }
 
 // The tree may be part old and part new. Any other failure leaves it as it was.
-pub type Unfinished = disk(io.Error) | edited(TreePath) | reverted(TreePath) | damaged(Text)
+pub type Unfinished = disk(io.Error) | edited(TreePath) | reverted(TreePath)
 
 pub fn land(root: io.Folder, changes: [Change]) {
   steps = stage(root, changes) catch e {

@@ -13,6 +13,10 @@ pub fn Section.path(self) -> TreePath {
   @new_path else @old_path else panic("a section has at least one path")
 }
 
+pub fn paths(sections: [Section]) -> Set<TreePath> {
+  Set.of(sections.map(section => section.path()))
+}
+
 // If even the headers end in CR LF, the patch was converted on its way here. This undoes that.
 pub fn restore_endings(take text: List<u8>) -> List<u8> {
   is_converted = lines.split(text).all(line => lines.ending_of(line) != "\n".bytes)
