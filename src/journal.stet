@@ -9,7 +9,7 @@ import bytes
 import file_changes
 import io
 import ./intent { Fingerprint, Intent, Step }
-import ./plan { Change }
+import ./plan { Change, File }
 import ./tree
 import ./tree_path { TreePath, staging_folder }
 
@@ -19,7 +19,7 @@ const intent_path = "{staging_folder}/intent"
 fn staged_path(index: Int) -> Text { "{staging_folder}/{index}" }
 
 // The tree may be part old and part new. Any other failure leaves it as it was.
-pub type Unfinished = disk(io.Error) | edited(TreePath) | reverted(TreePath)
+pub type Unfinished = disk(io.Error) | edited(TreePath) | reverted(TreePath) | damaged
 
 pub fn land(root: io.Folder, changes: [Change]) {
   steps = stage(root, changes) catch e {
@@ -33,6 +33,45 @@ pub fn land(root: io.Folder, changes: [Change]) {
   } catch io.Error(e) {
     fail Unfinished.disk(e)
   }
+}
+
+// Finishes an installation that was cut short, and returns whether there was one. What a run staged
+// without recording its intent is thrown away.
+pub fn recover(root: io.Folder) -> Bool {
+  if not root.exists(staging_folder) {
+    root.sync()  // The last run may have died between removing the folder and syncing that.
+    return false
+  }
+
+  {
+    if not root.exists(intent_path) {
+      discard_staging(root)
+      return false
+    }
+
+    resume(root)
+  } catch io.Error(e) {
+    fail Unfinished.disk(e)
+  }
+
+  true
+}
+
+fn resume(root: io.Folder) {
+  Intent { steps } = bytes.try_decode<Intent>(root.read(intent_path)) else fail Unfinished.damaged
+
+  // Anything may have happened since, so look at every step before going on with any.
+  for index, step in steps {
+    if is_to_do(root, index, step) and step.after is some(wanted) {
+      if intent.fingerprint(File { bytes: root.read(staged_path(index)) }) != wanted {
+        fail Unfinished.damaged
+      }
+    }
+  }
+
+  // The last run may have died between recording its intent and syncing that.
+  root.sync(staging_folder)
+  install(root, steps)
 }
 
 fn stage(root: io.Folder, changes: [Change]) -> List<Step> {
@@ -83,6 +122,7 @@ fn install(root: io.Folder, steps: [Step]) {
   }
 
   sync_folders(root, touched)
+  root.remove(intent_path)
   discard_staging(root)
 }
 

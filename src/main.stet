@@ -18,6 +18,7 @@ data Options {
 
 type Command =
   | apply(Apply)  // apply a unified diff
+  | recover       // only finish an installation that was cut short, as apply does first
 
 data Apply {
   patch: cli.FileOrDash?,  // the patch, if it isn't on standard input
@@ -51,7 +52,12 @@ fn main() -> u8 {
 fn run(options: Options) -> Exit {
   root = io.Folder.open_to_edit(options.folder?.path() else ".")
   _lock = root.lock()
+  if journal.recover(root) {
+    Log.line("whole: finished an installation that was cut short")
+  }
+
   match options.command {
+    :recover => succeed([], "nothing is left to install")
     :apply(apply) =>
       apply_patch(root, io.reader_or_stdin(apply.patch?.path()).read_all(), apply.strip)
   }
@@ -100,6 +106,7 @@ fn advice(cause: Unfinished) -> Text {
     :disk(error) => "{error.unquoted()}; mend that, and run the command again"
     :edited(path) => "{path} has been edited; move it aside and run the command again, or {give_up}"
     :reverted(path) => "{path} has been put back as it was; {give_up}"
+    :damaged => "what was staged is damaged; {give_up}"
   }
 }
 

@@ -1,5 +1,9 @@
 // These tests run the real main on a simulated machine.
-import server/scenarios { CommandResult, check_concurrent, run_command, write_file }
+import sim
+import server/scenarios {
+  CommandResult, check_all_or_nothing, check_concurrent, main_host, read_file, run_command,
+  write_file,
+}
 import ./scene { has_folder, snapshot }
 
 const sample = """
@@ -110,6 +114,90 @@ test "a patch that can't be read changes nothing" with scenarios {
 }
 
 test "two runs at once act as if one ran after the other" with scenarios {
-  second = each("apply sample.patch", "apply other.patch")
+  second = each("apply sample.patch", "apply other.patch", "recover")
   with_tree(() => check_concurrent("apply sample.patch", second))
+}
+
+test "whatever fails, the next run leaves the old tree or the new one" with scenarios {
+  with_tree(() => {
+    result = simulate(() => run_command("apply sample.patch"))
+    expect run_command("recover").exit_code == 0
+    main_host().power_loss()
+    expect snapshot() == new_tree or (snapshot() == old_tree and result.exit_code != 0)
+    if result.exit_code == 2 { expect snapshot() == old_tree }
+
+    expect run_command("apply sample.patch").exit_code == 0
+    expect snapshot() == new_tree
+  })
+}
+
+test "a recovery can be cut short too" with scenarios {
+  with_tree(() => check_all_or_nothing("apply sample.patch", reads: [
+    "recover", "apply sample.patch",
+  ]))
+}
+
+// Leaves an installation in which old/z has been removed and src/x is in place, but not new/y.
+fn interrupt_apply() {
+  for operation in 1..1000 {
+    _ = sim.pause_at_file_operation(
+      operation,
+      1m,
+      () => run_command("apply sample.patch"),
+      caller => sim.kill(caller),
+    )
+    if read_file("src/x") == "top\na\nB\nc\n" {
+      expect read_file("new/y") is none
+      return
+    }
+
+    main_host().edit_disk(disk => disk.files.retain((path, _) => not path.starts_with(".whole")))
+    write_file("old/z", "old\n")
+  }
+
+  expect false
+}
+
+test "a restart finishes the installation, and keeps an edit to a file that was installed"
+    with scenarios {
+  with_tree(() => {
+    interrupt_apply()
+    write_file("src/x", "mine\n")
+    expect run_command("recover") == CommandResult {
+      stdout: "nothing is left to install\n",
+      stderr: "whole: finished an installation that was cut short\n",
+    }
+
+    expect snapshot() == ["new/y=new|", "src/x=mine|"]
+  })
+}
+
+test "a restart stops, and touches nothing, rather than overwrite or install the wrong thing"
+    with scenarios {
+  (path, contents, message) = each(
+    ("new/y", "mine\n", "new/y has been edited"),
+    ("old/z", "mine\n", "old/z has been edited"),
+    ("src/x", "top\na\nb\nc\n", "src/x has been put back"),
+    (".whole-staging/2", "junk", "what was staged is damaged"),
+    (".whole-staging/intent", "junk", "what was staged is damaged"),
+  )
+  with_tree(() => {
+    interrupt_apply()
+    write_file(path, contents)
+    before = snapshot()
+    result = run_command(each("recover", "apply other.patch"))
+    expect result.exit_code == 3 and result.stderr.contains(message)
+    expect snapshot() == before
+  })
+}
+
+test "the installation goes on once an edited file is moved aside" with scenarios {
+  with_tree(() => {
+    interrupt_apply()
+    write_file("new/y", "mine\n")
+    expect run_command("recover").exit_code == 3
+    _ = main_host().edit_disk(disk => disk.files.swap_remove("new/y"))
+    expect run_command("recover").exit_code == 0
+    expect snapshot() == new_tree
+  })
 }
