@@ -6,8 +6,13 @@ pub table FileFinding | state: State | message: Str {
   created             | :made        | "already created"
   to_delete           | :pending     | "deleted"
   deleted             | :made        | "already deleted"
+  to_rename           | :pending     | "renamed"
+  renamed             | :made        | "already renamed"
+  to_change_mode      | :pending     | "mode changed"
+  mode_changed        | :made        | "already has its new mode"
   missing             | :unclear     | "no such file"
   taken               | :unclear     | "can't be created, as it exists with other contents"
+  name_taken          | :unclear     | "exists, and so does the file that's to get its name"
   differs             | :unclear     | "can't be deleted, as its lines aren't the ones in the patch"
 }
 

@@ -4,9 +4,11 @@ import sha256
 import ./plan { File }
 import ./tree_path { TreePath }
 
-pub data Fingerprint { digest: [u8; 32] }
+pub data Fingerprint { digest: [u8; 32], is_executable: Bool }
 
-pub fn fingerprint(file: File) -> Fingerprint { Fingerprint { digest: sha256.sha256(file.bytes) } }
+pub fn fingerprint(file: File) -> Fingerprint {
+  Fingerprint { digest: sha256.sha256(file.bytes), is_executable: file.is_executable }
+}
 
 // The file at `path` goes from `before` to `after`, where none means that there's no file. The new
 // version is staged under the step's index.

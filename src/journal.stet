@@ -7,7 +7,9 @@
 // The caller holds the tree's lock.
 import bytes
 import file_changes
+import file_details
 import io
+import sha256
 import ./intent { Fingerprint, Intent, Step }
 import ./plan { Change, File }
 import ./tree
@@ -63,9 +65,7 @@ fn resume(root: io.Folder) {
   // Anything may have happened since, so look at every step before going on with any.
   for index, step in steps {
     if is_to_do(root, index, step) and step.after is some(wanted) {
-      if intent.fingerprint(File { bytes: root.read(staged_path(index)) }) != wanted {
-        fail Unfinished.damaged
-      }
+      if sha256.sha256(root.read(staged_path(index))) != wanted.digest { fail Unfinished.damaged }
     }
   }
 
@@ -79,7 +79,7 @@ fn stage(root: io.Folder, changes: [Change]) -> List<Step> {
   var steps = List<Step>(), written: List<Text> = [draft_path, staging_folder]
   for index, change in changes {
     if change.after is some(file) {
-      root.stage(change.path, file.bytes, at: staged_path(index), durable: false)
+      stage_file(root, file, staged_path(index))
       written.push(staged_path(index))
     }
 
@@ -97,6 +97,23 @@ fn stage(root: io.Folder, changes: [Change]) -> List<Step> {
   }
 
   steps
+}
+
+fn stage_file(root: io.Folder, file: File, at: Str) {
+  origin = file.origin else at
+  root.stage(
+    origin,
+    file.bytes,
+    at,
+    mode: if file.is_executable { 0o777 } else { 0o666 },
+    durable: false,
+  )
+  mode = (file_details.metadata_in(root, at) else fail root.error(at, :missing)).mode
+  if tree.is_executable(mode) != file.is_executable {
+    // Whoever may read it may run it.
+    wanted = if file.is_executable { mode | ((mode & 0o444) >> 2) } else { mode & ~0o111 }
+    file_details.set_metadata(root, at, mode: wanted)
+  }
 }
 
 // Removals come first, since a folder may take a file's name or a file a folder's.

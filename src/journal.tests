@@ -47,3 +47,17 @@ test "a file that has changed since it was read stops everything" {
   expect land(root, changes) fails io.Error { reason: :changed, .. }
   expect listing(root) == "old/deep/z=2 x=mine"
 }
+
+test "a file keeps its permissions, even when it's renamed or made executable" {
+  io.save("x", "1")
+  (before, is_executable, after) =
+    each((0o640, false, 0o640), (0o640, true, 0o750), (0o755, false, 0o644))
+  file_details.chmod("x", before)
+  root = io.Folder.open_to_edit(".")
+  renamed = File { bytes: "2".bytes, is_executable, origin: "x" }
+  land(root, [
+    Change { path: "x", before: tree.read_file(root, "x"), after: none },
+    Change { path: "y", before: none, after: renamed },
+  ])
+  expect file_details.metadata_in(root, "y")?.mode == after
+}

@@ -14,10 +14,21 @@ pub fn parse_label(label: [u8], strip: Size, has_lines: Bool) -> TreePath? {
 }
 
 // Drops the first `strip` folders, unless the name has no folder at all.
-pub fn parse(spelled: [u8], strip: Size) -> TreePath {
+pub fn parse(spelled: [u8], strip: Size) -> TreePath { strip_folders(decode(spelled), strip) }
+
+// Git's "rename" lines leave out the a/ or b/ that `strip` counts.
+pub fn parse_unprefixed(spelled: [u8], strip: Size) -> TreePath {
+  name = decode(spelled)
+  strip_folders(if strip == 0 { name } else { "a/{name}" }, strip)
+}
+
+fn decode(spelled: [u8]) -> Text {
   name = system.decode_file_name(unquote(spelled) else fail Problem.bad_quotes)
   if name.starts_with("/") { fail Problem.unsafe_name }
+  name
+}
 
+fn strip_folders(name: Str, strip: Size) -> TreePath {
   parts = name.split('/').filter(part => not part.is_empty())
   dropped = if parts.size == 1 { 0 } else { strip }
   if dropped >= parts.size { fail Problem.nothing_left }

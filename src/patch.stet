@@ -1,4 +1,5 @@
 // Reads a whole unified diff. Text between the files, such as a commit message, is skipped.
+import ./git_header
 import ./hunk { Hunk }
 import ./lines
 import ./names
@@ -6,15 +7,22 @@ import ./source { Malformed, Problem, Source }
 import ./tree_path { TreePath }
 
 // What a patch does to one file. A new file has no `old_path`, and a deleted one no `new_path`.
-pub data Section { old_path: TreePath?, new_path: TreePath?, hunks: List<Hunk> }
-  where old_path is not none or new_path is not none
+// `is_executable` is the mode that it gets, or had if it's deleted, where the patch gives one.
+pub data Section {
+  old_path: TreePath?,
+  new_path: TreePath?,
+  hunks: List<Hunk>,
+  is_executable: Bool? = none,
+} where old_path is not none or new_path is not none
 
 pub fn Section.path(self) -> TreePath {
   @new_path else @old_path else panic("a section has at least one path")
 }
 
 pub fn paths(sections: [Section]) -> Set<TreePath> {
-  Set.of(sections.map(section => section.path()))
+  Set.of(
+    sections.flat_map(section => [section.old_path, section.new_path].filter_map(path => path))
+  )
 }
 
 // If even the headers end in CR LF, the patch was converted on its way here. This undoes that.
@@ -27,7 +35,9 @@ pub fn restore_endings(take text: List<u8>) -> List<u8> {
 pub fn parse(text: [u8], strip: Size) -> List<Section> {
   var patch = Source.new(text), sections = List<Section>()
   while not patch.is_at_end() {
-    if patch.is_at_labels() {
+    if git_header.is_next(patch) {
+      sections.push(read_git_section(edit patch, strip))
+    } else if patch.is_at_labels() {
       sections.push(read_plain_section(edit patch, strip))
     } else if unsupported_change(patch) is some(problem) {
       fail patch.malformed(problem)
@@ -45,9 +55,37 @@ fn unsupported_change(patch: Source) -> Problem? {
   line = lines.text_of(patch.peek())
   if hunk.is_next(patch) { return :no_header }
   if line.starts_with("Binary files ") and line.ends_with(" differ") { return :binary }
+  if line == "GIT binary patch".bytes { return :binary }
   if line.starts_with("diff --cc ") or line.starts_with("diff --combined ") { return :not_unified }
   if line.starts_with("*** ") and patch.peek(1).starts_with("--- ") { return :not_unified }
   none
+}
+
+fn read_git_section(edit patch: Source, strip: Size) -> Section {
+  line_number = patch.line_number()
+  header = git_header.read(edit patch, strip)
+  if unsupported_change(patch) is some(problem) { fail patch.malformed(problem) }
+
+  var section = if patch.is_at_labels() {
+    read_plain_section(edit patch, strip)
+  } else {
+    (old_path, new_path) = header.paths_without_edits() catch problem {
+      fail Malformed { line_number, problem }
+    }
+
+    Section { old_path, new_path, hunks: [] }
+  }
+
+  if not header.may_name(section.path()) {
+    fail Malformed { line_number, problem: :bad_git_header }
+  }
+
+  if header.rename is some((from, to)) {
+    section = Section { ..section, old_path: from, new_path: to }
+  }
+
+  section.is_executable = header.is_executable
+  section
 }
 
 // Two names in a plain diff, as from `diff -u x.orig x`, are two versions of one file.

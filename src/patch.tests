@@ -63,11 +63,56 @@ test "a patch that was converted to CR LF is converted back" {
 }
 
 test "a damaged patch doesn't hang or crash the parser" (position: u16, new_byte: u8?) {
-  var text = copy sample.bytes
+  var text = concat([sample, git_sample])
   index = Int(position) % text.size
   if new_byte is some(byte) { text[index] = byte } else { text.truncate(index) }
   _ = tasks.isolated(
     limits: tasks.Limits { cpu: :total(1s), memory: 1 << 28 },
     () => parse(text, 1).size catch _ { 0 },
   )
+}
+
+const git_sample = """
+  diff --git a/x y b/x y
+  old mode 100644
+  new mode 100755
+  diff --git "a/\\303\\251" "b/\\303\\251"
+  new file mode 100644
+  index 0000000..e69de29
+  diff --git a/empty b/empty
+  deleted file mode 100755
+  index e69de29..0000000
+  diff --git a/d/p b/q
+  similarity index 100%
+  rename from d/p
+  rename to q
+  diff --git a/r b/s
+  similarity index 60%
+  rename from r
+  rename to s
+  index 1234567..89abcde 100644
+  --- a/r
+  +++ b/s
+  {edit_text}
+  """
+
+test "git's headers give renames, modes and empty files" {
+  expect outline(git_sample) == "x y>x y:0 >é:0 empty>:0 d/p>q:0 r>s:1"
+  modes: List<Bool?> = [true, false, true, none, none]
+  expect parse(git_sample, 1).map(section => section.is_executable) == modes
+}
+
+test "what git can say but this can't apply is refused" {
+  (fields, expected) = each(
+    ("index 1234567..89abcde 100644\nGIT binary patch\n", "line 3: binary"),
+    ("new file mode 120000\n", "line 2: special_file"),
+    ("index 1234567..89abcde 160000\n", "line 2: special_file"),
+    ("copy from w\n", "line 2: copied"),
+    ("new file mode 100644\nindex 0000000..89abcde\n", "line 1: no_edits"),
+    ("", "line 1: no_edits"),
+    ("new mode 100755\n--- a/y\n+++ b/y\n{edit_text}", "line 1: bad_git_header"),
+    ("rename from x\n", "line 2: bad_git_header"),
+    ("rename from x\nrename to ../y\n", "line 2: unsafe_name"),
+  )
+  expect outline("diff --git a/x b/x\n{fields}") == expected
 }

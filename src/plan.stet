@@ -5,7 +5,8 @@ import ./lines { Line }
 import ./patch { Section }
 import ./tree_path { TreePath }
 
-pub data File { bytes: List<u8> }
+// `origin` is the file on the disk whose permissions it keeps, unless it's new.
+pub data File { bytes: List<u8>, is_executable: Bool = false, origin: TreePath? = none }
 
 // Of the paths that a patch names, those that are files.
 pub type Files = Map<TreePath, File>
@@ -68,26 +69,58 @@ fn run(sections: [Section], take files: Files, direction: Direction) -> Run {
 }
 
 fn run_section(section: Section, edit files: Files, direction: Direction) -> List<Finding> {
-  path = section.path()
-  if section.old_path is not none and section.new_path is not none {
-    edit file = files.get(path) else return [:file(:missing)]
-    edits.Edited { findings, bytes } = edits.apply(file.bytes, section.hunks, direction)
-    if take bytes is some(edited) { file.bytes = edited }
-    return findings
+  (some(old_path), some(new_path)) = (section.old_path, section.new_path)
+    else return [:file(create_or_delete(section, edit files, direction))]
+
+  (from, to) = if direction == :forward { (old_path, new_path) } else { (new_path, old_path) }
+  var findings = List<Finding>()
+  if from != to {
+    finding = rename_finding(files.has(old_path), files.has(new_path))
+    findings.push(:file(finding))
+    if finding.state != direction.needs { return findings }
   }
 
-  is_creation = section.old_path is none
+  var file = files.swap_remove(from) else return [:file(:missing)]
+  edits.Edited { findings: edit_findings, bytes } =
+    edits.apply(file.bytes, section.hunks, direction)
+  findings.append(edit_findings)
+  if take bytes is some(edited) { file.bytes = edited }
+
+  if section.is_executable is some(wanted) {
+    has_mode = file.is_executable == wanted
+
+    // Beside pending changes, a mode that's already right doesn't mean that the patch was begun.
+    if not has_mode or direction == :backward or findings.is_empty() {
+      findings.push(:file(if has_mode { :mode_changed } else { :to_change_mode }))
+    }
+
+    file.is_executable = if direction == :forward { wanted } else { not wanted }
+  }
+
+  files[to] = file
+  findings
+}
+
+table rename_finding(has_old: Bool, has_new: Bool) -> FileFinding {
+  true  | false => :to_rename
+  false | true  => :renamed
+  true  | true  => :name_taken
+  false | false => :missing
+}
+
+fn create_or_delete(section: Section, edit files: Files, direction: Direction) -> FileFinding {
+  (path, is_creation) = (section.path(), section.old_path is none)
   contents = section.hunks.flat_map(hunk => if is_creation { hunk.after } else { hunk.before })
   finding = whole_file_finding(is_creation, presence(files.get(path), contents))
-  if finding.state == direction.needs {
-    if files.has(path) {
-      _ = files.swap_remove(path)
-    } else {
-      files[path] = File { bytes: concat(contents) }
-    }
+  if finding.state != direction.needs { return finding }
+
+  if files.has(path) {
+    _ = files.swap_remove(path)
+  } else {
+    files[path] = File { bytes: concat(contents), is_executable: section.is_executable == true }
   }
 
-  [:file(finding)]
+  finding
 }
 
 type Presence = absent | same | different

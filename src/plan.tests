@@ -47,3 +47,25 @@ test "a patch that would apply a second time isn't applied the first" {
   expect verdict(no_context, [("x", "a\nb\na\n")]) == :would_repeat
   expect verdict(no_context, [("x", "a\nb\n")]) == :apply(files_of([("x", "b\n")]))
 }
+
+const rename_x = "diff --git x w\nrename from x\nrename to w\n"
+const make_executable = "diff --git x x\nold mode 100644\nnew mode 100755\n"
+
+test "a renamed file keeps its drift, and replaces nothing" {
+  text = "{rename_x}{change_x.replace("+++ x", "+++ w")}"
+  expect verdict(text, [("x", "0\na\nb\n")]) == :apply(files_of([("w", "0\na\nB\n")]))
+  expect verdict(text, [("w", "0\na\nB\n")]) == :already_applied
+  expect verdict(text, [("w", "0\na\nb\n")]) == :partly_applied
+  expect verdict(text, [("x", "a\nb\n"), ("w", "mine\n")]) == :no_fit
+  expect verdict(text, []) == :no_fit
+}
+
+test "a change of mode is made once, and doesn't hold up the file's edits" {
+  var files = files_of([("x", "a\nb\n")])
+  sections = patch.parse(make_executable, 0)
+  var executable = copy files
+  for _, edit file in executable { file.is_executable = true }
+  expect decide(sections, files).verdict == :apply(executable)
+  expect decide(sections, executable).verdict == :already_applied
+  expect decide(patch.parse("{make_executable}{change_x}", 0), executable).verdict is :apply(_)
+}

@@ -15,6 +15,9 @@ pub table Problem | message: Str {
   no_edits        | "no edit follows the file's name"
   absent_file     | "the edits have lines on a side where the file doesn't exist"
   binary          | "changes to binary files aren't supported"
+  special_file    | "changes to symbolic links and submodules aren't supported"
+  copied          | "copies aren't supported, so make the patch without -C"
+  bad_git_header  | "the diff --git header doesn't name its file"
   not_unified     | "only unified diffs are supported, as from diff -u or git diff"
   no_sections     | "the patch ends without naming a file, so it isn't a unified diff"
 }
