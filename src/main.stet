@@ -4,6 +4,7 @@ import io
 import printf
 import system
 import ./journal { Unfinished }
+import ./obstacles
 import ./patch
 import ./plan { Entry, Plan }
 import ./source { Malformed }
@@ -50,7 +51,8 @@ fn main() -> u8 {
 }
 
 fn run(options: Options) -> Exit {
-  root = io.Folder.open_to_edit(options.folder?.path() else ".")
+  top: Path = options.folder?.path() else "."
+  root = io.Folder.open_to_edit(top)
   _lock = root.lock()
   if journal.recover(root) {
     Log.line("whole: finished an installation that was cut short")
@@ -59,11 +61,11 @@ fn run(options: Options) -> Exit {
   match options.command {
     :recover => succeed([], "nothing is left to install")
     :apply(apply) =>
-      apply_patch(root, io.reader_or_stdin(apply.patch?.path()).read_all(), apply.strip)
+      apply_patch(root, top, io.reader_or_stdin(apply.patch?.path()).read_all(), apply.strip)
   }
 }
 
-fn apply_patch(root: io.Folder, take bytes: List<u8>, strip: Size) -> Exit {
+fn apply_patch(root: io.Folder, top: Path, take bytes: List<u8>, strip: Size) -> Exit {
   text = patch.restore_endings(bytes)
   sections = patch.parse(text, strip)
   files = tree.read_files(root, patch.paths(sections))
@@ -71,6 +73,7 @@ fn apply_patch(root: io.Folder, take bytes: List<u8>, strip: Size) -> Exit {
   match verdict {
     :apply(patched) => {
       changes = plan.changes(files, patched)
+      obstacles.check(root, top, changes)
       journal.land(root, changes)
       succeed(report, "applied: {changes.size.with_noun("file", "files")} changed")
     }

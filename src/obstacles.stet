@@ -1,0 +1,94 @@
+// Looks for anything that would stop an installation halfway, while it can still be refused whole.
+import file_details
+import io
+import system { OpenFile }
+import unix { FileInfo, Metadata, Process }
+import ./plan { Change }
+import ./tree_path
+
+// `top` is the path that `root` was opened by.
+pub fn check(root: io.Folder, top: Path, changes: [Change]) {
+  removed = Set.of(changes.filter(change => change.after is none).map(change => Text(change.path)))
+  emptied = Set.of(removed.keys().flat_map(path => tree_path.folders_above(path)))
+  survey = Survey { root, top, removed, emptied }
+  for change in changes {
+    folder = survey.nearest_folder(change.path)
+    survey.check_folder(folder)
+    if change.before is not none {
+      survey.check_file(change.path, folder)
+    } else if root.exists(change.path) {
+      survey.check_emptied(change.path)
+    }
+  }
+}
+
+// `emptied` has the folders above the files that are `removed`.
+type Survey { root: read io.Folder, top: Path, removed: Set<Text>, emptied: Set<Text> }
+
+// Returns the deepest folder above `path` that exists. Those below it have to be made.
+fn Survey.nearest_folder(self, path: Str) -> Text {
+  for folder in tree_path.folders_above(path) {
+    stat = @root.stat(folder) else continue
+    if stat.kind == :folder { return folder }
+    if not @removed.has(folder) { fail @root.error(folder, :not_folder) }
+  }
+
+  ""
+}
+
+// A rename can't cross mounts, even two of one disk, or the subvolumes of one mount.
+fn Survey.check_folder(self, path: Str) {
+  @check_writable(path)
+  if path == "" { return }
+
+  folder = @root.subfolder(path)
+  @check_mount(path, folder.handle)
+  if folder.stat()?.device != @root.stat()?.device { fail @root.error(path, :cross_device) }
+}
+
+fn Survey.check_file(self, path: Str, folder: Str) {
+  @check_writable(path)
+  @check_mount(path, @root.open(path).handle)
+
+  // In a sticky folder, only root and the two owners can replace a file.
+  holder = @metadata(folder)
+  may_replace = [0, holder.user, @metadata(path).user].has(Process.user())
+  if (holder.mode & 0o1000) != 0 and not may_replace { fail @root.error(path, :denied) }
+}
+
+// A file can take a folder's name if removing the patch's files takes that folder with them.
+fn Survey.check_emptied(self, folder: Str) {
+  if not @emptied.has(folder) { fail @root.error(folder, :is_folder) }
+  @check_folder(folder)
+  for entry in @root.walk(folder, enter: _ => true) {
+    path = "{folder}/{entry.name}"
+    if @emptied.has(path) {
+      @check_folder(path)
+    } else if not @removed.has(path) {
+      fail @root.error(folder, :not_empty)
+    }
+  }
+}
+
+fn Survey.check_writable(self, path: Str) {
+  whole_path = if path == "" {
+    @top
+  } else {
+    @top.inside(path) else panic("a tree's paths are inside it")
+  }
+
+  if FileInfo.check_access(whole_path, :write) is :failed(reason) { fail @root.error(path, reason) }
+}
+
+fn Survey.check_mount(self, path: Str, opened: OpenFile) {
+  match (FileInfo.id_of(opened), FileInfo.id_of(@root.handle)) {
+    (:ok(its), :ok(ours)) => if its.mount != ours.mount { fail @root.error(path, :cross_device) }
+    (:failed(reason), _) | (_, :failed(reason)) => fail @root.error(path, reason)
+    else => {}  // Linux before 5.8 doesn't say.
+  }
+}
+
+fn Survey.metadata(self, path: Str) -> Metadata {
+  if path == "" { return file_details.metadata_of(@root) }
+  file_details.metadata_in(@root, path) else fail @root.error(path, :changed)
+}
