@@ -1,7 +1,7 @@
 // The record of an installation, and what each of its steps still needs after a crash.
 import bytes { Bytes }
 import sha256
-import ./plan { File }
+import ./plan { Change, File }
 import ./tree_path { TreePath }
 
 pub data Fingerprint { digest: [u8; 32], is_executable: Bool }
@@ -10,9 +10,16 @@ pub fn fingerprint(file: File) -> Fingerprint {
   Fingerprint { digest: sha256.sha256(file.bytes), is_executable: file.is_executable }
 }
 
-// The file at `path` goes from `before` to `after`, where none means that there's no file. The new
-// version is staged under the step's index.
+// The file at `path` goes from `before` to `after`, where none means that there's no file.
 pub data Step { path: TreePath, before: Fingerprint?, after: Fingerprint? }
+
+pub fn step_for(change: Change) -> Step {
+  Step {
+    path: change.path,
+    before: change.before.map(file => fingerprint(file)),
+    after: change.after.map(file => fingerprint(file)),
+  }
+}
 
 pub data Intent { steps: List<Step> }
 pub Intent is Bytes { is_saved = true }
@@ -26,13 +33,10 @@ pub type Progress =
 // Installing moves the staged file away, so that shows whether it has happened even if someone has
 // edited the new version since.
 pub fn Step.progress(self, current: Fingerprint?, is_staged: Bool) -> Progress {
-  if @after is none {
-    return if current is none { :done } else if current == @before { :to_do } else { :edited }
+  if current == @after { return :done }
+  if @after is not none and not is_staged {
+    return if current == @before { :reverted } else { :done }
   }
 
-  if not is_staged {
-    return if current == @before and current != @after { :reverted } else { :done }
-  }
-
-  if current is none or current == @before or current == @after { :to_do } else { :edited }
+  if current is none or current == @before { :to_do } else { :edited }
 }

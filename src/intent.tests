@@ -2,7 +2,8 @@ fn version(text: Str) -> Fingerprint? { fingerprint(File { bytes: text.bytes }) 
 
 test "a replacement is done once its staged file has gone" {
   step = Step { path: "x", before: version("old"), after: version("new") }
-  expect step.progress(each(version("old"), version("new"), none), is_staged: true) == :to_do
+  expect step.progress(each(version("old"), none), is_staged: true) == :to_do
+  expect step.progress(version("new"), is_staged: true) == :done
   expect step.progress(version("mine"), is_staged: true) == :edited
   expect step.progress(each(version("new"), version("mine"), none), is_staged: false) == :done
   expect step.progress(version("old"), is_staged: false) == :reverted

@@ -18,7 +18,9 @@ import ./tree_path { TreePath, staging_folder }
 const draft_path = "{staging_folder}/draft"
 const intent_path = "{staging_folder}/intent"
 
-fn staged_path(index: Int) -> Text { "{staging_folder}/{index}" }
+// A file is staged under its own path, so that the disk refuses a name that it can't hold, or two
+// that clash, before the intent is recorded.
+fn staged_path(path: Str) -> Text { "{staging_folder}/files/{path}" }
 
 // The tree may be part old and part new. Any other failure leaves it as it was.
 pub type Unfinished = disk(io.Error) | edited(TreePath) | reverted(TreePath) | damaged
@@ -63,9 +65,10 @@ fn resume(root: io.Folder) {
   Intent { steps } = bytes.try_decode<Intent>(root.read(intent_path)) else fail Unfinished.damaged
 
   // Anything may have happened since, so look at every step before going on with any.
-  for index, step in steps {
-    if is_to_do(root, index, step) and step.after is some(wanted) {
-      if sha256.sha256(root.read(staged_path(index))) != wanted.digest { fail Unfinished.damaged }
+  for step in steps {
+    if is_to_do(root, step) and step.after is some(wanted) {
+      digest = sha256.sha256(root.read(staged_path(step.path)))
+      if digest != wanted.digest { fail Unfinished.damaged }
     }
   }
 
@@ -75,21 +78,18 @@ fn resume(root: io.Folder) {
 }
 
 fn stage(root: io.Folder, changes: [Change]) -> List<Step> {
-  root.make_folders(staging_folder, mode: 0o700)
-  var steps = List<Step>(), written: List<Text> = [draft_path, staging_folder]
-  for index, change in changes {
-    if change.after is some(file) {
-      stage_file(root, file, staged_path(index))
-      written.push(staged_path(index))
-    }
+  steps = changes.map(change => intent.step_for(change))
+  files = steps.filter(step => step.after is not none).map(step => staged_path(step.path))
+  folders = folders_above(files).keys()
 
-    before = change.before.map(file => intent.fingerprint(file))
-    after = change.after.map(file => intent.fingerprint(file))
-    steps.push(Step { path: change.path, before, after })
+  root.make_folders(staging_folder, mode: 0o700)
+  for folder in folders { root.make_folders(folder, durable: false) }
+  for change in changes {
+    if change.after is some(file) { stage_file(root, file, staged_path(change.path)) }
   }
 
   root.stage(draft_path, bytes.encode(Intent { steps }), at: draft_path, durable: false)
-  root.sync_all(written)
+  root.sync_all(files + folders + [Text(draft_path)])
 
   // An editor doesn't take our lock, and this is the last moment to back out.
   for step in steps {
@@ -118,24 +118,25 @@ fn stage_file(root: io.Folder, file: File, at: Str) {
 
 // Removals come first, since a folder may take a file's name or a file a folder's.
 fn install(root: io.Folder, steps: [Step]) {
-  for index, step in steps {
-    if step.after is none and is_to_do(root, index, step) { root.remove(step.path, durable: false) }
+  removals = steps.filter(step => step.after is none)
+  writes = steps.filter(step => step.after is not none)
+  needed = folders_above(writes.map(step => Text(step.path)))
+  touched = folders_above(steps.map(step => Text(step.path))).keys().sorted()
+
+  for step in removals {
+    if is_to_do(root, step) { root.remove(step.path, durable: false) }
   }
 
-  needed = folders_of(steps.filter(step => step.after is not none))
-  touched = folders_of(steps).keys().sorted()
   for folder in reverse touched {
-    if not needed.has(folder) { _ = root.remove_folder_if_empty(folder, durable: false) }
+    if not needed.has(folder) { prune(root, folder) }
   }
 
   // A file that's moved into a folder would be lost with it, so new folders are synced first.
   for folder in needed { root.make_folders(folder, durable: false) }
   sync_folders(root, touched)
 
-  for index, step in steps {
-    if step.after is not none and is_to_do(root, index, step) {
-      root.rename(staged_path(index), step.path, durable: false)
-    }
+  for step in writes {
+    if is_to_do(root, step) { move_into_place(root, step) }
   }
 
   sync_folders(root, touched)
@@ -143,8 +144,23 @@ fn install(root: io.Folder, steps: [Step]) {
   discard_staging(root)
 }
 
-fn folders_of(steps: [Step]) -> Set<Text> {
-  Set.of(steps.flat_map(step => tree_path.folders_above(step.path)))
+fn move_into_place(root: io.Folder, step: Step) {
+  if step.before is none {
+    root.rename_new(staged_path(step.path), step.path, durable: false)
+  } else {
+    root.rename(staged_path(step.path), step.path, durable: false)
+  }
+}
+
+// A patch has no words for folders, so one that it empties goes if it may.
+fn prune(root: io.Folder, folder: Str) {
+  _ = root.remove_folder_if_empty(folder, durable: false) catch e {
+    if e.reason is not (:denied | :busy | :not_folder) { fail e }
+  }
+}
+
+fn folders_above(paths: [Text]) -> Set<Text> {
+  Set.of(paths.flat_map(path => tree_path.folders_above(path)))
 }
 
 fn sync_folders(root: io.Folder, folders: [Text]) {
@@ -152,8 +168,8 @@ fn sync_folders(root: io.Folder, folders: [Text]) {
   root.sync()
 }
 
-fn is_to_do(root: io.Folder, index: Int, step: Step) -> Bool {
-  match step.progress(current(root, step.path), root.exists(staged_path(index))) {
+fn is_to_do(root: io.Folder, step: Step) -> Bool {
+  match step.progress(current(root, step.path), root.exists(staged_path(step.path))) {
     :to_do => true
     :done => false
     :edited => fail Unfinished.edited(step.path)

@@ -28,6 +28,18 @@ const sample = """
 // It fits both before and after the sample.
 const other = "--- a/src/x\n+++ b/src/x\n@@ -1,2 +1,2 @@\n-top\n+TOP\n a\n"
 
+// The file src/x becomes a folder, and the folder old becomes a file.
+const trade = """
+  diff --git a/src/x b/src/x/x
+  rename from src/x
+  rename to src/x/x
+  diff --git a/old/z b/old
+  rename from old/z
+  rename to old
+
+  """
+
+const traded_tree: List<Text> = ["old=old|", "src/x/x=top|a|b|c|"]
 const old_tree: List<Text> = ["old/z=old|", "src/x=top|a|b|c|"]
 const new_tree: List<Text> = ["new/y=new|", "src/x=top|a|B|c|"]
 
@@ -38,6 +50,7 @@ fn with_tree(scene: fn()) {
     files: [
       ("sample.patch", sample),
       ("other.patch", other),
+      ("trade.patch", trade),
       ("src/x", "top\na\nb\nc\n"),
       ("old/z", "old\n"),
     ],
@@ -119,15 +132,16 @@ test "two runs at once act as if one ran after the other" with scenarios {
 }
 
 test "whatever fails, the next run leaves the old tree or the new one" with scenarios {
+  (name, patched) = each(("sample", new_tree), ("trade", traded_tree))
   with_tree(() => {
-    result = simulate(() => run_command("apply sample.patch"))
+    result = simulate(() => run_command("apply {name}.patch"))
     expect run_command("recover").exit_code == 0
     main_host().power_loss()
-    expect snapshot() == new_tree or (snapshot() == old_tree and result.exit_code != 0)
+    expect snapshot() == patched or (snapshot() == old_tree and result.exit_code != 0)
     if result.exit_code == 2 { expect snapshot() == old_tree }
 
-    expect run_command("apply sample.patch").exit_code == 0
-    expect snapshot() == new_tree
+    expect run_command("apply {name}.patch").exit_code == 0
+    expect snapshot() == patched
   })
 }
 
@@ -178,7 +192,7 @@ test "a restart stops, and touches nothing, rather than overwrite or install the
     ("new/y", "mine\n", "new/y has been edited"),
     ("old/z", "mine\n", "old/z has been edited"),
     ("src/x", "top\na\nb\nc\n", "src/x has been put back"),
-    (".whole-staging/2", "junk", "what was staged is damaged"),
+    (".whole-staging/files/new/y", "junk", "what was staged is damaged"),
     (".whole-staging/intent", "junk", "what was staged is damaged"),
   )
   with_tree(() => {
@@ -199,5 +213,28 @@ test "the installation goes on once an edited file is moved aside" with scenario
     _ = main_host().edit_disk(disk => disk.files.swap_remove("new/y"))
     expect run_command("recover").exit_code == 0
     expect snapshot() == new_tree
+  })
+}
+
+test "names that the disk can't hold are refused before anything changes" with scenarios {
+  name = each("new/y/z", "fresh/{"n".repeat(300)}")
+  with_tree(() => {
+    result = run_command("apply", input: "{sample}--- /dev/null\n+++ b/{name}\n@@ -0,0 +1 @@\n+a\n")
+    expect result.exit_code == 2 and snapshot() == old_tree and not has_folder("new")
+  })
+}
+
+test "a file that someone creates during a run is never overwritten" with scenarios {
+  operation = each(1..=250)
+  with_tree(() => {
+    (_, written) = sim.pause_at_file_operation(
+      operation,
+      1m,
+      () => run_command("apply sample.patch"),
+      _ => write_file("new/y", "mine\n"),
+    )
+
+    if operation == 250 { expect written is none }  // So no operation was left out.
+    expect read_file("new/y") == if written is none { "new\n" } else { "mine\n" }
   })
 }
