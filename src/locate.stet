@@ -69,7 +69,13 @@ fn Search.state_at(self, at: Size) -> State? {
 }
 
 fn Search.state_of_longer(self, at: Size) -> State {
-  if @size_difference() == 0 and @fits(@shorter, at) { return @state_by_endings(at) }
+  if @fits(@shorter, at) {
+    if @size_difference() == 0 { return @state_by_endings(at) }
+
+    // The edit is at the top of a run, so both sides begin on one line however long the run is.
+    if not @hunk.is_at_end_of_file() and @repeats(@lines_of(@shorter).size) { return :unclear }
+  }
+
   if at != @expected and @is_repetition() { :unclear } else { @longer.state }
 }
 
@@ -85,12 +91,17 @@ fn Search.is_inside_longer(self, at: Size) -> Bool {
   any start in max(at - @size_difference(), 0)..at { @fits(@longer, start) }
 }
 
-// Whether the edit only changes the length of a run of repeated lines. Then the run may be longer
-// than the edit shows, and only its line number can tell one side from the other.
+// Whether the edit only changes the length of a run of repeated lines, at the run's end. The run
+// may be longer than the edit shows, so only the line number can tell one side from the other.
 fn Search.is_repetition(self) -> Bool {
-  (longer, shorter) = (@lines_of(@longer), @lines_of(@shorter))
   extra = @size_difference()
-  extra > 0 and lines.has_at(longer, extra, shorter) and lines.has_at(shorter, 0, longer[..extra])
+  extra > 0 and lines.has_at(@lines_of(@longer), extra, @lines_of(@shorter)) and @repeats(0)
+}
+
+// Whether the longer side's extra lines, which begin at `start`, are all in the shorter side too.
+fn Search.repeats(self, start: Size) -> Bool {
+  extra = @lines_of(@longer)[start..start + @size_difference()]
+  extra.all(line => @lines_of(@shorter).any(other => lines.is_alike(line, other)))
 }
 
 // A file's last lines are often just closing brackets, which also match nearer places.

@@ -1,3 +1,4 @@
+import diff
 import ./patch
 
 fn files_of(pairs: [(Str, Str)]) -> Files {
@@ -68,4 +69,80 @@ test "a change of mode is made once, and doesn't hold up the file's edits" {
   expect decide(sections, files).verdict == :apply(executable)
   expect decide(sections, executable).verdict == :already_applied
   expect decide(patch.parse("{make_executable}{change_x}", 0), executable).verdict is :apply(_)
+}
+
+// A file is a list of stretches. Every line is unique, so each edit has just one right place.
+type Few = Int where 0 <= it <= 3
+data Stretch { drift: Few, lost: Few, removed: Few, added: Few, is_dos: Bool, is_spoiled: Bool }
+
+fn numbered(name: Str, count: Int, ending: Str, mark: Str = "") -> Text {
+  List.filled_by(count, i => "{mark}{name}.{i}{ending}").join("")
+}
+
+test "a drifted file gets exactly its edits, or none" (stretches: List<Stretch>) {
+  var text = "--- x\n+++ x\n", before = "", after = "", old_line = 1, new_line = 1
+  var moves = List<Int>(), moved = 0
+  for n, stretch in stretches {
+    Stretch { drift, lost, removed, added, is_dos, is_spoiled } = stretch
+    if removed + added == 0 { continue }
+    (old_line, new_line, moved) = (old_line + lost, new_line + lost, moved + drift - lost)
+    text += "@@ -{old_line},{removed + 4} +{new_line},{added + 4} @@\n"
+    text += numbered("top{n}", 2, "\n", " ") + numbered("old{n}", removed, "\n", "-")
+    text += numbered("new{n}", added, "\n", "+") + numbered("end{n}", 2, "\n", " ")
+    (old_line, new_line) = (old_line + removed + 4, new_line + added + 4)
+    moves.push(moved)
+
+    ending = if is_dos { "\r\n" } else { "\n" }
+    top = numbered("drift{n}", drift, " \r\r\n") + numbered("top{n}", 2, ending)
+    end = numbered(if is_spoiled and n == 2 { "mine" } else { "end{n}" }, 2, ending)
+    before += top + numbered("old{n}", removed, ending) + end
+    after += top + numbered("new{n}", added, ending) + end
+  }
+
+  if moves.is_empty() { return }
+  plan = decide(patch.parse(text, 0), files_of([("x", before)]))
+  if before.contains("mine") {
+    expect plan.verdict == :no_fit
+  } else {
+    expect plan.verdict == :apply(files_of([("x", after)]))
+    expect plan.report.filter_map(entry => entry.finding.spot()?.moved) == moves
+    expect verdict(text, [("x", after)]) == :already_applied
+  }
+}
+
+// The bits of `number` below its highest, as lines.
+fn binary_file(number: Int) -> Text {
+  number.to_radix(2, 1)[1..].replace("0", "0\n").replace("1", "1\n")
+}
+
+// Whether the file has both sides of an edit on the very line that the patch gives. Its lines then
+// can't show whether the edit has been made.
+fn reads_both_ways(text: Str, file: Str, is_patched: Bool) -> Bool {
+  rows = file.bytes.split_inclusive('\n')
+  patch.parse(text, 0)[0].hunks.any(hunk => {
+    rest = rows[if is_patched { hunk.after_start } else { hunk.before_start }..]
+    rest.first_items(hunk.before.size) == hunk.before
+      and rest.first_items(hunk.after.size) == hunk.after
+  })
+}
+
+test "a diff between two small files applies and is then recognized, unless it reads both ways" {
+  for old_number in 1..128 {
+    for new_number in 1..128 {
+      if old_number == new_number { continue }
+      (before, after) = (binary_file(old_number), binary_file(new_number))
+      text = "--- x\n+++ x\n{diff.unified(before, after, 3).utf8_lossy()}"
+      expect match verdict(text, [("x", before)]) {
+        :apply(files) => files == files_of([("x", after)])
+        :no_fit => reads_both_ways(text, before, is_patched: false)
+        :would_repeat | :already_applied | :partly_applied => false
+      }
+
+      expect match verdict(text, [("x", after)]) {
+        :already_applied => true
+        :no_fit => reads_both_ways(text, after, is_patched: true)
+        :would_repeat | :apply(_) | :partly_applied => false
+      }
+    }
+  }
 }
