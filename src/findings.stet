@@ -59,5 +59,6 @@ pub fn Finding.describe(self) -> Text {
 fn Spot.describe(self) -> Text {
   if @moved == 0 { return "line {@at + 1}, not moved" }
   way = if @moved > 0 { "down" } else { "up" }
-  "line {@at + 1}, moved {way} {@moved.abs().with_noun("line", "lines")}"
+  unit = if @moved.abs() == 1 { "line" } else { "lines" }
+  "line {@at + 1}, moved {way} {@moved.abs()} {unit}"
 }

@@ -1,5 +1,5 @@
 #!/bin/sh
-# Applies a patch from diff with the built program, $PROGRAM, in an empty folder.
+# Tries the built program, $PROGRAM, on a real disk. It runs in an empty folder.
 set -eu
 
 mkdir a b
@@ -13,3 +13,18 @@ diff -ruN a b > change.patch || [ $? = 1 ]
 diff -r a b
 "$PROGRAM" -C a apply < change.patch | grep -q '^already applied'
 diff -r a b
+
+# A link can't lead a patch out of the tree, and a named pipe can't hang it.
+mkdir outside
+echo secret > outside/file
+ln -s ../outside a/folder_link
+ln -s ../outside/file a/file_link
+mkfifo a/pipe
+for name in folder_link/file folder_link/other file_link pipe ../outside/file; do
+  for edit in "--- a/$name\n+++ b/$name\n@@ -1 +1 @@\n-secret" "--- /dev/null\n+++ b/$name\n@@ -0,0 +1 @@"; do
+    code=0
+    printf '%b\n+planted\n' "$edit" | "$PROGRAM" -C a apply 2> /dev/null || code=$?
+    [ "$code" = 2 ]
+  done
+done
+[ "$(ls outside) $(cat outside/file)" = "file secret" ]

@@ -1,0 +1,37 @@
+#!/usr/bin/env python3
+"""Runs the built program on a very long file with many edits, and on a patch to many files."""
+import os
+import subprocess
+from pathlib import Path
+
+LINES, STRIDE, DRIFT, FILES = 1_000_000, 50, 5_000, 3_000
+
+
+def apply(patch, code=0):
+    run = subprocess.run([os.environ["PROGRAM"], "apply"], input=patch.encode(), capture_output=True, timeout=120)
+    assert run.returncode == code, run.stderr[-500:]
+    return run.stdout.decode().splitlines()
+
+
+def long_file(is_patched):
+    lines = (f"{'edited' if is_patched and n % STRIDE == 1 else 'line'} {n}\r\n" for n in range(LINES))
+    return ("drift\n" * DRIFT + "".join(lines)).encode()
+
+
+patch = "--- a/long\n+++ b/long\n" + "".join(
+    f"@@ -{n + 1},3 +{n + 1},3 @@\n line {n}\n-line {n + 1}\n+edited {n + 1}\n line {n + 2}\n"
+    for n in range(0, LINES, STRIDE))
+Path("long").write_bytes(long_file(False))
+report = apply(patch)
+assert len(report) == LINES // STRIDE + 1
+assert all(line.endswith(f"moved down {DRIFT} lines") for line in report[:-1])
+assert Path("long").read_bytes() == long_file(True)
+assert apply(patch)[-1].startswith("already applied")
+apply(patch.replace("line", "absent"), code=1)
+
+names = [f"d{n % 100}/f{n}" for n in range(FILES)]
+apply("".join(f"--- /dev/null\n+++ b/{name}\n@@ -0,0 +1 @@\n+a\n" for name in names))
+apply("".join(f"--- a/{name}\n+++ b/{name}\n@@ -1 +1 @@\n-a\n+b\n" for name in names))
+assert all(Path(name).read_text() == "b\n" for name in names)
+apply("".join(f"--- a/{name}\n+++ /dev/null\n@@ -1 +0,0 @@\n-b\n" for name in names))
+assert os.listdir(".") == ["long"]
