@@ -14,6 +14,7 @@ pub type Hunk {
   pub readonly before_start: Size,
   pub readonly after_start: Size,
 }
+  claim @before.size == @rows.count(row => row.role != :added)
 
 pub fn Hunk.new(take rows: List<Row>, before_start: Size, after_start: Size) -> Hunk {
   before = rows.filter(row => row.role != :added).map(row => row.line)

@@ -33,6 +33,14 @@ pub type Progress =
 // Installing moves the staged file away, so that shows whether it has happened even if someone has
 // edited the new version since.
 pub fn Step.progress(self, current: Fingerprint?, is_staged: Bool) -> Progress {
+  // A step destroys only the version that the patch was applied to.
+  claim if result == :to_do { current is none or current == @before }
+
+  // An installation that nobody has disturbed always goes on.
+  claim if current == @after or (current == @before and is_staged == (@after is not none)) {
+    result == if current == @after { :done } else { :to_do }
+  }
+
   if current == @after { return :done }
   if @after is not none and not is_staged {
     return if current == @before { :reverted } else { :done }

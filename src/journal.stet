@@ -26,6 +26,12 @@ fn staged_path(path: Str) -> Text { "{staging_folder}/files/{path}" }
 pub type Unfinished = disk(io.Error) | edited(TreePath) | reverted(TreePath) | damaged
 
 pub fn land(root: io.Folder, changes: [Change]) {
+  // The tree is only touched once everything is staged and the intent is on the disk.
+  claim before io.Folder.rename(_, from, _, _, _) { from != draft_path or stage returned _ }
+  claim before install(_, _) {
+    io.Folder.rename(from: draft_path, to: intent_path, durable: true) returned _
+  }
+
   steps = stage(root, changes) catch e {
     discard_staging(root) catch _ {}  // The next run tries again, and e says more.
     fail e
@@ -118,6 +124,15 @@ fn stage_file(root: io.Folder, file: File, at: Str) {
 
 // Removals come first, since a folder may take a file's name or a file a folder's.
 fn install(root: io.Folder, steps: [Step]) {
+  // A file is only removed or replaced just after it was found to hold nothing of the user's.
+  claim before io.Folder.remove(_, path, _) {
+    path == intent_path or (last is_to_do(_, step) returned true and step.path == path)
+  }
+
+  claim before move_into_place(_, step) {
+    last is_to_do(_, checked) returned true and checked == step
+  }
+
   removals = steps.filter(step => step.after is none)
   writes = steps.filter(step => step.after is not none)
   needed = folders_above(writes.map(step => Text(step.path)))

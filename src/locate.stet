@@ -10,6 +10,9 @@ pub type Match = found(at: Size, state: State) | tie(Size, Size) | nowhere
 
 // `expected` is the index of the line where the edit should begin if nothing else has moved.
 pub fn locate(file: [Line], hunk: Hunk, expected: Int) -> Match {
+  claim if result is :found(at, :pending) { lines.has_at(file, at, hunk.before) }
+  claim if result is :found(at, :made) { lines.has_at(file, at, hunk.after) }
+
   search = Search.new(file, hunk, expected)
   match nearest.find(expected, file.size, at => search.state_at(at) is not none) {
     :one(at) => {

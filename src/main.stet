@@ -66,6 +66,16 @@ fn run(options: Options) -> Exit {
 }
 
 fn apply_patch(root: io.Folder, top: Path, take bytes: List<u8>, strip: Size) -> Exit {
+  // No file changes unless the whole patch fits, and nothing stands in its way.
+  claim before journal.land(_, _) {
+    obstacles.check returned _
+      and last plan.decide returned decided
+      and decided.verdict is :apply(_)
+  }
+
+  claim never uses files except [files.read, journal.land]
+  claim if succeeds and result == :refused { journal.land never called }
+
   text = patch.restore_endings(bytes)
   sections = patch.parse(text, strip)
   files = tree.read_files(root, patch.paths(sections))

@@ -33,6 +33,14 @@ pub type Verdict =
 pub data Plan { verdict: Verdict, report: List<Entry> }
 
 pub fn decide(sections: [Section], files: Files) -> Plan {
+  claim if result.verdict is :apply(_) {
+    result.report.all(entry => entry.finding.state() == :pending)
+  }
+
+  claim if result.verdict is :already_applied {
+    result.report.all(entry => entry.finding.state() == :made)
+  }
+
   forward = run(sections, files, :forward)
   if forward.files is some(patched) {
     // Someone whose run was killed can't know how far it got, so a second run has to be harmless.
@@ -55,6 +63,10 @@ pub fn decide(sections: [Section], files: Files) -> Plan {
 data Run { files: Files?, report: List<Entry> }
 
 fn run(sections: [Section], take files: Files, direction: Direction) -> Run {
+  claim if result.files is not none {
+    result.report.all(entry => entry.finding.state() == direction.needs)
+  }
+
   var reports = List.filled(sections.size, List<Entry>())
   for step in 0..sections.size {
     index = if direction == :forward { step } else { sections.size - 1 - step }

@@ -9,8 +9,22 @@ pub fn Placed.end(self) -> Int { @at + @hunk.before.size }
 // What becomes of each line. Kept and dropped lines are the file's own, and never the patch's.
 type Piece = kept(Line) | dropped(Line) | added(text: [u8], ending: [u8])
 
+spec fn old_lines(pieces: [Piece]) -> [Line] {
+  pieces.filter_map(piece => if piece is :kept(line) | :dropped(line) { some(line) } else { none })
+}
+
+spec fn new_bytes(pieces: [Piece]) -> [u8] {
+  pieces.flat_map(piece => match piece {
+    :kept(line) => line
+    :dropped(_) => []
+    :added(text, ending) => text + ending
+  })
+}
+
 // The edits have to be in the file's order, and not overlap.
 pub fn apply(file: [Line], edits: [Placed]) -> List<u8> {
+  claim result == new_bytes(pieces_of(file, edits))
+
   var bytes = List<u8>()
   for piece in pieces_of(file, edits) {
     match piece {
@@ -27,8 +41,12 @@ pub fn apply(file: [Line], edits: [Placed]) -> List<u8> {
 }
 
 fn pieces_of(file: [Line], edits: [Placed]) -> List<Piece> {
+  claim old_lines(result) == file
+
   var pieces = List<Piece>(), done = 0
   for placed in edits {
+    invariant 0 <= done <= file.size and old_lines(pieces) == file[..done]
+
     for line in file[done..placed.at] { pieces.push(:kept(line)) }
     pieces.append(edited(file[placed.at..placed.end()], placed.hunk))
     done = placed.end()
@@ -40,9 +58,23 @@ fn pieces_of(file: [Line], edits: [Placed]) -> List<Piece> {
 
 // If the file's line endings aren't the patch's, an added line ends like the line above it.
 fn edited(found: [Line], hunk: Hunk) -> List<Piece> {
+  require found.size == hunk.before.size
+  claim old_lines(result) == found
+  claim result.size == hunk.rows.size
+  claim every i, row in hunk.rows {
+    match result[i] {
+      :kept(_) => row.role == :context
+      :dropped(_) => row.role == :removed
+      :added(text, _) => row.role == :added and text == lines.text_of(row.line)
+    }
+  }
+
   is_exact = found == hunk.before
   var pieces = List<Piece>(), used = 0
-  for row in hunk.rows {
+  for at, row in hunk.rows {
+    invariant used == hunk.rows[..at].count(each => each.role != :added)
+      and old_lines(pieces) == found[..used]
+
     if row.role == :added {
       model = if is_exact or not lines.has_ending(row.line) {
         row.line
