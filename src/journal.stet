@@ -184,6 +184,12 @@ fn sync_folders(root: io.Folder, folders: [Text]) {
 }
 
 fn is_to_do(root: io.Folder, step: Step) -> Bool {
+  claim if succeeds and result {
+    last current(_, path) returned found
+      and path == step.path
+      and (found is none or found == step.before)
+  }
+
   match step.progress(current(root, step.path), root.exists(staged_path(step.path))) {
     :to_do => true
     :done => false

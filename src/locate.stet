@@ -13,6 +13,11 @@ pub fn locate(file: [Line], hunk: Hunk, expected: Int) -> Match {
   claim if result is :found(at, :pending) { lines.has_at(file, at, hunk.before) }
   claim if result is :found(at, :made) { lines.has_at(file, at, hunk.after) }
 
+  // Lines that are still in the file are never missed, unless they have to be at its end.
+  claim if result == :nowhere and hunk.before.size > 0 and not hunk.lacks_final_newline() {
+    every at in 0..=file.size { not lines.has_at(file, at, hunk.before) }
+  }
+
   search = Search.new(file, hunk, expected)
   match nearest.find(expected, file.size, at => search.state_at(at) is not none) {
     :one(at) => {

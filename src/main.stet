@@ -36,6 +36,14 @@ table Exit   | code: u8 {
   unfinished | 3
 }
 
+claim never uses files except [
+  files.read,
+  io.Folder.open_to_edit,
+  io.Folder.lock,
+  journal.land,
+  journal.recover,
+]
+
 fn main() -> u8 {
   options = cli.read<Options>("whole") catch e { return cli.report(e) }
   exit = run(options) catch e {

@@ -42,6 +42,8 @@ pub fn apply(file: [Line], edits: [Placed]) -> List<u8> {
 
 fn pieces_of(file: [Line], edits: [Placed]) -> List<Piece> {
   claim old_lines(result) == file
+  claim result.count(piece => piece is :dropped(_))
+    == edits.sum(placed => placed.hunk.rows.count(row => row.role == :removed))
 
   var pieces = List<Piece>(), done = 0
   for placed in edits {
@@ -61,6 +63,7 @@ fn edited(found: [Line], hunk: Hunk) -> List<Piece> {
   require found.size == hunk.before.size
   claim old_lines(result) == found
   claim result.size == hunk.rows.size
+  claim result.count(piece => piece is :dropped(_)) == hunk.rows.count(row => row.role == :removed)
   claim every i, row in hunk.rows {
     match result[i] {
       :kept(_) => row.role == :context
