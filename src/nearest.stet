@@ -26,6 +26,7 @@ pub fn find(expected: Int, last: Size, fits: fn(Size) -> Bool) -> Nearest {
   // From outside the range, its nearer end gives the positions in the same order.
   origin = expected.clamp(0, last)
   for distance in 0..max(origin, last - origin) + 1 {
+    // Nothing nearer fits, so the first match is the best one.
     invariant every at in 0..=last {
       if gap(at, origin) < distance { not fits(at) }
     }

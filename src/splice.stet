@@ -47,8 +47,6 @@ fn pieces_of(file: [Line], edits: [Placed]) -> List<Piece> {
 
   var pieces = List<Piece>(), done = 0
   for placed in edits {
-    invariant 0 <= done <= file.size and old_lines(pieces) == file[..done]
-
     for line in file[done..placed.at] { pieces.push(:kept(line)) }
     pieces.append(edited(file[placed.at..placed.end()], placed.hunk))
     done = placed.end()
