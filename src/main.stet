@@ -122,7 +122,8 @@ fn line_for(entry: Entry) -> Text {
 }
 
 fn advice(cause: Unfinished) -> Text {
-  give_up = "remove {tree_path.staging_folder} to give up and keep the files as they are"
+  // The staged version of a renamed file may be the only one, so don't tell anyone to remove it.
+  give_up = "to give up, rename {tree_path.staging_folder}, which has the files not yet installed"
   match cause {
     :disk(error) => "{error.unquoted()}; mend that, and run the command again"
     :edited(path) => "{path} has been edited; move it aside and run the command again, or {give_up}"

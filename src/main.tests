@@ -238,3 +238,12 @@ test "a file that someone creates during a run is never overwritten" with scenar
     expect read_file("new/y") == if written is none { "new\n" } else { "mine\n" }
   })
 }
+
+test "whoever gives up on an installation is told where the staged files are" with scenarios {
+  with_tree(() => {
+    interrupt_apply()
+    write_file("new/y", "mine\n")
+    expect run_command("recover").stderr.contains("rename .whole-staging, which has the files")
+    expect read_file(".whole-staging/files/new/y") == "new\n"
+  })
+}
