@@ -1,7 +1,7 @@
 # Notes
 
 ## Open questions about the spec
-- **What makes two matches "equally good"?** Here the nearer match is the better one, so only two at the same distance are refused. Refusing every edit that matches twice would refuse a fresh patch to any file with repeated lines.
+- **What makes two matches "equally good"?** Here the nearer match is the better one, so only two at the same distance are refused. As with `patch`, a file that has drifted by over half the distance between two identical blocks then gets the edit in the wrong one. Refusing every edit that matches twice would prevent that, and refuse many good patches to files with repeated lines.
 - **What about a patch that is partly applied?** It's refused, since the edits that are already there have no match. Applying just the rest would be the other choice.
 
 ## Rules that must always hold
@@ -11,3 +11,36 @@
 4. Lines that the patch doesn't touch keep their exact bytes, line endings included.
 5. What I write to a file myself, even between a crash and the restart, isn't overwritten.
 6. A patch can't reach outside the folder that I apply it to.
+
+## Other rules
+
+### Matching
+- Every context line and removed line has to match, in order. There's no fuzz, and only LF and CR LF count as the same.
+- An edit is expected at its line number, plus however far the edit before it moved. Edits may have moved past one another, but they can't overlap, even in their context.
+- An edit with less context below it than above was at the end of its file. If it has moved and matches at the end, it goes there rather than to a nearer match.
+- Lines that are added with no context at all, as by `diff -U0`, only match an empty file.
+- The report for a file stops at the first edit that can't be placed.
+
+### Recognizing an applied patch
+- An edit counts as made if its result is a nearer match than its old lines. Where one of the two is a part of the other, the longer counts, unless the shorter is on the expected line.
+- An edit is refused if the file can't show whether it has been made, as when it adds one more to a run of equal lines that has moved.
+- Lines that were removed at the start or end of a file count as gone only if their context is now at that edge. If not, a second run is refused and changes nothing.
+- A patch that would apply again to its own result is refused the first time.
+- Several sections for one file, as in a series of commits, are applied in order and recognized as a whole.
+
+### Line endings
+- Added lines are exactly the patch's if the edit's other lines have the file's endings. Otherwise each ends like the line above it.
+- A patch whose every line ends in CR LF, headers included, is read as if they ended in LF.
+
+### Files
+- Text between the files of a patch is skipped, including diff's "Only in" lines. A patch with binary changes, copies, symbolic links or submodules is refused.
+- A name with no folder in it is used as it is, whatever `--strip` says. If a plain diff has two names for a file, the new one is used, unless it's the old one with a suffix.
+- Absolute names, `..`, `.git` and `.whole-staging` are refused, and so is a path through a symbolic link.
+- A file is created only if its name is free, and deleted only if it has just the patch's lines. Folders are made as needed, and removed when a patch empties them.
+- A changed or renamed file keeps its permissions, and of git's modes only the executable bit is used. Its other hard links keep the old contents. A new file gets the default group and ACL of the top of the tree.
+- A read-only file or folder, or one on another mount than the top of the tree, refuses the whole patch.
+
+### Restarting
+- Runs on the same top folder take turns.
+- After a crash, a file that was installed and then edited keeps the edit. If one that wasn't yet installed has been edited, or an installed one put back, every run stops with code 3 until that's settled as its message says.
+- Other programs don't take the lock, so a write in the instant between a file's last check and its replacement or removal is lost.
