@@ -21,8 +21,9 @@ spec fn new_bytes(pieces: [Piece]) -> [u8] {
   })
 }
 
-// The edits have to be in the file's order, and not overlap.
 pub fn apply(file: [Line], edits: [Placed]) -> List<u8> {
+  require edits.all(placed => placed.end() <= file.size)
+  require every i in 1..edits.size { edits[i - 1].end() <= edits[i].at }
   claim result == new_bytes(pieces_of(file, edits))
 
   var bytes = List<u8>()
