@@ -23,7 +23,7 @@
 
 ### Recognizing an applied patch
 - An edit counts as made if its result is a nearer match than its old lines. Where one of the two is a part of the other, the longer counts, unless the shorter is on the expected line.
-- An edit is refused if the file can't show whether it has been made, as when it adds one more to a run of equal lines that has moved.
+- An edit is refused if the file can't show whether it has been made, as when it adds one more to a run of equal lines that has moved, or adds a copy of the lines below it where the file already has two. A second run of such a patch is refused too, and changes nothing.
 - Lines that were removed at the start or end of a file count as gone only if their context is now at that edge. If not, a second run is refused and changes nothing.
 - A patch that would apply again to its own result is refused the first time.
 - Several sections for one file, as in a series of commits, are applied in order and recognized as a whole.

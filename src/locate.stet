@@ -80,8 +80,10 @@ fn Search.state_of_longer(self, at: Size) -> State {
   if @fits(@shorter, at) {
     if @size_difference() == 0 { return @state_by_endings(at) }
 
-    // The edit is at the top of a run, so both sides begin on one line however long the run is.
-    if not @hunk.is_at_end_of_file() and @repeats(@lines_of(@shorter).size) { return :unclear }
+    // At the top of a run, both sides begin on one line however long the run is. So a long run
+    // doesn't show that lines were added, though it does have lines to remove.
+    is_top_of_run = not @hunk.is_at_end_of_file() and @repeats(@lines_of(@shorter).size)
+    if is_top_of_run and @longer == :after { return :unclear }
   }
 
   if at != @expected and @is_repetition() { :unclear } else { @longer.state }

@@ -54,9 +54,14 @@ test "in a run of equal lines, only the line number shows whether one was added"
   expect find("xxxab", "_x _x -x _a _b", 1) == :found(1, :made)
 }
 
-test "nothing shows whether a line was added or removed at the top of a long run" {
+test "nothing shows whether a line was added at the top of a long run" {
   expect find("xxab", "+x _x _x", 0) == :found(0, :pending)
-  expect find("xxxab", each("+x _x _x", "-x _x _x"), 0) == :found(0, :unclear)
+  expect find("xxxab", "+x _x _x", 0) == :found(0, :unclear)
+}
+
+test "lines can be removed from the top of a run, as git sometimes writes it" {
+  expect find("abcxxxxxxd", "_a _b _c -x -x -x _x _x _x", 0) == :found(0, :pending)
+  expect find("abcxxxd", "_a _b _c -x -x -x _x _x _x", 0) == :found(0, :made)
 }
 
 test "lines that were added at an edge are seen, though the context still matches" {

@@ -132,16 +132,21 @@ test "a diff between two small files applies and is then recognized, unless it r
       if old_number == new_number { continue }
       (before, after) = (binary_file(old_number), binary_file(new_number))
       text = "--- x\n+++ x\n{diff.unified(before, after, 3).utf8_lossy()}"
-      expect match verdict(text, [("x", before)]) {
+      is_unclear_after = reads_both_ways(text, after, is_patched: true)
+      first = verdict(text, [("x", before)])
+      expect match first {
         :apply(files) => files == files_of([("x", after)])
         :no_fit => reads_both_ways(text, before, is_patched: false)
-        :would_repeat | :already_applied | :partly_applied => false
+        :would_repeat => is_unclear_after
+        :already_applied | :partly_applied => false
       }
 
+      // After a refusal for repeating, `after` is just another file that the patch fits.
       expect match verdict(text, [("x", after)]) {
         :already_applied => true
-        :no_fit => reads_both_ways(text, after, is_patched: true)
-        :would_repeat | :apply(_) | :partly_applied => false
+        :no_fit => is_unclear_after
+        :would_repeat | :apply(_) => first == :would_repeat
+        :partly_applied => false
       }
     }
   }
