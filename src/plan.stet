@@ -89,10 +89,11 @@ fn run_section(section: Section, edit files: Files, direction: Direction) -> Lis
   if from != to {
     finding = rename_finding(files.has(old_path), files.has(new_path))
     findings.push(:file(finding))
-    if finding.state != direction.needs { return findings }
+    if finding.state == :unclear { return findings }
   }
 
-  var file = files.swap_remove(from) else return [:file(:missing)]
+  // If it has its other name already, the run has failed, but its edits belong in the report.
+  var file = files.swap_remove(from) else files.swap_remove(to) else return [:file(:missing)]
   edits.Edited { findings: edit_findings, bytes } =
     edits.apply(file.bytes, section.hunks, direction)
   findings.append(edit_findings)

@@ -58,6 +58,7 @@ test "a renamed file keeps its drift, and replaces nothing" {
   expect verdict(text, [("w", "0\na\nB\n")]) == :already_applied
   expect verdict(text, [("w", "0\na\nb\n")]) == :partly_applied
   expect verdict(text, [("x", "a\nb\n"), ("w", "mine\n")]) == :no_fit
+  expect verdict(text, [("w", "0\na\nmine\n")]) == :no_fit
   expect verdict(text, []) == :no_fit
 }
 
