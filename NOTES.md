@@ -3,6 +3,7 @@
 ## Open questions about the spec
 - **What makes two matches "equally good"?** Here the nearer match is the better one, so only two at the same distance are refused. As with `patch`, a file that has drifted by over half the distance between two identical blocks then gets the edit in the wrong one. Refusing every edit that matches twice would prevent that, and refuse many good patches to files with repeated lines.
 - **What about a patch that is partly applied?** It's refused, since the edits that are already there have no match. Applying just the rest would be the other choice.
+- **Is a file that reads both ways already patched?** If an edit adds a copy of the block below it, and the file has two copies already, its old and new lines both match on one line. It's taken as made, with code 0, even if a third copy was meant. Refusing it would also refuse the second run of a patch that adds a function which begins like the next one.
 
 ## Rules that must always hold
 1. My files get every edit or none. If the run is killed or the power fails, the next run finishes it.
@@ -22,8 +23,9 @@
 - The report for a file stops at the first edit that can't be placed.
 
 ### Recognizing an applied patch
-- An edit counts as made if its result is a nearer match than its old lines. Where one of the two is a part of the other, the longer counts, unless the shorter is on the expected line.
-- An edit is refused if the file can't show whether it has been made, as when it adds one more to a run of equal lines that has moved, or adds a copy of the lines below it where the file already has two. A second run of such a patch is refused too, and changes nothing.
+- An edit counts as made if its result is a nearer match than its old lines. Where one of the two is a part of the other, the longer counts, unless only the shorter begins on the expected line.
+- An edit is refused if the file can't show whether it has been made, as when it adds one more to a run of equal lines that has moved, or to the top of a run that's already long enough to be its result.
+- So a second run can be refused, with no change, if an edit added to the top of a run, or if the lines that it removed still seem to be there. The message may then call the patch partly applied.
 - Lines that were removed at the start or end of a file count as gone only if their context is now at that edge. If not, a second run is refused and changes nothing.
 - A patch that would apply again to its own result is refused the first time.
 - Several sections for one file, as in a series of commits, are applied in order and recognized as a whole.
