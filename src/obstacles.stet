@@ -12,10 +12,9 @@ pub fn check(root: io.Folder, top: Path, changes: [Change]) {
   emptied = Set.of(removed.keys().flat_map(path => tree_path.folders_above(path)))
   survey = Survey { root, top, removed, emptied }
   for change in changes {
-    folder = survey.nearest_folder(change.path)
-    survey.check_folder(folder)
+    survey.check_folder(survey.nearest_folder(change.path))
     if change.before is not none {
-      survey.check_file(change.path, folder)
+      survey.check_file(change.path)
     } else if root.exists(change.path) {
       survey.check_emptied(change.path)
     }
@@ -46,12 +45,15 @@ fn Survey.check_folder(self, path: Str) {
   if folder.stat()?.device != @root.stat()?.device { fail @root.error(path, :cross_device) }
 }
 
-fn Survey.check_file(self, path: Str, folder: Str) {
+fn Survey.check_file(self, path: Str) {
   @check_writable(path)
   @check_mount(path, @root.open(path).handle)
+  @check_sticky(path)
+}
 
-  // In a sticky folder, only root and the two owners can replace a file.
-  holder = @metadata(folder)
+// In a sticky folder, only root and the two owners can replace or remove a file or a folder.
+fn Survey.check_sticky(self, path: Str) {
+  holder = @metadata(@nearest_folder(path))
   may_replace = [0, holder.user, @metadata(path).user].has(Process.user())
   if (holder.mode & 0o1000) != 0 and not may_replace { fail @root.error(path, :denied) }
 }
@@ -60,10 +62,12 @@ fn Survey.check_file(self, path: Str, folder: Str) {
 fn Survey.check_emptied(self, folder: Str) {
   if not @emptied.has(folder) { fail @root.error(folder, :is_folder) }
   @check_folder(folder)
+  @check_sticky(folder)
   for entry in @root.walk(folder, enter: _ => true) {
     path = "{folder}/{entry.name}"
     if @emptied.has(path) {
       @check_folder(path)
+      @check_sticky(path)
     } else if not @removed.has(path) {
       fail @root.error(folder, :not_empty)
     }
