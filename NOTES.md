@@ -18,7 +18,7 @@
 ### Matching
 - Every context line and removed line has to match, in order. There's no fuzz, and only LF and CR LF count as the same.
 - An edit is expected at its line number, plus however far the edit before it moved. Edits may have moved past one another, but they can't overlap, even in their context.
-- An edit with less context below it than above was at the end of its file. If it has moved and matches at the end, it goes there rather than to a nearer match.
+- An edit with less context below it than above was at the end of its file. If it has moved and matches at the end, it goes there rather than to a nearer match. A tie for the nearest is still refused.
 - Lines that are added with no context at all, as by `diff -U0`, only match an empty file.
 - The report for a file stops at the first edit that can't be placed.
 

@@ -42,3 +42,10 @@ pub fn has_at(file: [Line], at: Int, wanted: [Line]) -> Bool {
 
   true
 }
+
+// A file that has some lines has each part of them.
+pub proof fn has_part(file: [Line], at: Size, whole: [Line], offset: Size, part: [Line]) {
+  claim if has_at(file, at, whole) and has_at(whole, offset, part) {
+    has_at(file, at + offset, part)
+  }
+}

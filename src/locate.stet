@@ -2,7 +2,8 @@
 // from before the edit and the lines from after it compete for the nearest match.
 import ./hunk { Hunk }
 import ./lines { Line }
-import ./nearest
+import ./matching { has_new, has_old, is_match, is_nearest, is_nowhere, stays_at_end }
+import ./nearest { gap }
 
 // `unclear` is a place whose lines read as well before the edit as after it.
 pub type State = pending | made | unclear
@@ -16,6 +17,57 @@ pub fn locate(file: [Line], hunk: Hunk, expected: Int) -> Match {
   // Lines that are still in the file are never missed, unless they have to be at its end.
   claim if result == :nowhere and hunk.before.size > 0 and not hunk.lacks_final_newline() {
     every at in 0..=file.size { not lines.has_at(file, at, hunk.before) }
+  }
+
+  // One match is nearer than all the others. The edit goes there, or else to the end of the file.
+  claim if result is :found(at, _) {
+    is_match(file, hunk, expected, at) and any best in 0..=file.size {
+      is_nearest(file, hunk, expected, best)
+        and (at == best or (best != expected and stays_at_end(file, hunk, at)))
+    }
+  }
+
+  // Two matches are as near as any other.
+  claim if result is :tie(above, below) {
+    above < below
+      and gap(above, expected) == gap(below, expected)
+      and is_match(file, hunk, expected, above)
+      and is_match(file, hunk, expected, below)
+      and every at in 0..=file.size {
+        if is_match(file, hunk, expected, at) { gap(above, expected) <= gap(at, expected) }
+      }
+  }
+
+  claim (result == :nowhere) == every at in 0..=file.size { not is_match(file, hunk, expected, at) }
+
+  // An edit that has moved isn't made in mid-file if it belongs at the end, and matches there.
+  claim if result is :found(at, :pending) and at != expected and hunk.is_at_end_of_file() {
+    end = file.size - hunk.before.size
+    at == end or not (has_old(file, hunk, end) and is_match(file, hunk, expected, end))
+  }
+
+  // Where an edit's result is nowhere in the file, it isn't made in one copy of its old lines while
+  // another is as near, and it isn't refused if there's just one copy.
+  claim if is_nowhere(file, hunk.after) and result is :found(at, state) {
+    state == :pending
+      and (hunk.is_at_end_of_file() or every other in 0..=file.size {
+        if other != at and has_old(file, hunk, other) { gap(at, expected) < gap(other, expected) }
+      })
+  }
+
+  claim every at in 0..=file.size {
+    is_only_copy = every other in 0..=file.size { has_old(file, hunk, other) == (other == at) }
+    if is_only_copy and is_nowhere(file, hunk.after) {
+      result is :found(place, :pending) and place == at
+    }
+  }
+
+  // Likewise, an edit is recognized if its result is there once, and its old lines are gone.
+  claim every at in 0..=file.size {
+    is_only_copy = every other in 0..=file.size { has_new(file, hunk, other) == (other == at) }
+    if is_only_copy and is_nowhere(file, hunk.before) {
+      result is :found(place, :made) and place == at
+    }
   }
 
   search = Search.new(file, hunk, expected)
@@ -39,6 +91,7 @@ table Side | state: State {
 }
 
 type Search { file: [Line], hunk: read Hunk, expected: Int, longer: Side, shorter: Side }
+  claim @longer != @shorter and (@longer == :after) == (@hunk.after.size > @hunk.before.size)
 
 fn Search.new(file: [Line], hunk: Hunk, expected: Int) -> Search {
   if hunk.after.size > hunk.before.size {
@@ -53,6 +106,10 @@ fn Search.lines_of(self, side: Side) -> [Line] {
 }
 
 fn Search.fits(self, side: Side, at: Int) -> Bool {
+  claim result
+    == (0 <= at <= @file.size
+      and if side == :before { has_old(@file, @hunk, at) } else { has_new(@file, @hunk, at) })
+
   wanted = @lines_of(side)
   if wanted.is_empty() { return @file.is_empty() and at == 0 }
   if not lines.has_at(@file, at, wanted) { return false }
@@ -66,6 +123,13 @@ fn Search.fits(self, side: Side, at: Int) -> Bool {
 // The shorter side can be a part of the longer one, as when an added function ends like the one
 // above it. Both then match, and the longer match is the one that counts.
 fn Search.state_at(self, at: Size) -> State? {
+  claim (result is not none) == is_match(@file, @hunk, @expected, at)
+  claim if result == :pending { has_old(@file, @hunk, at) }
+  claim if result == :made { has_new(@file, @hunk, at) }
+  claim if result == :unclear {
+    not is_nowhere(@file, @hunk.before) and not is_nowhere(@file, @hunk.after)
+  }
+
   if @fits(@longer, at) { return @state_of_longer(at) }
   if not @fits(@shorter, at) { return none }
   if not @is_inside_longer(at) { return @shorter.state }
@@ -77,6 +141,9 @@ fn Search.state_at(self, at: Size) -> State? {
 }
 
 fn Search.state_of_longer(self, at: Size) -> State {
+  // In a repetition, the shorter side is a part of the longer, so the file has both.
+  proof lines.has_part(@file, at, @lines_of(@longer), @size_difference(), @lines_of(@shorter))
+
   if @fits(@shorter, at) {
     if @size_difference() == 0 { return @state_by_endings(at) }
 
@@ -116,6 +183,17 @@ fn Search.repeats(self, start: Size) -> Bool {
 
 // A file's last lines are often just closing brackets, which also match nearer places.
 fn Search.match_at_end(self) -> Match? {
+  claim if result is some(found) {
+    found is :found(at, state) and @state_at(at) == state and stays_at_end(@file, @hunk, at)
+  }
+
+  claim if @hunk.is_at_end_of_file() and @hunk.before.size <= @file.size {
+    end = @file.size - @hunk.before.size
+    if has_old(@file, @hunk, end) and is_match(@file, @hunk, @expected, end) {
+      result is some(:found(at, state)) and (at == end or state != :pending)
+    }
+  }
+
   if not @hunk.is_at_end_of_file() { return none }
   for side in [@longer, @shorter] {
     at = @file.size - @lines_of(side).size

@@ -81,6 +81,19 @@ test "an edit that was at the end of its file stays there" {
   expect find(".xyN..xy", "_x _y +N", 0) == :found(1, :made)
 }
 
+test "a tie is refused, even for an edit that also matches at the end of the file" {
+  expect find("xy..xy..xy", "_x _y +N", 2) == :tie(0, 4)
+}
+
+test "an edit that was at the end of its file goes to the nearest match if lines now follow it" {
+  expect find(".xy...xy.", "_x _y +N", 0) == :found(1, :pending)
+}
+
+test "where both sides begin on one line, the longer counts" {
+  expect find("abxyFxy.", "_a _b +x +y +F _x _y", 0) == :found(0, :made)
+  expect find("abxyFxy.", "_a _b -x -y -F _x _y", 0) == :found(0, :pending)
+}
+
 test "lines with no context can only be added to an empty file" {
   expect find("", "+N", 0) == :found(0, :pending)
   expect find("ab", "+N", 1) == :nowhere

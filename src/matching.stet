@@ -1,0 +1,48 @@
+// What counts as a match, as NOTES.md gives it. Only claims use this, so that they don't share the
+// search's mistakes.
+import ./hunk { Hunk }
+import ./lines { Line }
+import ./nearest { gap }
+
+// No lines at all only match an empty file, and a missing newline only the end of a file.
+spec fn has_side(file: [Line], hunk: Hunk, side: [Line], at: Size) -> Bool {
+  lines.has_at(file, at, side)
+    and (side.size > 0 or file.size == 0)
+    and (at + side.size == file.size or not hunk.lacks_final_newline())
+}
+
+pub spec fn has_old(file: [Line], hunk: Hunk, at: Size) -> Bool {
+  has_side(file, hunk, hunk.before, at)
+}
+
+// Lines that were removed at a file's edge are only gone if their context is now at that edge.
+pub spec fn has_new(file: [Line], hunk: Hunk, at: Size) -> Bool {
+  has_side(file, hunk, hunk.after, at)
+    and (at == 0 or not hunk.removes_first_lines())
+    and (at + hunk.after.size == file.size or not hunk.removes_last_lines())
+}
+
+// Off the expected line, one side doesn't count where it's only a part of the other.
+pub spec fn is_match(file: [Line], hunk: Hunk, expected: Int, at: Size) -> Bool {
+  growth = hunk.after.size - hunk.before.size
+  is_inside_new = any start in max(at - growth, 0)..at { has_new(file, hunk, start) }
+  is_inside_old = any start in max(at + growth, 0)..at { has_old(file, hunk, start) }
+  (has_old(file, hunk, at) and (at == expected or not is_inside_new))
+    or (has_new(file, hunk, at) and (at == expected or not is_inside_old))
+}
+
+pub spec fn is_nearest(file: [Line], hunk: Hunk, expected: Int, best: Size) -> Bool {
+  is_match(file, hunk, expected, best) and every at in 0..=file.size {
+    if at != best and is_match(file, hunk, expected, at) { gap(best, expected) < gap(at, expected) }
+  }
+}
+
+pub spec fn stays_at_end(file: [Line], hunk: Hunk, at: Size) -> Bool {
+  hunk.is_at_end_of_file()
+    and ((has_old(file, hunk, at) and at + hunk.before.size == file.size)
+      or (has_new(file, hunk, at) and at + hunk.after.size == file.size))
+}
+
+pub spec fn is_nowhere(file: [Line], wanted: [Line]) -> Bool {
+  every at in 0..=file.size { not lines.has_at(file, at, wanted) }
+}
