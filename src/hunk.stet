@@ -15,6 +15,8 @@ pub type Hunk {
   pub readonly after_start: Size,
 }
   claim @before.size == @rows.count(row => row.role != :added)
+  claim @before == @rows.filter(row => row.role != :added).map(row => row.line)
+  claim @after == @rows.filter(row => row.role != :removed).map(row => row.line)
 
 pub fn Hunk.new(take rows: List<Row>, before_start: Size, after_start: Size) -> Hunk {
   before = rows.filter(row => row.role != :added).map(row => row.line)
@@ -24,6 +26,8 @@ pub fn Hunk.new(take rows: List<Row>, before_start: Size, after_start: Size) -> 
 
 // Returns the edit that undoes this one.
 pub fn Hunk.reversed(self) -> Hunk {
+  claim result.before.size == @after.size
+
   rows = @rows.map(row => Row { ..row, role: opposite(row.role) })
   Hunk.new(rows, @after_start, @before_start)
 }

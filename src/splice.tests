@@ -5,7 +5,7 @@ fn parse(text: Str) -> Hunk {
   hunk.read(edit patch)
 }
 
-fn spliced(file: Str, text: Str, at: Size) -> Text {
+fn apply_one(file: Str, text: Str, at: Size) -> Text {
   apply(lines.split(file), [Placed { hunk: parse(text), at }]).utf8_lossy()
 }
 
@@ -19,16 +19,16 @@ test "the lines around the edits are kept" {
 }
 
 test "context keeps the file's endings, and added lines follow the line above" {
-  expect spliced("a\r\nb\r\nc\r\n", replace_b, 0) == "a\r\nB\r\nB\r\nc\r\n"
-  expect spliced("a\r\nb\nc\r\n", replace_b, 0) == "a\r\nB\nB\nc\r\n"
-  expect spliced("a\n", "@@ -1 +1,2 @@\n+N\r\n a\r\n", 0) == "N\na\n"
+  expect apply_one("a\r\nb\r\nc\r\n", replace_b, 0) == "a\r\nB\r\nB\r\nc\r\n"
+  expect apply_one("a\r\nb\nc\r\n", replace_b, 0) == "a\r\nB\nB\nc\r\n"
+  expect apply_one("a\n", "@@ -1 +1,2 @@\n+N\r\n a\r\n", 0) == "N\na\n"
 }
 
 test "where the patch has the file's endings, added lines are exactly the patch's" {
-  expect spliced("a\r\n", "@@ -1 +1,3 @@\n a\r\n+b\n+c\r\n", 0) == "a\r\nb\nc\r\n"
+  expect apply_one("a\r\n", "@@ -1 +1,3 @@\n a\r\n+b\n+c\r\n", 0) == "a\r\nb\nc\r\n"
 }
 
 test "the final newline can be added or removed" {
-  expect spliced("a\r\nb", "@@ -1,2 +1,2 @@\n a\n-b\n\\\n+b\n", 0) == "a\r\nb\r\n"
-  expect spliced("a\r\nb\r\n", "@@ -1,2 +1,2 @@\n a\n-b\n+b\n\\\n", 0) == "a\r\nb"
+  expect apply_one("a\r\nb", "@@ -1,2 +1,2 @@\n a\n-b\n\\\n+b\n", 0) == "a\r\nb\r\n"
+  expect apply_one("a\r\nb\r\n", "@@ -1,2 +1,2 @@\n a\n-b\n+b\n\\\n", 0) == "a\r\nb"
 }
