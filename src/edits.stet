@@ -2,7 +2,7 @@
 import ./findings { Finding, Spot }
 import ./hunk { Hunk }
 import ./lines { Line }
-import ./locate { State }
+import ./locate { Match, State }
 import ./splice { Placed }
 
 // Going backward undoes edits in memory, to show that a patch has been applied.
@@ -15,6 +15,30 @@ pub table Direction | needs: State {
 pub data Edited { findings: List<Finding>, bytes: List<u8>? }
 
 pub fn apply(bytes: [u8], hunks: [Hunk], direction: Direction) -> Edited {
+  // There's a result only if every edit has been placed, and is in the report.
+  claim if result.bytes is not none {
+    result.findings.size == hunks.size and every i, finding in result.findings {
+      finding.state() == direction.needs and finding.spot()?.number == i + 1
+    }
+  }
+
+  // The report is what the search found, unless two of those places really overlap.
+  claim if result.findings is [:overlap(lower, upper)] {
+    result.bytes is none
+      and overlap(find_all(lines.split(bytes), hunks), hunks, direction, lower, upper)
+  } else {
+    result.findings == find_all(lines.split(bytes), hunks)
+      and (result.bytes is not none) == result.findings.all(each => each.state() == direction.needs)
+  }
+
+  // Each edit is made once, at the place that's reported, and the rest of the file is as it was.
+  claim if direction == :forward and result.bytes is some(edited) {
+    placed = from_the_top(result.findings)
+      .map(spot => Placed { hunk: hunks[spot.number - 1], at: spot.at })
+    splice.are_in_order(lines.split(bytes), placed)
+      and edited == splice.spliced(lines.split(bytes), placed)
+  }
+
   file = lines.split(bytes)
   findings = find_all(file, hunks)
   if findings.any(finding => finding.state() != direction.needs) {
@@ -22,22 +46,88 @@ pub fn apply(bytes: [u8], hunks: [Hunk], direction: Direction) -> Edited {
   }
 
   directed = hunks.map(hunk => if direction == :forward { hunk } else { hunk.reversed() })
-  spots = findings.filter_map(finding => finding.spot()).sorted_by(spot => spot.at)
+  spots = from_the_top(findings)
   edits = spots.map(spot => Placed { hunk: directed[spot.number - 1], at: spot.at })
+  prove every i, spot in spots {
+    is_placed(findings[spot.number - 1], spot.number, hunks[spot.number - 1], file)
+      and findings[spot.number - 1].state() == direction.needs
+      and edits[i].at == spot.at
+      and edits[i].hunk.before.size
+        == (if direction == :forward {
+          hunks[spot.number - 1].before.size
+        } else {
+          hunks[spot.number - 1].after.size
+        })
+      and edits[i].end() <= file.size
+  }
+
   for i in 1..edits.size {
+    invariant every k in 1..i { edits[k - 1].end() <= edits[k].at }
+
     if edits[i].at < edits[i - 1].end() {
       return Edited { findings: [:overlap(spots[i].number, spots[i - 1].number)], bytes: none }
     }
   }
 
+  prove if direction == :forward {
+    identical(edits, spots.map(spot => Placed { hunk: hunks[spot.number - 1], at: spot.at }))
+  }
+
   Edited { findings, bytes: splice.apply(file, edits) }
+}
+
+// Edits may have moved past one another.
+fn from_the_top(findings: [Finding]) -> List<Spot> {
+  proved require every i, finding in findings { finding.spot()?.number == i + 1 }
+
+  // Each spot is there once.
+  claim result.size == findings.size
+  claim every spot in result {
+    1 <= spot.number <= findings.size and findings[spot.number - 1].spot() == spot
+  }
+
+  claim every j in 0..result.size {
+    every i in 0..j {
+      result[i].number != result[j].number and result[i].at <= result[j].at
+    }
+  }
+
+  spots = findings.filter_map(finding => finding.spot())
+  prove spots.size == findings.size and every i, spot in spots { findings[i].spot() == spot }
+  spots.sorted_by(spot => spot.at)
+}
+
+// Whether the edit numbered `lower` begins inside the lines of the one numbered `upper`.
+spec fn overlap(
+  findings: [Finding],
+  hunks: [Hunk],
+  direction: Direction,
+  lower: Int,
+  upper: Int,
+) -> Bool {
+  hunk = hunks.get(upper - 1) else return false
+  inner = findings.get(lower - 1)?.spot() else return false
+  outer = findings.get(upper - 1)?.spot() else return false
+  size = if direction == :forward { hunk.before.size } else { hunk.after.size }
+  lower != upper and outer.at <= inner.at < outer.at + size
 }
 
 // Each edit is expected to have moved as far as the one before it. This stops at the first that
 // can't be placed, since those after it would be expected in the wrong places.
 fn find_all(file: [Line], hunks: [Hunk]) -> List<Finding> {
+  claim result.size == hunks.size
+    or (result.size < hunks.size and result.last()?.state() == :unclear)
+  claim every i, finding in result {
+    expected = hunks[i].before_start + drift(hunks[..i], result[..i])
+    reports(finding, i + 1, hunks[i], locate.locate(file, hunks[i], expected))
+  }
+
+  claim every i, finding in result { is_placed(finding, i + 1, hunks[i], file) }
+
   var findings = List<Finding>(), shift = 0
   for index, hunk in hunks {
+    invariant findings.size == index and shift == drift(hunks[..index], findings)
+
     number = index + 1
     match locate.locate(file, hunk, hunk.before_start + shift) {
       :found(at, :made) => {
@@ -55,4 +145,39 @@ fn find_all(file: [Line], hunks: [Hunk]) -> List<Finding> {
   }
 
   findings
+}
+
+// How far the line below the last of these edits is from where the patch had it.
+spec fn drift(hunks: [Hunk], findings: [Finding]) -> Int {
+  hunk = hunks.last() else return 0
+  match findings.last() {
+    some(:pending(spot)) => spot.at - hunk.before_start
+    some(:made(spot)) => spot.at + hunk.after.size - (hunk.before_start + hunk.before.size)
+    else => 0
+  }
+}
+
+// Whether a finding says just what the search found, and how far that is from the patch's line.
+spec fn reports(finding: Finding, number: Int, hunk: Hunk, found: Match) -> Bool {
+  match finding {
+    :pending(spot) => spot.number == number
+      and found == :found(spot.at, :pending)
+      and spot.moved == spot.at - hunk.before_start
+    :made(spot) => spot.number == number
+      and found == :found(spot.at, :made)
+      and spot.moved == spot.at - hunk.after_start
+    :unclear(its_number, at) => its_number == number and found == :found(at, :unclear)
+    :tie(its_number, above, below) => its_number == number and found == :tie(above, below)
+    :no_match(its_number) => its_number == number and found == :nowhere
+    :overlap(_, _) | :file(_) => false
+  }
+}
+
+spec fn is_placed(finding: Finding, number: Int, hunk: Hunk, file: [Line]) -> Bool {
+  match finding {
+    :pending(spot) => spot.number == number and lines.has_at(file, spot.at, hunk.before)
+    :made(spot) => spot.number == number and lines.has_at(file, spot.at, hunk.after)
+    :unclear(_, _) | :tie(_, _, _) | :no_match(_) => true
+    :overlap(_, _) | :file(_) => false
+  }
 }

@@ -96,8 +96,9 @@ spec fn new_bytes(pieces: [Piece]) -> [u8] {
 pub fn apply(file: [Line], edits: [Placed]) -> List<u8> {
   require edits.all(placed => placed.end() <= file.size)
   require every i in 1..edits.size { edits[i - 1].end() <= edits[i].at }
+  proved require are_in_order(file, edits)
   claim result == new_bytes(pieces_of(file, edits))
-  claim are_in_order(file, edits) and result == spliced(file, edits)
+  claim result == spliced(file, edits)
 
   var bytes = List<u8>()
   for piece in pieces_of(file, edits) {
