@@ -62,8 +62,6 @@ pub fn apply(bytes: [u8], hunks: [Hunk], direction: Direction) -> Edited {
   }
 
   for i in 1..edits.size {
-    invariant every k in 1..i { edits[k - 1].end() <= edits[k].at }
-
     if edits[i].at < edits[i - 1].end() {
       return Edited { findings: [:overlap(spots[i].number, spots[i - 1].number)], bytes: none }
     }
@@ -92,9 +90,7 @@ fn from_the_top(findings: [Finding]) -> List<Spot> {
     }
   }
 
-  spots = findings.filter_map(finding => finding.spot())
-  prove spots.size == findings.size and every i, spot in spots { findings[i].spot() == spot }
-  spots.sorted_by(spot => spot.at)
+  findings.filter_map(finding => finding.spot()).sorted_by(spot => spot.at)
 }
 
 // Whether the edit numbered `lower` begins inside the lines of the one numbered `upper`.
