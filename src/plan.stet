@@ -2,6 +2,7 @@
 import ./edits { Direction }
 import ./findings { FileFinding, Finding }
 import ./lines { Line }
+import ./outcome { Trace }
 import ./patch { Section }
 import ./tree_path { TreePath }
 
@@ -41,6 +42,31 @@ pub fn decide(sections: [Section], files: Files) -> Plan {
     result.report.all(entry => entry.finding.state() == :made)
   }
 
+  // The new files are what every section makes of the old ones, and the report has each edit.
+  claim if result.verdict is :apply(patched) {
+    any trace: Trace {
+      outcome.is_whole_run(trace, sections, :forward, files, patched, result.report)
+    }
+  }
+
+  // A patch only counts as applied if all of it can be undone, from its last section to its first.
+  claim if result.verdict is :already_applied {
+    any original: Files {
+      any trace: Trace {
+        outcome.is_whole_run(trace, sections, :backward, files, original, result.report)
+      }
+    }
+  }
+
+  // A refusal names a change that isn't pending.
+  claim if result.verdict is :no_fit {
+    result.report.any(entry => entry.finding.state() == :unclear)
+  }
+
+  claim if result.verdict is :partly_applied {
+    result.report.any(entry => entry.finding.state() == :made)
+  }
+
   forward = run(sections, files, :forward)
   if forward.files is some(patched) {
     // Someone whose run was killed can't know how far it got, so a second run has to be harmless.
@@ -63,24 +89,64 @@ pub fn decide(sections: [Section], files: Files) -> Plan {
 data Run { files: Files?, report: List<Entry> }
 
 fn run(sections: [Section], take files: Files, direction: Direction) -> Run {
-  claim if result.files is not none {
-    result.report.all(entry => entry.finding.state() == direction.needs)
+  claim (result.files is not none)
+    == result.report.all(entry => entry.finding.state() == direction.needs)
+  claim if result.files is some(end) {
+    any trace: Trace {
+      outcome.is_whole_run(trace, sections, direction, old files, end, result.report)
+    }
   }
 
+  spec var stages: List<Files> = [files]
   var reports = List.filled(sections.size, List<Entry>())
   for step in 0..sections.size {
+    invariant stages.size == step + 1 and reports.size == sections.size
+    invariant identical(stages[0], old files) and identical(stages[step], files)
+    invariant every done in 0..step {
+      at = if direction == :forward { done } else { sections.size - 1 - done }
+      if reports[at].all(entry => entry.finding.state() == direction.needs) {
+        outcome.is_reported_step(
+          sections[at],
+          direction,
+          stages[done],
+          stages[done + 1],
+          reports[at],
+        )
+      }
+    }
+
     index = if direction == :forward { step } else { sections.size - 1 - step }
     section = sections[index]
     findings = run_section(section, edit files, direction)
     reports[index] = findings.map(finding => Entry { path: section.path(), finding })
+    prove reports[index].map(entry => entry.finding) == findings
+    prove if reports[index].all(entry => entry.finding.state() == direction.needs) {
+      outcome.is_reported_step(section, direction, stages[step], files, reports[index])
+    }
+
+    spec stages += [files]
   }
 
   report = reports.flat_map(entries => entries)
   is_complete = report.all(entry => entry.finding.state() == direction.needs)
+  prove if is_complete {
+    every entries in reports {
+      entries.all(entry => entry.finding.state() == direction.needs)
+    }
+  }
+
+  prove if is_complete {
+    outcome.is_whole_run(Trace { stages, reports }, sections, direction, old files, files, report)
+  }
+
   Run { files: if is_complete { files } else { none }, report }
 }
 
 fn run_section(section: Section, edit files: Files, direction: Direction) -> List<Finding> {
+  claim if result.all(finding => finding.state() == direction.needs) {
+    outcome.is_step(section, direction, old files, files, result)
+  }
+
   (some(old_path), some(new_path)) = (section.old_path, section.new_path)
     else return [:file(create_or_delete(section, edit files, direction))]
 
@@ -122,6 +188,11 @@ table rename_finding(has_old: Bool, has_new: Bool) -> FileFinding {
 }
 
 fn create_or_delete(section: Section, edit files: Files, direction: Direction) -> FileFinding {
+  require section.old_path is none or section.new_path is none
+  claim if result.state == direction.needs {
+    outcome.is_step(section, direction, old files, files, [:file(result)])
+  }
+
   (path, is_creation) = (section.path(), section.old_path is none)
   contents = section.hunks.flat_map(hunk => if is_creation { hunk.after } else { hunk.before })
   finding = whole_file_finding(is_creation, presence(files.get(path), contents))
