@@ -59,6 +59,10 @@ fn main() -> u8 {
 }
 
 fn run(options: Options) -> Exit {
+  // Runs take turns, and each finishes the last one's work before it reads a file to patch.
+  claim before journal.recover(_) { io.Folder.lock(shared: false) returned _ }
+  claim before apply_patch(_, _, _, _) { journal.recover returned _ }
+
   top: Path = options.folder?.path() else "."
   root = io.Folder.open_to_edit(top)
   _lock = root.lock()
@@ -79,6 +83,28 @@ fn apply_patch(root: io.Folder, top: Path, take bytes: List<u8>, strip: Size) ->
     obstacles.check returned _
       and last plan.decide returned decided
       and decided.verdict is :apply(_)
+  }
+
+  // What's checked and installed is just what this patch makes of the files that were read.
+  claim before plan.decide(sections, files) {
+    last patch.parse returned parsed
+      and identical(parsed, sections)
+      and last tree.read_files(_, paths) returned found
+      and identical(paths, patch.paths(sections))
+      and identical(found, files)
+  }
+
+  claim before journal.land(_, changes) {
+    last plan.decide(_, files) returned decided
+      and decided.verdict is :apply(patched)
+      and changes == plan.changes(files, patched)
+      and obstacles.check(changes: changes) returned _
+  }
+
+  // Success means that the changes have landed, or that they were there already.
+  claim if succeeds and result != :refused {
+    journal.land returned _
+      or (last plan.decide returned decided and decided.verdict == :already_applied)
   }
 
   claim never uses files except [files.read, journal.land]

@@ -16,10 +16,30 @@ pub type Files = Map<TreePath, File>
 pub data Change { path: TreePath, before: File?, after: File? }
 
 pub fn changes(before: Files, after: Files) -> List<Change> {
+  // There's one change for each file that differs, and no other.
+  claim every path: TreePath {
+    result.any(change => change.path == path) == (before.get(path) != after.get(path))
+  }
+
+  claim every change in result {
+    change.before == before.get(change.path) and change.after == after.get(change.path)
+  }
+
+  claim every j in 0..result.size {
+    every i in 0..j { result[i].path != result[j].path }
+  }
+
   paths = Set.of(before.keys() + after.keys()).keys()
-  paths
-    .filter(path => before.get(path) != after.get(path))
-    .map(path => Change { path, before: before.get(path), after: after.get(path) })
+  differing = paths.filter(path => before.get(path) != after.get(path))
+  prove every j in 0..paths.size {
+    every i in 0..j { paths[i] != paths[j] }
+  }
+
+  prove every j in 0..differing.size {
+    every i in 0..j { differing[i] != differing[j] }
+  }
+
+  differing.map(path => Change { path, before: before.get(path), after: after.get(path) })
 }
 
 pub data Entry { path: TreePath, finding: Finding }
@@ -47,6 +67,11 @@ pub fn decide(sections: [Section], files: Files) -> Plan {
     any trace: Trace {
       outcome.is_whole_run(trace, sections, :forward, files, patched, result.report)
     }
+  }
+
+  // Run on its own result, the patch wouldn't change it.
+  claim if result.verdict is :apply(patched) {
+    if run(sections, patched, :forward).files is some(again) { again == patched }
   }
 
   // A patch only counts as applied if all of it can be undone, from its last section to its first.
