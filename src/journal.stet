@@ -13,7 +13,7 @@ import sha256
 import ./intent { Fingerprint, Intent, Step }
 import ./plan { Change, File }
 import ./tree
-import ./tree_path { TreePath, staging_folder }
+import ./tree_path { TreePath, is_above, is_in_staging, staging_folder }
 
 const draft_path = "{staging_folder}/draft"
 const intent_path = "{staging_folder}/intent"
@@ -31,6 +31,17 @@ pub fn land(root: io.Folder, changes: [Change]) {
   claim before install(_, _) {
     io.Folder.rename(from: draft_path, to: intent_path, durable: true) returned _
   }
+
+  claim never uses files except [stage, io.Folder.rename, install, discard_staging]
+  claim before io.Folder.rename(_, from, to, _, _) {
+    (from == draft_path and to == intent_path)
+      or io.Folder.rename(from: draft_path, to: intent_path, durable: true) returned _
+  }
+
+  // The steps that are installed are those that were staged, and only `Unfinished` can stop them.
+  claim before install(_, steps) { stage(changes: changes) returned steps }
+  claim if succeeds { install returned _ }
+  claim if fails io.Error(_) { io.Folder.rename never called }
 
   steps = stage(root, changes) catch e {
     discard_staging(root) catch _ {}  // The next run tries again, and e says more.
@@ -84,13 +95,77 @@ fn resume(root: io.Folder) {
 }
 
 fn stage(root: io.Folder, changes: [Change]) -> List<Step> {
+  // Nothing is written outside the staging folder.
+  claim never uses files except [
+    files.read,
+    io.Folder.make_folders,
+    io.Folder.stage,
+    file_details.set_metadata,
+    io.Folder.sync_all,
+  ]
+  claim before io.Folder.make_folders(path: path) {
+    is_in_staging(path) and io.Folder.sync_all never called
+  }
+
+  claim before io.Folder.stage(at: at) { is_in_staging(at) and io.Folder.sync_all never called }
+  claim before file_details.set_metadata(path: path) {
+    is_in_staging(path) and io.Folder.sync_all never called
+  }
+
+  // The draft has a step for each change. It and every new version are written, and then synced
+  // along with the folders that hold them.
+  claim if succeeds {
+    result == changes.map(change => intent.step_for(change))
+      and io.Folder.make_folders(path: staging_folder, durable: true) returned _
+      and is_written(draft_path, bytes.encode(Intent { steps: result }))
+      and is_synced(draft_path)
+  }
+
+  claim if succeeds {
+    every change in changes {
+      if change.after is some(file) {
+        is_written(staged_path(change.path), file.bytes)
+          and is_synced(staged_path(change.path))
+          and every folder: Text {
+            if is_above(folder, staged_path(change.path)) { is_synced(folder) }
+          }
+      }
+    }
+  }
+
   steps = changes.map(change => intent.step_for(change))
   files = steps.filter(step => step.after is not none).map(step => staged_path(step.path))
   folders = folders_above(files).keys()
 
+  prove every file in files { is_above(staging_folder, file) }
+  prove every folder in folders { files.any(file => is_above(folder, file)) }
+  prove every folder in folders { is_in_staging(folder) } by {
+    if files.first_where(file => is_above(folder, file)) is some(file) {
+      tree_path.stays_in_staging(folder, file)
+    }
+  }
+
+  prove every i, change in changes {
+    if change.after is not none {
+      steps[i].after is not none and files.has(staged_path(change.path))
+    }
+  }
+
+  prove every change in changes {
+    every folder: Text {
+      if change.after is not none and is_above(folder, staged_path(change.path)) {
+        folders.has(folder)
+      }
+    }
+  }
+
   root.make_folders(staging_folder, mode: 0o700)
   for folder in folders { root.make_folders(folder, durable: false) }
-  for change in changes {
+  for i, change in changes {
+    invariant every done in changes[..i] {
+      if done.after is some(file) { is_written(staged_path(done.path), file.bytes) }
+    }
+
     if change.after is some(file) { stage_file(root, file, staged_path(change.path)) }
   }
 
@@ -103,6 +178,14 @@ fn stage(root: io.Folder, changes: [Change]) -> List<Step> {
   }
 
   steps
+}
+
+spec fn is_written(path: [u8], contents: [u8]) -> Bool {
+  any io.Folder.stage(data: written, at: at) returned _ { at == path and written == contents }
+}
+
+spec fn is_synced(path: [u8]) -> Bool {
+  any io.Folder.sync_all(_, paths) returned _ { paths.any(each => each == path) }
 }
 
 fn stage_file(root: io.Folder, file: File, at: Str) {
@@ -175,6 +258,10 @@ fn prune(root: io.Folder, folder: Str) {
 }
 
 fn folders_above(paths: [Text]) -> Set<Text> {
+  claim every folder: Text {
+    result.has(folder) == paths.any(path => is_above(folder, path))
+  }
+
   Set.of(paths.flat_map(path => tree_path.folders_above(path)))
 }
 

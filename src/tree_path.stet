@@ -17,13 +17,33 @@ fn is_safe_name(name: Str) -> Bool {
     and not name.equals_no_case_ascii(staging_folder)
 }
 
+pub spec fn is_above(folder: [u8], path: [u8]) -> Bool {
+  folder.size < path.size and folder == path[..folder.size] and path[folder.size] == '/'
+}
+
+pub spec fn is_in_staging(path: [u8]) -> Bool {
+  path == staging_folder.bytes or is_above(staging_folder, path)
+}
+
 // Returns the folders that hold `path`, from the nearest outward, without the top of the tree.
 pub fn folders_above(path: Str) -> List<Text> {
+  claim every folder: Text { result.has(folder) == is_above(folder, path) }
+
   var folders = List<Text>(), rest = path
   while rest.cut_last('/') is (folder, some(_)) {
+    invariant rest.size <= path.size and rest == path.bytes[..rest.size]
+    invariant every found: Text {
+      folders.has(found) == (is_above(found, path) and found.size >= rest.size)
+    }
+
     folders.push(folder)
     rest = folder
   }
 
   folders
+}
+
+pub proof fn stays_in_staging(folder: [u8], path: [u8]) {
+  require is_above(staging_folder, path), is_above(folder, path)
+  claim is_in_staging(folder)
 }
