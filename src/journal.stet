@@ -59,6 +59,27 @@ pub fn land(root: io.Folder, changes: [Change]) {
 // Finishes an installation that was cut short, and returns whether there was one. What a run staged
 // without recording its intent is thrown away.
 pub fn recover(root: io.Folder) -> Bool {
+  // What was staged is only thrown away if there's no intent, or once it has all been installed.
+  claim never uses files except [files.read, io.Folder.sync, install, discard_staging]
+  claim before discard_staging(_) {
+    io.Folder.exists(path: intent_path) returned false
+      or io.Folder.remove(path: intent_path, durable: true) returned _
+  }
+
+  // It never returns with an intent unfinished, and installs just the steps that were recorded.
+  claim if succeeds {
+    install returned _
+      or io.Folder.exists(path: staging_folder) returned false
+      or io.Folder.exists(path: intent_path) returned false
+  }
+
+  claim before install(_, steps) {
+    io.Folder.sync(path: staging_folder) returned _
+      and any io.Folder.read(_, path, _) returned record {
+        path == intent_path and bytes.try_decode<Intent>(record)?.steps == steps
+      }
+  }
+
   if not root.exists(staging_folder) {
     root.sync()  // The last run may have died between removing the folder and syncing that.
     return false
@@ -216,12 +237,64 @@ fn install(root: io.Folder, steps: [Step]) {
     last is_to_do(_, checked) returned true and checked == step
   }
 
+  // Apart from making folders and removing empty ones, it only carries out the steps.
+  claim never uses files except [
+    files.read,
+    io.Folder.remove,
+    move_into_place,
+    io.Folder.make_folders,
+    io.Folder.remove_folder_if_empty,
+    sync_folders,
+    discard_staging,
+  ]
+  claim before move_into_place(_, step) { steps.has(step) and step.after is not none }
+  claim before io.Folder.remove(_, path, _) {
+    path == intent_path or steps.any(step => step.path == path and step.after is none)
+  }
+
+  // The intent goes only when every step is done, and the folders have been synced since.
+  claim before io.Folder.remove(_, path, _) {
+    if path == intent_path {
+      (every step in steps { is_done(step) })
+        and (after is_to_do(_, _) returned _ { has_synced_folders() })
+        and (after io.Folder.remove(_, _, _) returned _ { has_synced_folders() })
+        and (after move_into_place(_, _) returned _ { has_synced_folders() })
+    }
+  }
+
+  // A file is only moved into a new folder once that's synced.
+  claim before move_into_place(_, _) {
+    after io.Folder.make_folders(_, _, _, _) returned _ { has_synced_folders() }
+  }
+
+  claim before file_changes.sync_reachable(_, folders) {
+    every step in steps {
+      every folder: Text {
+        if is_above(folder, step.path) { folders.has(folder) }
+      }
+    }
+  }
+
+  claim before discard_staging(_) {
+    io.Folder.remove(path: intent_path, durable: true) returned _
+  }
+
+  claim if succeeds {
+    io.Folder.remove(path: intent_path, durable: true) returned _
+  }
+
   removals = steps.filter(step => step.after is none)
   writes = steps.filter(step => step.after is not none)
   needed = folders_above(writes.map(step => Text(step.path)))
   touched = folders_above(steps.map(step => Text(step.path))).keys().sorted()
 
-  for step in removals {
+  prove every step in steps { step.path != intent_path } by {
+    tree_path.is_not_in_staging(step.path)
+  }
+
+  for i, step in removals {
+    invariant every earlier in removals[..i] { is_done(earlier) }
+
     if is_to_do(root, step) { root.remove(step.path, durable: false) }
   }
 
@@ -233,7 +306,10 @@ fn install(root: io.Folder, steps: [Step]) {
   for folder in needed { root.make_folders(folder, durable: false) }
   sync_folders(root, touched)
 
-  for step in writes {
+  for i, step in writes {
+    invariant every earlier in removals { is_done(earlier) }
+    invariant every earlier in writes[..i] { is_done(earlier) }
+
     if is_to_do(root, step) { move_into_place(root, step) }
   }
 
@@ -242,7 +318,34 @@ fn install(root: io.Folder, steps: [Step]) {
   discard_staging(root)
 }
 
+spec fn is_done(step: Step) -> Bool {
+  is_to_do(step: step) returned false
+    or if step.after is none {
+      io.Folder.remove(path: step.path) returned _
+    } else {
+      move_into_place(step: step) returned _
+    }
+}
+
+spec fn has_synced_folders() -> Bool {
+  file_changes.sync_reachable returned _ and io.Folder.sync(path: "") returned _
+}
+
 fn move_into_place(root: io.Folder, step: Step) {
+  // The staged version takes the file's name. A file that's new never replaces one.
+  claim never uses files except [io.Folder.rename, io.Folder.rename_new]
+  claim before io.Folder.rename(_, from, to, _, _) {
+    from == staged_path(step.path) and to == step.path and step.before is not none
+  }
+
+  claim before io.Folder.rename_new(_, from, to, _, _) {
+    from == staged_path(step.path) and to == step.path
+  }
+
+  claim if succeeds {
+    io.Folder.rename returned _ or io.Folder.rename_new returned _
+  }
+
   if step.before is none {
     root.rename_new(staged_path(step.path), step.path, durable: false)
   } else {
@@ -277,6 +380,15 @@ fn is_to_do(root: io.Folder, step: Step) -> Bool {
       and (found is none or found == step.before)
   }
 
+  // A step is only skipped if its result is there, or its staged file has been moved away.
+  claim if succeeds and not result {
+    last current(_, path) returned found
+      and path == step.path
+      and (found == step.after
+        or (step.after is not none
+          and io.Folder.exists(path: staged_path(step.path)) returned false))
+  }
+
   match step.progress(current(root, step.path), root.exists(staged_path(step.path))) {
     :to_do => true
     :done => false
@@ -289,4 +401,9 @@ fn current(root: io.Folder, path: TreePath) -> Fingerprint? {
   tree.read_file(root, path).map(file => intent.fingerprint(file))
 }
 
-fn discard_staging(root: io.Folder) { root.remove_tree(staging_folder) }
+fn discard_staging(root: io.Folder) {
+  claim never uses files except [io.Folder.remove_tree]
+  claim before io.Folder.remove_tree(_, path, _) { path == staging_folder }
+
+  root.remove_tree(staging_folder)
+}

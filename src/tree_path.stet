@@ -47,3 +47,16 @@ pub proof fn stays_in_staging(folder: [u8], path: [u8]) {
   require is_above(staging_folder, path), is_above(folder, path)
   claim is_in_staging(folder)
 }
+
+// A patch can't name the intent, or a staged file.
+pub proof fn is_not_in_staging(path: TreePath) {
+  claim not is_in_staging(path)
+
+  if is_above(staging_folder, path) {
+    rest = path.bytes[staging_folder.size + 1..]
+    prove path.bytes == staging_folder.bytes + ['/'] + rest
+    parts_join(staging_folder.bytes, '/', rest)
+  } else {
+    parts_one(staging_folder.bytes, '/')
+  }
+}
