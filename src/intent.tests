@@ -25,3 +25,11 @@ test "a planted record can't name a path that a patch couldn't" {
   planted = Unchecked { steps: [UncheckedStep { path, before: none, after: version("new") }] }
   expect (bytes.try_decode<Intent>(bytes.encode(planted)) is not none) == (path == "fine")
 }
+
+test "a fingerprint tells any two versions apart, wherever they came from" (a: File, b: File) {
+  expect (fingerprint(a) == fingerprint(b))
+    == (a.bytes == b.bytes and a.is_executable == b.is_executable)
+  expect fingerprint(a) == fingerprint(File { ..a, origin: b.origin })
+  expect fingerprint(a) != fingerprint(File { ..a, is_executable: not a.is_executable })
+  expect fingerprint(a) != fingerprint(File { ..a, bytes: a.bytes + "\n".bytes })
+}

@@ -247,3 +247,74 @@ test "whoever gives up on an installation is told where the staged files are" wi
     expect read_file(".whole-staging/files/new/y") == "new\n"
   })
 }
+
+test "wherever a run is killed, what someone then writes survives the restart" with scenarios {
+  (operation, path) = (each(1..=250), each("src/x", "new/y", "old/z"))
+  with_tree(() => {
+    (_, killed) = sim.pause_at_file_operation(
+      operation,
+      1m,
+      () => run_command("apply sample.patch"),
+      caller => sim.kill(caller),
+    )
+
+    if operation == 250 { expect killed is none }  // So no operation was left out.
+    write_file(path, "mine\n")
+    before = snapshot()
+    result = run_command("recover")
+    expect read_file(path) == "mine\n"
+    if result.exit_code == 0 {
+      others = snapshot().filter(file => not file.starts_with(path))
+      expect [old_tree, new_tree].any(
+        tree => others == tree.filter(file => not file.starts_with(path))
+      )
+    } else {
+      expect result.exit_code == 3 and result.stderr.contains("{path} has been edited")
+      expect snapshot() == before
+    }
+  })
+}
+
+test "a restart that the disk stops says so, and the next one finishes" with scenarios {
+  with_tree(() => {
+    interrupt_apply()
+    main_host().edit_disk(disk => disk.denied = [".whole-staging/files/new/y"])
+    result = run_command(each("recover", "apply other.patch"))
+    expect result.exit_code == 3 and result.stderr.contains("denied; mend that")
+
+    main_host().edit_disk(disk => disk.denied = [])
+    expect run_command("recover").exit_code == 0 and snapshot() == new_tree
+  })
+}
+
+test "a patch that's partly applied, unclear or would repeat is refused with its reason"
+    with scenarios {
+  header = "--- a/src/x\n+++ b/src/x\n"
+  (contents, text, finding, reason) = each(
+    (
+      "a\nB\nc\n",
+      sample,
+      "src/x: edit 1 is already at line 1, not moved\n",
+      "only a part of the patch is already applied",
+    ),
+    (
+      "a\na\na\n",
+      "{header}@@ -1,2 +1,3 @@\n+a\n a\n a\n",
+      "src/x: edit 1 matches at line 1 both as made and as not yet made\n",
+      "the patch doesn't fit",
+    ),
+    (
+      "a\nb\na\n",
+      "{header}@@ -1 +0,0 @@\n-a\n",
+      "",
+      "the patch would match again after it was applied",
+    ),
+  )
+  with_tree(() => {
+    write_file("src/x", contents)
+    before = snapshot()
+    expect run_command("apply", input: text)
+      == CommandResult { exit_code: 1, stderr: "{finding}whole: {reason}; no file changed\n" }
+    expect snapshot() == before
+  })
+}

@@ -28,3 +28,16 @@ for name in folder_link/file folder_link/other file_link pipe ../outside/file; d
   done
 done
 [ "$(ls outside) $(cat outside/file)" = "file secret" ]
+
+# Nor can a link in place of the staging folder, or inside it, or a file's other hard link.
+printf -- '--- hard\n+++ hard\n@@ -1 +1 @@\n-secret\n+planted\n' > hard.patch
+ln outside/file a/hard
+ln -s ../outside a/.whole-staging
+code=0
+"$PROGRAM" -C a apply hard.patch 2> /dev/null || code=$?
+[ "$code $(cat a/hard)" = "3 secret" ]
+rm a/.whole-staging
+mkdir a/.whole-staging
+ln -s ../../outside a/.whole-staging/files
+"$PROGRAM" -C a apply hard.patch > /dev/null
+[ "$(cat a/hard) $(ls outside) $(cat outside/file)" = "planted file secret" ]
