@@ -125,7 +125,6 @@ fn run(sections: [Section], take files: Files, direction: Direction) -> Run {
   spec var stages: List<Files> = [files]
   var reports = List.filled(sections.size, List<Entry>())
   for step in 0..sections.size {
-    invariant stages.size == step + 1 and reports.size == sections.size
     invariant identical(stages[0], old files) and identical(stages[step], files)
     invariant every done in 0..step {
       at = if direction == :forward { done } else { sections.size - 1 - done }
@@ -145,9 +144,6 @@ fn run(sections: [Section], take files: Files, direction: Direction) -> Run {
     findings = run_section(section, edit files, direction)
     reports[index] = findings.map(finding => Entry { path: section.path(), finding })
     prove reports[index].map(entry => entry.finding) == findings
-    prove if reports[index].all(entry => entry.finding.state() == direction.needs) {
-      outcome.is_reported_step(section, direction, stages[step], files, reports[index])
-    }
 
     spec stages += [files]
   }

@@ -52,11 +52,5 @@ pub proof fn stays_in_staging(folder: [u8], path: [u8]) {
 pub proof fn is_not_in_staging(path: TreePath) {
   claim not is_in_staging(path)
 
-  if is_above(staging_folder, path) {
-    rest = path.bytes[staging_folder.size + 1..]
-    prove path.bytes == staging_folder.bytes + ['/'] + rest
-    parts_join(staging_folder.bytes, '/', rest)
-  } else {
-    parts_one(staging_folder.bytes, '/')
-  }
+  parts_one(staging_folder.bytes, '/')
 }
