@@ -20,7 +20,7 @@ fn prepare() -> (io.Folder, List<Change>) {
 
 fn listing(root: io.Folder) -> Text {
   entries = root.walk(enter: _ => true).filter(entry => entry.stat.kind == :file)
-  entries.map(entry => "{entry.name}={root.read_text(entry.name)}").join(" ")
+  entries.map(entry => "{entry.name}={root.read(entry.name).utf8_lossy()}").join(" ")
 }
 
 const old_tree = "old/deep/z=2 x=1"
@@ -43,9 +43,11 @@ test "a full disk changes nothing" {
 
 test "a file that has changed since it was read stops everything" {
   (root, changes) = prepare()
-  io.save("x", "mine")
+  (path, expected): (Path, Str) =
+    each(("x", "old/deep/z=2 x=mine"), ("old/deep/z", "old/deep/z=mine x=1"))
+  io.save(path, "mine")
   expect land(root, changes) fails io.Error { reason: :changed, .. }
-  expect listing(root) == "old/deep/z=2 x=mine"
+  expect listing(root) == expected
 }
 
 test "a file keeps its permissions, even when it's renamed or made executable" {
@@ -60,4 +62,39 @@ test "a file keeps its permissions, even when it's renamed or made executable" {
     Change { path: "y", before: none, after: renamed },
   ])
   expect file_details.metadata_in(root, "y")?.mode == after
+}
+
+test "a file that's read and patched keeps its permissions" {
+  io.save("x", "1")
+  mode = each(0o600, 0o654, 0o710)
+  file_details.chmod("x", mode)
+  root = io.Folder.open_to_edit(".")
+  before = tree.read_file(root, "x") else panic("it was just saved")
+  expect before.is_executable == (mode == 0o710)
+  land(root, [Change { path: "x", before, after: File { ..before, bytes: "2".bytes } }])
+  expect file_details.metadata_in(root, "x")?.mode == mode
+}
+
+// A file's own mode may be open to all, if its folder in the tree is what keeps it private.
+test "other users can't read what's staged" {
+  (root, changes) = prepare()
+  _ = stage(root, changes)
+  expect file_details.metadata_in(root, staging_folder)?.mode == 0o700
+}
+
+test "a restart installs nothing if any staged file is damaged" {
+  (root, changes) = prepare()
+  _ = stage(root, changes)
+  root.rename(draft_path, intent_path)
+  root.save(staged_path(each("x", "new/deep/y")), "junk")
+  before = listing(root)
+  expect recover(root) fails Unfinished.damaged
+  expect listing(root) == before
+}
+
+test "an emptied folder that can't be removed doesn't stop an installation" {
+  (root, changes) = prepare()
+  file_details.chmod("old", 0o555)
+  land(root, changes)
+  expect listing(root) == new_tree and root.exists("old/deep")
 }

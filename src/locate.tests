@@ -49,6 +49,7 @@ test "in a run of equal lines, only the line number shows whether one was added"
   expect find("xxxab", "_x _x +x _a _b", 1) == :found(1, :pending)
   expect find("xxxab", "_x _x +x _a _b", 0) == :found(0, :made)
   expect find("xxxab", "_x _x +x _a _b", 3) == :found(0, :unclear)
+  expect find("..xxxab", "_x _x +x _a _b", 0) == :found(2, :unclear)
   expect find("xxxxxab", "_x _x +x +x +x _a _b", 2) == :found(0, :unclear)
   expect find("xxxab", "_x _x -x _a _b", 0) == :found(0, :pending)
   expect find("xxxab", "_x _x -x _a _b", 1) == :found(1, :made)
@@ -73,6 +74,11 @@ test "lines that were to be removed at an edge aren't gone just because they wer
   expect find("ab", each("_a _b -r", "-r _a _b"), 0) == :found(0, :made)
   expect find("abR", "_a _b -r", 0) == :nowhere
   expect find("Rab", "-r _a _b", 0) == :nowhere
+}
+
+test "lines that were replaced at an edge are seen wherever they have moved" {
+  expect find("..Nab..", "-r +N _a _b", 0) == :found(2, :made)
+  expect find("..abN..", "_a _b +N -r", 0) == :found(2, :made)
 }
 
 test "an edit that was at the end of its file stays there" {
@@ -104,6 +110,11 @@ test "line endings only count in an edit that changes nothing else" {
   expect find_in("a\r\nb\r\n", "-a\r\n-b\r\n+a\n+b\n", 0) == :found(0, :pending)
   expect find_in("a\nb\n", "-a\r\n-b\r\n+a\n+b\n", 0) == :found(0, :made)
   expect find_in("a\nb\r\n", "-a\r\n-b\r\n+a\n+b\n", 0) == :found(0, :unclear)
+}
+
+test "a line only counts as having gained its newline at the end of the file" {
+  expect find_in("a\nb\n", " a\n-b\n\\\n+b\n", 0) == :found(0, :made)
+  expect find_in("a\nb\nc\n", " a\n-b\n\\\n+b\n", 0) == :nowhere
 }
 
 test "a line can lose its newline only at the end of the file" {

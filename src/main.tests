@@ -318,3 +318,11 @@ test "a patch that's partly applied, unclear or would repeat is refused with its
     expect snapshot() == before
   })
 }
+
+test "a file's name can't send control characters to the terminal" with scenarios {
+  with_tree(() => {
+    result = run_command("apply", input: "--- /dev/null\n+++ \"b/\\033c\"\n@@ -0,0 +1 @@\n+a\n")
+    expect result.exit_code == 0 and read_file("\u{1b}c") == "a\n"
+    expect result.stdout.contains("c: created") and not result.stdout.has(0x1b)
+  })
+}

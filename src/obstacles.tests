@@ -39,6 +39,14 @@ test "a file or a folder that can't be written is found" {
   expect obstacle([creating("d/new/g")]) == "d: denied"
 }
 
+test "a file can't take a folder's name if a read-only folder would be left inside it" {
+  io.make_folders("d/e/g")
+  io.save("d/e/g/f", "")
+  read_only: Path = each("d", "d/e")
+  file_details.chmod(read_only, 0o555)
+  expect obstacle([creating("d"), removing("d/e/g/f")]) == "{read_only.display()}: denied"
+}
+
 test "a folder on another disk is found" {
   prepare()
   Fs.mount("d/e")

@@ -49,6 +49,12 @@ test "a patch that would apply a second time isn't applied the first" {
   expect verdict(no_context, [("x", "a\nb\n")]) == :apply(files_of([("x", "b\n")]))
 }
 
+test "a series that undoes itself is applied, and changes nothing" {
+  files = [("x", "a\nb\n")]
+  expect verdict("{change_x}--- x\n+++ x\n@@ -1,2 +1,2 @@\n a\n-B\n+b\n", files)
+    == :apply(files_of(files))
+}
+
 const rename_x = "diff --git x w\nrename from x\nrename to w\n"
 const make_executable = "diff --git x x\nold mode 100644\nnew mode 100755\n"
 
