@@ -38,6 +38,11 @@ pub fn land(root: io.Folder, changes: [Change]) {
       or io.Folder.rename(from: draft_path, to: intent_path, durable: true) returned _
   }
 
+  // Once the intent may be on the disk, what was staged is kept until it has all been installed.
+  claim before discard_staging(_) {
+    io.Folder.rename never called or io.Folder.remove(path: intent_path, durable: true) returned _
+  }
+
   // The steps that are installed are those that were staged, and only `Unfinished` can stop them.
   claim before install(_, steps) { stage(changes: changes) returned steps }
   claim if succeeds { install returned _ }

@@ -60,6 +60,10 @@ test "nothing shows whether a line was added at the top of a long run" {
   expect find("xxxab", "+x _x _x", 0) == :found(0, :unclear)
 }
 
+test "a line that was added to a run at the end of the file is seen" {
+  expect find("axxx", "_x _x +x", 1) == :found(1, :made)
+}
+
 test "lines can be removed from the top of a run, as git sometimes writes it" {
   expect find("abcxxxxxxd", "_a _b _c -x -x -x _x _x _x", 0) == :found(0, :pending)
   expect find("abcxxxd", "_a _b _c -x -x -x _x _x _x", 0) == :found(0, :made)

@@ -44,6 +44,8 @@ claim never uses files except [
   journal.recover,
 ]
 
+claim never uses journal.land except [apply_patch]
+
 fn main() -> u8 {
   options = cli.read<Options>("whole") catch e { return cli.report(e) }
   exit = run(options) catch e {
@@ -99,6 +101,15 @@ fn apply_patch(root: io.Folder, top: Path, take bytes: List<u8>, strip: Size) ->
       and decided.verdict is :apply(patched)
       and changes == plan.changes(files, patched)
       and obstacles.check(changes: changes) returned _
+  }
+
+  // The report that's printed is the one for that decision, and a patch that fits isn't refused.
+  claim before succeed(report, _) {
+    last plan.decide returned decided and report == decided.report
+  }
+
+  claim if succeeds and result == :refused {
+    last plan.decide returned decided and decided.verdict is not (:apply(_) | :already_applied)
   }
 
   // Success means that the changes have landed, or that they were there already.
