@@ -29,18 +29,38 @@ Results are staged and synced in `.whole-staging`, then the intent is recorded t
 NOTES.md has the rules for matching, line endings and restarts.
 
 ## What's proved
-- An edit is placed only where the file has all of its old lines, apart from LF against CR LF, and counts as made only where it has all of its new ones. "No match" is never said of old lines that are there, except for an edit with no old lines or no final newline.
-- The search returns the one nearest match, and a tie if there are two. Which places count as matches when both the old and the new lines are found, where an edit is expected, and the preference for a file's end are only tested.
-- When edits are made in a file, each of its lines is either kept, byte for byte and in order, or dropped, and just as many are dropped as the edits remove. Passing the places that were found on to that step is only tested.
-- `apply` begins to install only if every change in its report is pending, staging has succeeded and the intent is recorded. That staging syncs its files and leaves the tree alone is only tested.
+The proofs start from the patch as it was parsed and the files as they were read, and end at the calls that write, sync, rename and remove. They say nothing of a run that panics, except that its calls were in the right order until then.
+
+### Finding an edit
+- An edit is placed only where the file has all of its old lines, apart from LF against CR LF, and counts as made only where it has all of its new ones.
+- It goes to the one match that's nearest to where it's expected, or to a match at the end of the file if it was at the end and has moved. Two equally near are refused, and "no match" is said only if there's none. src/matching.stet defines a match.
+- An edit is expected at its line number, plus however far the one before it moved, and the distance that's reported is measured from the patch's line number.
+- If its old lines match in one place and its new lines are nowhere, an edit is found there. If it's the other way round, it's recognized as made.
+- Where the file has both sides, the choice between "made", "not yet made" and "unclear" is only tested. So is telling from an edit's lines that it was at the start or the end of its file.
+
+### What the files become
+- Each edit is made once, at the place that's reported. The lines that it removes are the ones at that place, its added lines go between the right neighbors with the endings that NOTES.md gives, and every other line keeps its bytes and its order. That a line ends at each LF, and where its ending begins, are only tested.
+- A file's edits are refused only if one isn't pending, or two really overlap.
+- A patch is accepted only if every section fits, in order. The new files are then exactly what its edits, creations, deletions, renames and modes make of the old ones, and the report has each edit once. src/outcome.stet defines that.
+- A patch counts as already applied only if every section can be undone, from the last to the first.
+- That a whole patch which fits is accepted, or recognized the second time, is only tested. So is the wording of the report.
+
+### All or nothing
+- `apply` reads the files only after taking the lock and finishing any earlier installation. It installs just the files that the patch changes, and only after the check for obstacles has passed. It writes nothing for a patch that doesn't fit, and reports success only for one that has landed or was applied already.
+- Staging writes only inside `.whole-staging`. Every new version and the draft of the intent are written, and then synced with their folders, before the intent is recorded. The tree isn't touched until then.
+- The intent is removed only when every step is done and the tree's folders have been synced since, apart from those that can no longer be opened. A step counts as done if this run made it, its result is there, or its staged file has gone. Staged files are never thrown away while there's an intent.
+- A restart installs just the steps that were recorded, and doesn't go on until they're done.
 - An installation replaces or removes a file only just after finding it missing, or with the fingerprint of the version that was patched. Taking that fingerprint, a SHA-256, is only tested.
+- These are proofs of which calls are made, and in what order. That this order survives a kill or a power cut is only tested.
 
 ## What's checked on every run
 - The patch wouldn't change its own result if it were run again.
 - Each path, in the patch or in a recorded intent, stays inside the tree and out of `.git`. The runtime also refuses links, and writes outside the tree.
 
 ## What's only tested
-- **All or nothing:** a simulated kill, power cut or disk failure at each file operation, and a real SIGKILL at each system call that writes, syncs, renames or removes.
-- **Reading patches, recognizing applied ones, the endings of added lines, and the report:** examples, a model of drifted files, every diff between two small files, and random trees compared by git and GNU diff.
-- **Permissions, obstacles on the disk, and two runs at once:** on a simulated disk.
+- **Crashes:** a simulated kill, power cut or disk failure at each file operation, and a real SIGKILL at each system call that writes, syncs, renames or removes. After a simulated kill at each operation, each file is edited by hand, and has to survive the restart.
+- **Reading patches, and accepting or recognizing them whole:** examples, a model of drifted files, every diff between two small files, and random trees compared by git and GNU diff. The last two allow a refusal only where a file reads both as patched and as not, which is about one diff in 40 of files made of long runs of equal lines.
+- **Read-only and unreadable files and folders:** on a real disk. If the tests run as root, the program runs as root without its capabilities, and not as another user.
+- **Keeping permissions, sticky folders, other obstacles, and two runs at once:** on a simulated disk. Bind mounts are tested with scripted answers from the system, and never with a real mount.
+- **Links out of the tree:** on a real disk, including one that's planted before a restart.
 - **Size:** 20,000 edits to a file of a million lines take about 0.2 s and 115 MB. The patch and its files are held in memory.
