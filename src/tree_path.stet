@@ -49,8 +49,4 @@ pub proof fn stays_in_staging(folder: [u8], path: [u8]) {
 }
 
 // A patch can't name the intent, or a staged file.
-pub proof fn is_not_in_staging(path: TreePath) {
-  claim not is_in_staging(path)
-
-  parts_one(staging_folder.bytes, '/')
-}
+pub proof fn is_not_in_staging(path: TreePath) { claim not is_in_staging(path) }
