@@ -56,6 +56,24 @@ test "a change that can't be applied is never skipped" {
   expect outline("") == "line 1: no_sections"
 }
 
+test "a difference that's only mentioned refuses the patch" {
+  (mention, problem) = each(
+    ("File a/d is a directory while file b/d is a regular file", "other_kind"),
+    ("Symbolic links a/l and b/l differ", "special_file"),
+    ("Submodule lib 1234567..89abcde:", "special_file"),
+    ("Submodule lib 0000000...89abcde (new submodule)", "special_file"),
+    ("Files a/y and b/y differ", "no_edits"),
+    ("2,3c2\n< a\n< b\n---\n> c", "not_unified"),
+    ("0a1\n> c", "not_unified"),
+  )
+  expect outline("--- a/x\n+++ b/x\n{edit_text}{mention}\n") == "line 6: {problem}"
+}
+
+test "a byte-order mark doesn't hide the first header" {
+  expect outline("\u{feff}diff --git a/p b/q\nrename from p\nrename to q\n{sample}")
+    == "p>q:0 {outline(sample)}"
+}
+
 test "a patch that was converted to CR LF is converted back" {
   expect restore_endings(sample.replace("\n", "\r\n").into_bytes()) == sample.bytes
   for_dos_file = "--- a/x\n+++ b/x\n@@ -1 +1 @@\n-a\r\n+b\r\n"
