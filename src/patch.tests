@@ -134,3 +134,24 @@ test "what git can say but this can't apply is refused" {
   )
   expect outline("diff --git a/x b/x\n{fields}") == expected
 }
+
+test "a git section whose first line is damaged is never skipped" {
+  rows = git_sample.lines()
+  (at, mark) = (each(0..rows.size), each("\u{feff}", "> ", "x"))
+  if not rows[at].starts_with("diff --git ") { return }
+
+  text = List.filled_by(rows.size, i => "{if i == at { mark } else { "" }}{rows[i]}\n").join("")
+  sections = parse(text, 1) catch _ { return }
+  expect sections == parse(git_sample, 1)
+}
+
+test "prose that only begins like a change is skipped" {
+  prose = each(
+    "Submodule updates... at last",
+    "File names are short while file sizes aren't",
+    "rename from x to y",
+    "new mode of working",
+    "1a2",
+  )
+  expect outline("{prose}\n{sample}") == outline(sample)
+}

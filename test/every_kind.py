@@ -1,0 +1,68 @@
+#!/usr/bin/env python3
+"""Turns each kind of entry into each other kind, beside an ordinary edit, and has git and GNU diff
+describe that. Whatever they write about it, the tree has to become the new one or stay the old one.
+"""
+import itertools
+import os
+import shutil
+import subprocess
+from pathlib import Path
+
+ENV = {**os.environ, "LC_ALL": "C", "GIT_CONFIG_GLOBAL": os.devnull, "GIT_CONFIG_NOSYSTEM": "1"}
+DIFF = ["diff", "-ruN", "--no-dereference"]
+GIT = ["git", "diff", "--no-index", "--no-prefix", "--no-renames"]
+
+
+def make_folder(path):
+    path.mkdir()
+    (path / "inner").write_text("inner\n")
+
+
+KINDS = {
+    "absent": lambda path: None,
+    "text": lambda path: path.write_text("one\n"),
+    "other text": lambda path: path.write_text("two\n"),
+    "empty": Path.touch,
+    "binary": lambda path: path.write_bytes(b"\0"),
+    "folder": make_folder,
+    "link": lambda path: path.symlink_to("here"),
+    "other link": lambda path: path.symlink_to("there"),
+    "pipe": os.mkfifo,
+}
+ORDINARY = {"absent", "text", "other text", "empty"}
+
+
+def make_tree(top, kind):
+    shutil.rmtree(top, ignore_errors=True)
+    os.mkdir(top)
+    Path(top, "edited").write_text(f"{top}\n")
+    KINDS[kind](Path(top, "subject"))
+
+
+def read_tree(top):
+    def describe(path):
+        return os.readlink(path) if path.is_symlink() else path.read_bytes() if path.is_file() else path.is_dir()
+
+    return {path.relative_to(top): describe(path) for path in Path(top).rglob("*")}
+
+
+def check(command, before, after):
+    make_tree("old", before)
+    make_tree("new", after)
+    compared = subprocess.run(command + ["old", "new"], capture_output=True, env=ENV)
+    if compared.returncode != 1 or (before != after and b"subject" not in compared.stdout):
+        return  # The tool failed, or said nothing of the difference.
+
+    old = read_tree("old")
+    run = subprocess.run([os.environ["PROGRAM"], "-C", "old", "apply"], input=compared.stdout, capture_output=True)
+    if run.returncode == 0:
+        assert read_tree("old") == read_tree("new"), (command, before, after, run)
+    else:
+        assert before != after and not {before, after} <= ORDINARY, (command, before, after, run)
+        assert run.returncode == 2 and read_tree("old") == old, (command, before, after, run)
+
+
+for before, after in itertools.product(KINDS, KINDS):
+    check(DIFF, before, after)
+    if "pipe" not in (before, after):
+        check(GIT, before, after)
