@@ -4,6 +4,7 @@
 - **What makes two matches "equally good"?** Here the nearer match is the better one, so only two at the same distance are refused. As with `patch`, a file that has drifted by over half the distance between two identical blocks then gets the edit in the wrong one. Refusing every edit that matches twice would prevent that, and refuse many good patches to files with repeated lines.
 - **What about a patch that is partly applied?** It's refused, since the edits that are already there have no match. Applying just the rest would be the other choice.
 - **Is a file that reads both ways already patched?** If an edit adds a copy of the block below it, and the file has two copies already, its old and new lines both match on one line. It's taken as made, with code 0, even if a third copy was meant. Refusing it would also refuse the second run of a patch that adds a function which begins like the next one.
+- **Should diff's "Only in" lines refuse a patch?** They're skipped, as `patch` does, since they mostly name build output. So a patch from `diff -ru` without `-N` lands with code 0, though it leaves out the new and deleted files.
 
 ## Rules that must always hold
 1. My files get every edit or none. If the run is killed or the power fails, the next run finishes it.
@@ -35,7 +36,7 @@
 - A patch whose every line ends in CR LF, headers included, is read as if they ended in LF.
 
 ### Files
-- Text between the files of a patch is skipped, including diff's "Only in" lines. A patch with binary changes, copies, symbolic links or submodules is refused.
+- Text between the files of a patch is skipped, including diff's "Only in" lines. A patch with binary changes, copies, symbolic links or submodules is refused, and so is one where diff says, in English, that a file has become a folder or another kind of entry.
 - A name with no folder in it is used as it is, whatever `--strip` says. If a plain diff has two names for a file, the new one is used, unless it's the old one with a suffix.
 - Absolute names, `..`, `.git` and `.whole-staging` are refused, and so is a path through a symbolic link.
 - A file is created only if its name is free, and deleted only if it has just the patch's lines. Folders are made as needed, and removed when a patch empties them.

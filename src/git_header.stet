@@ -39,6 +39,16 @@ const opening = "diff --git "
 
 pub fn is_next(patch: Source) -> Bool { patch.peek().starts_with(opening) }
 
+// Whether the next line is one by which a header changes a file.
+pub fn is_at_change(patch: Source) -> Bool {
+  match lines.text_of(patch.peek()).split(' ').list() {
+    ["new" | "deleted", "file", "mode", mode] | ["new", "mode", mode] =>
+      mode.parse_digits(8) is not none
+    ["rename" | "copy", "from", ..] => patch.peek(1).words_n(3) is ["rename" | "copy", "to", ..]
+    else => false
+  }
+}
+
 pub fn read(edit patch: Source, strip: Size) -> Header {
   var header = Header { path: shared_name(lines.text_of(patch.peek())[opening.size..], strip) }
   loop {

@@ -3,6 +3,7 @@ import ./git_header
 import ./hunk { Hunk }
 import ./lines
 import ./names
+import ./prose
 import ./source { Malformed, Problem, Source }
 import ./tree_path { TreePath }
 
@@ -31,15 +32,17 @@ pub fn restore_endings(take text: List<u8>) -> List<u8> {
   if is_converted { text.replace("\r\n", "\n") } else { text }
 }
 
+const byte_order_mark = "\u{feff}"
+
 // `strip` is the number of folders to drop from the start of each name.
 pub fn parse(text: [u8], strip: Size) -> List<Section> {
-  var patch = Source.new(text), sections = List<Section>()
+  var patch = Source.new(text.strip_prefix(byte_order_mark) else text), sections = List<Section>()
   while not patch.is_at_end() {
     if git_header.is_next(patch) {
       sections.push(read_git_section(edit patch, strip))
     } else if patch.is_at_labels() {
       sections.push(read_plain_section(edit patch, strip))
-    } else if unsupported_change(patch) is some(problem) {
+    } else if prose.unsupported_change(patch) is some(problem) {
       fail patch.malformed(problem)
     } else {
       patch.advance()
@@ -50,21 +53,10 @@ pub fn parse(text: [u8], strip: Size) -> List<Section> {
   sections
 }
 
-// To skip one of these as prose would be to apply only a part of the patch.
-fn unsupported_change(patch: Source) -> Problem? {
-  line = lines.text_of(patch.peek())
-  if hunk.is_next(patch) { return :no_header }
-  if line.starts_with("Binary files ") and line.ends_with(" differ") { return :binary }
-  if line == "GIT binary patch".bytes { return :binary }
-  if line.starts_with("diff --cc ") or line.starts_with("diff --combined ") { return :not_unified }
-  if line.starts_with("*** ") and patch.peek(1).starts_with("--- ") { return :not_unified }
-  none
-}
-
 fn read_git_section(edit patch: Source, strip: Size) -> Section {
   line_number = patch.line_number()
   header = git_header.read(edit patch, strip)
-  if unsupported_change(patch) is some(problem) { fail patch.malformed(problem) }
+  if prose.unsupported_change(patch) is some(problem) { fail patch.malformed(problem) }
 
   var section = if patch.is_at_labels() {
     read_plain_section(edit patch, strip)

@@ -52,7 +52,8 @@ test "a change that can't be applied is never skipped" {
   expect outline("{good}--- a/y\n+++ b/y\n") == "line 6: no_edits"
   expect outline("{good}--- /dev/null\n+++ b/y\n{edit_text}") == "line 6: absent_file"
   expect outline("{good}--- a/y\n+++ b/../y\n{edit_text}") == "line 6: unsafe_name"
-  expect outline("1c1\n< a\n---\n> b\n") == "line 5: no_sections"
+  expect outline("1c1\n< a\n---\n> b\n") == "line 1: not_unified"
+  expect outline("just\nprose\n") == "line 3: no_sections"
   expect outline("") == "line 1: no_sections"
 }
 

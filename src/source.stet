@@ -16,6 +16,7 @@ pub table Problem | message: Str {
   absent_file     | "the edits have lines on a side where the file doesn't exist"
   binary          | "changes to binary files aren't supported"
   special_file    | "changes to symbolic links and submodules aren't supported"
+  other_kind      | "diff gives no edits for an entry that has become another kind, so use git diff"
   copied          | "copies aren't supported, so make the patch without -C"
   bad_git_header  | "the diff --git header doesn't name its file"
   not_unified     | "only unified diffs are supported, as from diff -u or git diff"

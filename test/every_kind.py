@@ -53,6 +53,9 @@ def check(command, before, after):
     if compared.returncode != 1 or (before != after and b"subject" not in compared.stdout):
         return  # The tool failed, or said nothing of the difference.
 
+    if command == DIFF and {before, after} == {"absent", "pipe"}:
+        return  # Even with -N, this gets an "Only in" line, which NOTES.md says is skipped.
+
     old = read_tree("old")
     run = subprocess.run([os.environ["PROGRAM"], "-C", "old", "apply"], input=compared.stdout, capture_output=True)
     if run.returncode == 0:
