@@ -156,3 +156,12 @@ test "prose that only begins like a change is skipped" {
   )
   expect outline("{prose}\n{sample}") == outline(sample)
 }
+
+test "a patch that's cut off in a header is refused" {
+  (rest, expected) = each(
+    ("diff --git a/p b/second\nrename from p\nrename to sec", "line 8: cut_off"),
+    ("diff --git a/p b/q\nsimilarity index 60%\nrename from p\nrename to q\n", "line 6: no_edits"),
+    ("diff -ruN a/y b/y\n--- a/y\n", "line 7: no_edits"),
+  )
+  expect outline("--- a/x\n+++ b/x\n{edit_text}{rest}") == expected
+}
