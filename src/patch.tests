@@ -165,3 +165,30 @@ test "a patch that's cut off in a header is refused" {
   )
   expect outline("--- a/x\n+++ b/x\n{edit_text}{rest}") == expected
 }
+
+// A whole patch could end after any of these, and nowhere else.
+const pieces: List<Text> = [
+  "diff -ruN a/x b/x\n--- a/x\n+++ b/x\n{edit_text}",
+  "@@ -5,2 +5,2 @@\n-c\n+d\n e\n",
+  "diff -ruN a/y b/y\n--- a/y\n+++ b/y\n{edit_text}",
+  "diff --git a/p b/qq\nsimilarity index 100%\nrename from p\nrename to qq\n",
+  "diff --git a/r b/s\nsimilarity index 60%\nrename from r\nrename to s\n"
+    + "index 1234567..89abcde 100644\n--- a/r\n+++ b/s\n{edit_text}",
+  "diff --git a/m b/m\nold mode 100644\nnew mode 100755\n",
+  "index 1234567..89abcde\n--- a/m\n+++ b/m\n{edit_text}",
+  "diff --git a/n b/n\nnew file mode 100644\n",  // Mercurial writes an empty file like this.
+  "index 0000000..89abcde\n--- /dev/null\n+++ b/n\n@@ -0,0 +1 @@\n+a\n",
+  "-- \n",
+  "2.39.5\n",
+]
+
+test "a patch that's cut off anywhere is refused, unless it could have ended there" {
+  text = pieces.join("")
+  ends = List.filled_by(pieces.size, i => pieces[..i + 1].sum(piece => piece.size))
+  accepted = List
+    .filled_by(text.size + 1, size => size)
+    .filter(size => not outline(text.first_bytes(size)).starts_with("line "))
+  expect accepted == ends
+}
+
+expect outline("--- a/x\n+++ b/x\n{edit_text}\\ No newline at end of file") == "x>x:1"
