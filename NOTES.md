@@ -37,6 +37,7 @@
 
 ### Files
 - Text between the files of a patch is skipped, including diff's "Only in" lines. A patch with binary changes, copies, symbolic links or submodules is refused, and so is one where diff says, in English, that a file has become a folder or another kind of entry.
+- A patch that ends in the middle of a line or of a file's header is refused as cut off. A cut at a place where a whole patch could end can't be seen.
 - A name with no folder in it is used as it is, whatever `--strip` says. If a plain diff has two names for a file, the new one is used, unless it's the old one with a suffix.
 - Absolute names, `..`, `.git` and `.whole-staging` are refused, and so is a path through a symbolic link.
 - A file is created only if its name is free, and deleted only if it has just the patch's lines. Folders are made as needed, and removed when a patch empties them.

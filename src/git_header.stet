@@ -89,7 +89,8 @@ fn Header.read_field(edit self, edit patch: Source, strip: Size) -> Bool {
       if line.words().get(2) is some(mode) { _ = parse_mode(mode) }
       @promises_edits = not hashes.split_bytes("..").all(hash => is_hash_of_nothing(hash))
     }
-    ["similarity" | "dissimilarity", "index", _] => {}
+    ["similarity", "index", share] => @promises_edits = share != "100%".bytes
+    ["dissimilarity", "index", _] => @promises_edits = true
     ["copy", "from", ..] => fail Problem.copied
     else => return false
   }

@@ -50,6 +50,10 @@ pub fn parse(text: [u8], strip: Size) -> List<Section> {
   }
 
   if sections.is_empty() { fail patch.malformed(:no_sections) }
+  if patch.ends_in_mid_line() {
+    fail Malformed { line_number: patch.line_number() - 1, problem: :cut_off }
+  }
+
   sections
 }
 

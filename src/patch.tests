@@ -192,3 +192,4 @@ test "a patch that's cut off anywhere is refused, unless it could have ended the
 }
 
 expect outline("--- a/x\n+++ b/x\n{edit_text}\\ No newline at end of file") == "x>x:1"
+expect outline("--- a/x\n+++ b/x\n@@ -1,2 +1 @@\n a\n--- \n") == "x>x:1"

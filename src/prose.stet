@@ -16,6 +16,9 @@ pub fn unsupported_change(patch: Source) -> Problem? {
     return :not_unified
   }
 
+  is_header = line.starts_with("diff -") or line.starts_with("--- ")
+  if is_header and next.is_empty() { return :no_edits }  // The patch was cut off here.
+
   mentioned_change(line)
 }
 

@@ -32,6 +32,11 @@ pub fn Source.new(patch: [u8]) -> Source { Source { rows: lines.split(patch) } }
 // Returns an unread line with its ending, or nothing if the patch ends before it.
 pub fn Source.peek(self, ahead: Size = 0) -> Line { @rows.get(@read_count + ahead) else "".bytes }
 
+// A "\ No newline" line is only read as far as its backslash, so it needs no ending.
+pub fn Source.ends_in_mid_line(self) -> Bool {
+  @rows.last() is some(line) and not lines.has_ending(line) and not line.starts_with("\\")
+}
+
 pub fn Source.is_at_labels(self) -> Bool {
   @peek().starts_with("--- ") and @peek(1).starts_with("+++ ")
 }
