@@ -55,6 +55,14 @@ test "in a run of equal lines, only the line number shows whether one was added"
   expect find("xxxab", "_x _x -x _a _b", 1) == :found(1, :made)
 }
 
+test "two copies of a block that have moved don't show that one was added" {
+  add_at_end = "_c _d +a +b +c +d _y _z"
+  expect find("abcdabcdyz", add_at_end, 6) == :found(6, :pending)
+  expect find("abcdabcdyz", add_at_end, 2) == :found(2, :made)
+  expect find(".abcdabcdyz", add_at_end, 6) == :found(3, :unclear)
+  expect find(".yzabcdabcd", "_y _z +a +b +c +d _a _b", 0) == :found(1, :unclear)
+}
+
 test "nothing shows whether a line was added at the top of a long run" {
   expect find("xxab", "+x _x _x", 0) == :found(0, :pending)
   expect find("xxxab", "+x _x _x", 0) == :found(0, :unclear)
