@@ -158,3 +158,53 @@ test "a diff between two small files applies and is then recognized, unless it r
     }
   }
 }
+
+fn marked(rows: [Str], mark: Str) -> Text { rows.map(row => "{mark}{row}\n").join("") }
+
+// Returns an edit that adds or removes `size` lines at `at` in `longer`, with three of context.
+fn one_block_edit(longer: [Str], at: Int, size: Int, is_added: Bool) -> Text {
+  ranges = if is_added {
+    "-{at - 2},6 +{at - 2},{size + 6}"
+  } else {
+    "-{at - 2},{size + 6} +{at - 2},6"
+  }
+
+  "--- x\n+++ x\n@@ {ranges} @@\n"
+    + marked(longer[at - 3..at], " ")
+    + marked(longer[at..at + size], if is_added { "+" } else { "-" })
+    + marked(longer[at + size..at + size + 3], " ")
+}
+
+test "adding or removing a copy of a block isn't taken as done, wherever it has drifted" {
+  (size, copies, is_added) = (each(1..=9), each(1..=3), each(true, false))
+  block = numbered("block", size, "\n")
+  (top, end) = (numbered("top", 20, "\n"), numbered("end", 3, "\n"))
+  (short, long) = (top + block.repeat(copies) + end, top + block.repeat(copies + 1) + end)
+  (before, after) = if is_added { (short, long) } else { (long, short) }
+
+  // A diff may put the edit anywhere along the run.
+  for at in 20..=20 + size * copies {
+    text = one_block_edit(long.lines(), at, size, is_added)
+    for drift in -12..=12 {
+      file = shifted(before, drift)
+      match verdict(text, [("x", file)]) {
+        :apply(files) => expect files == files_of([("x", shifted(after, drift))])
+        // It only can be if the file has the result on the very line that the patch gives.
+        :already_applied => expect reads_as_result(text, file)
+        // Moving up by a whole block puts the shorter side on the patch's line too. A block that
+        // fits in the context is a run, and one that has moved doesn't show if it has been cut.
+        else => expect copies > 1 or drift == -size or (drift != 0 and size <= 6 and not is_added)
+      }
+    }
+  }
+}
+
+// Adds lines at the top, or removes them.
+fn shifted(file: Str, drift: Int) -> Text {
+  numbered("drift", max(drift, 0), "\n") + marked(file.lines()[max(-drift, 0)..], "")
+}
+
+fn reads_as_result(text: Str, file: Str) -> Bool {
+  hunk = patch.parse(text, 0)[0].hunks[0]
+  lines.has_at(lines.split(file), hunk.after_start, hunk.after)
+}
