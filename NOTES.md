@@ -3,7 +3,7 @@
 ## Open questions about the spec
 - **What makes two matches "equally good"?** Here the nearer match is the better one, so only two at the same distance are refused. As with `patch`, a file that has drifted by over half the distance between two identical blocks then gets the edit in the wrong one. Refusing every edit that matches twice would prevent that, and refuse many good patches to files with repeated lines.
 - **What about a patch that is partly applied?** It's refused, since the edits that are already there have no match. Applying just the rest would be the other choice.
-- **Is a file that reads both ways already patched?** If an edit adds a copy of the block below it, and the file has two copies already, its old and new lines both match on one line. It's taken as made, with code 0, even if a third copy was meant. Refusing it would also refuse the second run of a patch that adds a function which begins like the next one.
+- **Is a file that reads both ways already patched?** A file with two copies of a block may be waiting for a third, or have just got its second. If the result is on the line where it's expected, it's taken as made, with code 0, which is wrong for a file that has moved by just the block's length. Anywhere else it's refused, so a second run that isn't recognized costs a code 1. An edit that removes a copy longer than its context is made wherever there are two, even if it already took a third and the file has moved since. Git's `index` hashes could settle this, but only for a file that hasn't drifted.
 - **Should diff's "Only in" lines refuse a patch?** They're skipped, as `patch` does, since they mostly name build output. So a patch from `diff -ru` without `-N` lands with code 0, though it leaves out the new and deleted files.
 
 ## Rules that must always hold
@@ -25,8 +25,8 @@
 
 ### Recognizing an applied patch
 - An edit counts as made if its result is a nearer match than its old lines. Where one of the two is a part of the other, the longer counts, unless only the shorter begins on the expected line.
-- An edit is refused if the file can't show whether it has been made, as when it adds one more to a run of equal lines that has moved, or to the top of a run that's already long enough to be its result.
-- So a second run can be refused, with no change, if an edit added to the top of a run, or if the lines that it removed still seem to be there. The message may then call the patch partly applied.
+- An edit is refused if the file can't show whether it has been made, as when it changes the length of a run of equal lines that has moved, adds a block that the file has twice in a row and that has moved, or adds to the top of a run that's already long enough to be its result.
+- So a second run can be refused, with no change, if an edit added to the top of a run, or copied a block in a file that had drifted, or if the lines that it removed still seem to be there. The message may then call the patch partly applied.
 - Lines that were removed at the start or end of a file count as gone only if their context is now at that edge. If not, a second run is refused and changes nothing.
 - A patch that would apply again to its own result is refused the first time.
 - Several sections for one file, as in a series of commits, are applied in order and recognized as a whole.

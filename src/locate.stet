@@ -153,7 +153,33 @@ fn Search.state_of_longer(self, at: Size) -> State {
     if is_top_of_run and @longer == :after { return :unclear }
   }
 
-  if at != @expected and @is_repetition() { :unclear } else { @longer.state }
+  if at != @expected and (@is_repetition() or @adds_to_copies(at)) {
+    :unclear
+  } else {
+    @longer.state
+  }
+}
+
+// Whether the block that the edit adds is in the file twice running, and the old lines match there
+// too. The file may have had both copies all along.
+fn Search.adds_to_copies(self, at: Size) -> Bool {
+  size = @size_difference()
+  if @longer != :after or size == 0 { return false }
+  if not @fits(:before, at) and not @fits(:before, at + size) { return false }
+
+  // The edit may begin anywhere in a copy.
+  start = at + (@hunk.rows.find_where(row => row.role != :context) else panic("it adds lines"))
+  var low = start, high = start
+  while high - low < size and @recurs(low - 1, size) { low -= 1 }
+  while high - low < size and @recurs(high, size) { high += 1 }
+  high - low == size
+}
+
+// Whether the file's line at `at` comes again `distance` lines below.
+fn Search.recurs(self, at: Int, distance: Int) -> Bool {
+  @file.get(at) is some(line)
+    and @file.get(at + distance) is some(again)
+    and lines.is_alike(line, again)
 }
 
 // For an edit that changes nothing but line endings.
