@@ -208,3 +208,9 @@ fn reads_as_result(text: Str, file: Str) -> Bool {
   hunk = patch.parse(text, 0)[0].hunks[0]
   lines.has_at(lines.split(file), hunk.after_start, hunk.after)
 }
+
+const create_script = "diff --git y y\nnew file mode 100755\n{create_y}"
+
+test "a script that can't be run doesn't count as created" {
+  expect verdict(create_script, [("y", "new\n")]) == :no_fit
+}
