@@ -67,6 +67,7 @@ pub spec fn is_step(
       and is_new_file(section, end.get(path))
       and findings == [:file(if is_forward { :to_create } else { :deleted })]
     (some(path), none) => has_just_its_lines(section, start.get(path))
+      and (is_forward or section.is_executable != true or start.get(path)?.is_executable == true)
       and not end.has(path)
       and findings == [:file(if is_forward { :to_delete } else { :created })]
     (some(source), some(target)) => start.get(source) is some(before)
