@@ -12,6 +12,7 @@ pub table FileFinding | state: State | message: Str {
   mode_changed        | :made        | "already has its new mode"
   missing             | :unclear     | "no such file"
   taken               | :unclear     | "can't be created, as it exists with other contents"
+  not_executable      | :unclear     | "has the patch's lines already, but isn't executable"
   name_taken          | :unclear     | "exists, and so does the file that's to get its name"
   differs             | :unclear     | "can't be deleted, as its lines aren't the ones in the patch"
 }

@@ -217,6 +217,10 @@ fn create_or_delete(section: Section, edit files: Files, direction: Direction) -
   (path, is_creation) = (section.path(), section.old_path is none)
   contents = section.hunks.flat_map(hunk => if is_creation { hunk.after } else { hunk.before })
   finding = whole_file_finding(is_creation, presence(files.get(path), contents))
+  if finding == :created and section.is_executable == true and not files[path].is_executable {
+    return :not_executable
+  }
+
   if finding.state != direction.needs { return finding }
 
   if files.has(path) {
