@@ -13,11 +13,32 @@ echo 1 | tee old/first > old/shared/file
 echo 2 | tee new/first > new/shared/file
 diff -ruN old new > change.patch || [ $? = 1 ]
 
-cp -r old tree
-chown 5 tree/shared tree/shared/file
-chmod 1777 tree/shared
-chmod 666 tree/shared/file
-code=0
-setpriv --bounding-set=-all --inh-caps=-all "$PROGRAM" -C tree apply change.patch || code=$?
-[ "$code" = 2 ]
-diff -r tree old
+make_tree() {
+  rm -rf tree
+  cp -r old tree
+  chown "$folder_owner" tree/shared
+  chown "$file_owner" tree/shared/file
+  chmod "$mode" tree/shared
+  chmod 666 tree/shared/file
+}
+
+# The patch lands if the kernel lets the file be removed, and is refused whole if it doesn't.
+# The folder is only open to its group, since the runtime is stricter where everyone may write.
+for capabilities in +all -all -all,+fowner; do
+  limited="setpriv --bounding-set=$capabilities --inh-caps=-all"
+  for mode in 0770 1770; do
+    for folder_owner in 0 5; do
+      for file_owner in 0 5; do
+        echo "$capabilities $mode $folder_owner $file_owner"
+        make_tree
+        if $limited rm -f tree/shared/file 2> /dev/null; then wanted=0 result=new; else wanted=2 result=old; fi
+
+        make_tree
+        code=0
+        $limited "$PROGRAM" -C tree apply change.patch > /dev/null || code=$?
+        [ "$code" = "$wanted" ]
+        diff -r tree "$result"
+      done
+    done
+  done
+done
