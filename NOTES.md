@@ -42,7 +42,7 @@
 - Absolute names, `..`, `.git` and `.whole-staging` are refused, and so is a path through a symbolic link.
 - A file is created only if its name is free. It counts as created if it has just the patch's lines, and is executable if the patch says so. It's deleted only if it has just the patch's lines. Folders are made as needed, and removed when a patch empties them.
 - A changed or renamed file keeps its permissions, and of git's modes only the executable bit is used. Its other hard links keep the old contents. A new file gets the default group and ACL of the top of the tree.
-- A read-only file or folder, or one on another mount than the top of the tree, refuses the whole patch. So does one that a sticky folder keeps the user from replacing. Root is taken to be exempt from that, so without its capabilities it can stop there with code 3.
+- A read-only file or folder, or one on another mount than the top of the tree, refuses the whole patch. So does one that a sticky folder keeps the user from replacing. Where everyone may write in a sticky folder, even root can't patch a file of someone else's, or one with a second hard link.
 
 ### Restarting
 - Runs on the same top folder take turns.

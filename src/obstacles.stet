@@ -51,11 +51,30 @@ fn Survey.check_file(self, path: Str) {
   @check_sticky(path)
 }
 
-// In a sticky folder, only root and the two owners can replace or remove a file or a folder.
+// In a sticky folder, it takes a capability to replace or remove what isn't one's own.
 fn Survey.check_sticky(self, path: Str) {
   holder = @metadata(@nearest_folder(path))
-  may_replace = [0, holder.user, @metadata(path).user].has(Process.user())
-  if (holder.mode & 0o1000) != 0 and not may_replace { fail @root.error(path, :denied) }
+  if not is_sticky(holder) or [holder.user, @metadata(path).user].has(Process.user()) { return }
+  if not may_act_as_owner() { fail @root.error(path, :denied) }
+}
+
+fn is_sticky(folder: Metadata) -> Bool { (folder.mode & 0o1000) != 0 }
+
+const cap_fowner = 1 << 3
+
+// Root in a container often lacks CAP_FOWNER. Without /proc, it's taken to have it.
+fn may_act_as_owner() -> Bool {
+  status = io.read("/proc/self/status") catch io.Error { reason: :missing, .. } {
+    return Process.user() == 0
+  }
+
+  for line in status.split('\n') {
+    if line.strip_prefix("CapEff:") is some(bits) {
+      return bits.trim().parse_digits(16) is some(mask) and (mask & cap_fowner) != 0
+    }
+  }
+
+  false
 }
 
 // A file can take a folder's name if removing the patch's files takes that folder with them.

@@ -77,6 +77,16 @@ test "in a sticky folder, a file can only be replaced by root or by one of the t
   expect obstacle([creating("d/e/g")]) == "none"
 }
 
+test "in a sticky folder, it's the capability that counts, and not being root" {
+  prepare()
+  file_details.chown("d/e/f", someone, none)
+  make_sticky("d/e", someone)
+  Process.own_user = each(0, me)
+  (mask, expected) = each(("000001fffffffff7", "d/e/f: denied"), ("0000000000000008", "none"))
+  Fs.write_file("/proc/self/status", "CapPrm:\t000001ffffffffff\nCapEff:\t{mask}\n")
+  expect obstacle([removing("d/e/f")]) == expected
+}
+
 test "the top of the tree can be sticky too" {
   io.save("f", "")
   file_details.chown("f", someone, none)
