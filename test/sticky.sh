@@ -3,8 +3,9 @@
 set -eu
 
 touch probe
-if [ "$(id -u)" != 0 ] || ! chown 5 probe || ! setpriv --bounding-set=-all --inh-caps=-all true; then
-  echo "this needs root, and to be able to drop its capabilities" > "$SKIP_FILE"
+if [ "$(id -u)" != 0 ] || ! chown 5 probe || ! setpriv --bounding-set=-all --inh-caps=-all true ||
+    ! strace -o /dev/null true; then
+  echo "this needs root, setpriv and strace" > "$SKIP_FILE"
   exit 0
 fi
 
@@ -42,3 +43,19 @@ for capabilities in +all -all -all,+fowner; do
     done
   done
 done
+
+# In a folder like /tmp, another user leaves an installation for a folder that's closed to them.
+rm -rf tree
+cp -r old tree
+for count in $(seq 1 100); do
+  strace -f -o /dev/null -e "inject=fsync:signal=KILL:when=$count" \
+    "$PROGRAM" -C tree apply change.patch > /dev/null 2>&1 || true
+  if [ -e tree/.whole-staging/intent ]; then break; fi
+done
+chown -R 5 tree/.whole-staging
+chmod 1777 tree
+code=0
+"$PROGRAM" -C tree recover 2> messages || code=$?
+[ "$code" = 3 ]
+grep -q 'belongs to another user' messages
+diff -r tree/shared old/shared
