@@ -1,7 +1,8 @@
 import system { FakeDisk }
+import unix
 import ./plan { File }
 
-with Fs, Disk, FileInfo, FileControl = FakeDisk.new()
+with Fs, Disk, FileInfo, FileControl = FakeDisk.new(), Process = unix.FakeProcess.new()
 
 fn file(text: Str) -> File? { File { bytes: text.bytes } }
 
@@ -97,4 +98,26 @@ test "an emptied folder that can't be removed doesn't stop an installation" {
   file_details.chmod("old", 0o555)
   land(root, changes)
   expect listing(root) == new_tree and root.exists("old/deep")
+}
+
+// Whoever owns the top, or can write in it when it isn't sticky, could replace any folder in it.
+test "a staging folder is only used if its owner could have changed the tree anyway" {
+  (root, changes) = prepare()
+  (top_owner, staging_owner, is_sticky) = (each(0, 5), each(0, 5, 6), each(false, true))
+  is_restart = each(false, true)
+  if is_restart {
+    _ = stage(root, changes)
+    root.rename(draft_path, intent_path)
+  } else {
+    root.make_folders(staging_folder)  // It appears after this run has looked for one.
+  }
+
+  file_details.set_metadata(root, staging_folder, user: staging_owner)
+  file_details.set_metadata(root, mode: if is_sticky { 0o1777 } else { 0o777 }, user: top_owner)
+  {
+    if is_restart { _ = recover(root) } else { land(root, changes) }
+  } catch _ {}
+
+  is_stranger = is_sticky and staging_owner != 0 and staging_owner != top_owner
+  expect listing(root).ends_with(if is_stranger { old_tree } else { new_tree })
 }
