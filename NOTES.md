@@ -46,5 +46,6 @@
 
 ### Restarting
 - Runs on the same top folder take turns.
+- `.whole-staging` is the program's own name, and whatever has it is removed if it holds no intent. In a sticky top folder like /tmp, one that belongs to neither the user nor that folder's owner stops every run with code 3.
 - After a crash, a file that was installed and then edited keeps the edit. If one that wasn't yet installed has been edited, or an installed one put back, every run stops with code 3 until that's settled as its message says.
 - Other programs don't take the lock, so a write in the instant between a file's last check and its replacement or removal is lost.

@@ -11,6 +11,7 @@ import file_details
 import io
 import sha256
 import ./intent { Fingerprint, Intent, Step }
+import ./obstacles
 import ./plan { Change, File }
 import ./tree
 import ./tree_path { TreePath, is_above, is_in_staging, staging_folder }
@@ -23,7 +24,7 @@ const intent_path = "{staging_folder}/intent"
 fn staged_path(path: Str) -> Text { "{staging_folder}/files/{path}" }
 
 // The tree may be part old and part new. Any other failure leaves it as it was.
-pub type Unfinished = disk(io.Error) | edited(TreePath) | reverted(TreePath) | damaged
+pub type Unfinished = disk(io.Error) | edited(TreePath) | reverted(TreePath) | damaged | foreign
 
 pub fn land(root: io.Folder, changes: [Change]) {
   // The tree is only touched once everything is staged and the intent is on the disk.
@@ -78,6 +79,7 @@ pub fn recover(root: io.Folder) -> Bool {
       or io.Folder.exists(path: intent_path) returned false
   }
 
+  claim before install(_, _) { obstacles.may_trust_staging returned true }
   claim before install(_, steps) {
     io.Folder.sync(path: staging_folder) returned _
       and any io.Folder.read(_, path, _) returned record {
@@ -91,6 +93,7 @@ pub fn recover(root: io.Folder) -> Bool {
   }
 
   {
+    if not obstacles.may_trust_staging(root) { fail Unfinished.foreign }
     if not root.exists(intent_path) {
       discard_staging(root)
       return false
@@ -134,6 +137,7 @@ fn stage(root: io.Folder, changes: [Change]) -> List<Step> {
   }
 
   claim before io.Folder.stage(at: at) { is_in_staging(at) and io.Folder.sync_all never called }
+  claim before io.Folder.stage(at: _) { obstacles.may_trust_staging returned true }
   claim before file_details.set_metadata(path: path) {
     is_in_staging(path) and io.Folder.sync_all never called
   }
@@ -186,6 +190,7 @@ fn stage(root: io.Folder, changes: [Change]) -> List<Step> {
   }
 
   root.make_folders(staging_folder, mode: 0o700)
+  if not obstacles.may_trust_staging(root) { fail root.error(staging_folder, :denied) }
   for folder in folders { root.make_folders(folder, durable: false) }
   for i, change in changes {
     invariant every done in changes[..i] {

@@ -165,6 +165,7 @@ fn advice(cause: Unfinished) -> Text {
     :disk(error) => "{error.unquoted()}; mend that, and run the command again"
     :edited(path) => "{path} has been edited; move it aside and run the command again, or {give_up}"
     :reverted(path) => "{path} has been put back as it was; {give_up}"
+    :foreign => "{tree_path.staging_folder} belongs to another user; have them run whole recover"
     :damaged => "what was staged is damaged; {give_up}"
   }
 }

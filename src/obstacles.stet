@@ -58,6 +58,14 @@ fn Survey.check_sticky(self, path: Str) {
   if not may_act_as_owner() { fail @root.error(path, :denied) }
 }
 
+// In a folder like /tmp, anyone can make a staging folder, and have us install what they couldn't.
+pub fn may_trust_staging(root: io.Folder) -> Bool {
+  top = file_details.metadata_of(root)
+  if not is_sticky(top) { return true }
+  staging = file_details.metadata_in(root, tree_path.staging_folder) else return false
+  staging.user == Process.user() or staging.user == top.user
+}
+
 fn is_sticky(folder: Metadata) -> Bool { (folder.mode & 0o1000) != 0 }
 
 const cap_fowner = 1 << 3
