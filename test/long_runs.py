@@ -22,4 +22,21 @@ def check(patch, before, after, code=0):
 
 
 zeros = ["0\n"] * RUN
-check(edit(RUN - 2, zeros[:3], "+", zeros + zeros[:9], TAIL[:3]), zeros + TAIL, zeros * 2 + zeros[:9] + TAIL)
+top, end = ["top\n"] * 3, TAIL[:3]
+
+# The lines that aren't part of a run may be at the top of an edit, in its middle or at its end.
+for above, rows, below in (
+    (zeros[:3], zeros + zeros[:9], end),
+    (top, zeros + zeros[:9], zeros[:3]),
+    (zeros[:3], zeros + ["middle\n"] + zeros, zeros[:3]),
+):
+    short, long = above + below + TAIL[3:], above + rows + below + TAIL[3:]
+    for role, before, after in (("+", short, long), ("-", long, short)):
+        # Only the first has a run above it, which is shorter than the lines that are added.
+        lead = zeros if below == end else []
+        patch = edit(len(lead) + 1, above, role, rows, below)
+        check(patch, lead + before, lead + after)
+
+    # A search that finds nothing tries every line.
+    check(edit(1, ["absent\n"] + above, "-", rows, below), zeros * 4, zeros * 4, code=1)
+    check(edit(1, above, "-", rows, below + ["absent\n"]), zeros * 4, zeros * 4, code=1)
