@@ -90,14 +90,28 @@ table Side | state: State {
   after    | :made
 }
 
-type Search { file: [Line], hunk: read Hunk, expected: Int, longer: Side, shorter: Side }
+// Each side's rarest line is compared first, or a long run would be compared at each of its lines.
+type Search {
+  file: [Line],
+  hunk: read Hunk,
+  expected: Int,
+  longer: Side,
+  shorter: Side,
+  before_probe: Size,
+  after_probe: Size,
+}
   claim @longer != @shorter and (@longer == :after) == (@hunk.after.size > @hunk.before.size)
 
 fn Search.new(file: [Line], hunk: Hunk, expected: Int) -> Search {
-  if hunk.after.size > hunk.before.size {
-    Search { file, hunk, expected, longer: :after, shorter: :before }
-  } else {
-    Search { file, hunk, expected, longer: :before, shorter: :after }
+  grows = hunk.after.size > hunk.before.size
+  Search {
+    file,
+    hunk,
+    expected,
+    longer: if grows { :after } else { :before },
+    shorter: if grows { :before } else { :after },
+    before_probe: lines.find_rarest(hunk.before),
+    after_probe: lines.find_rarest(hunk.after),
   }
 }
 
@@ -112,7 +126,8 @@ fn Search.fits(self, side: Side, at: Int) -> Bool {
 
   wanted = @lines_of(side)
   if wanted.is_empty() { return @file.is_empty() and at == 0 }
-  if not lines.has_at(@file, at, wanted) { return false }
+  probe = if side == :before { @before_probe } else { @after_probe }
+  if not lines.has_at_by_probe(@file, at, wanted, probe) { return false }
 
   // Context on one side of removed lines doesn't show that they're gone. The file's edge does.
   needs_start = side == :after and @hunk.removes_first_lines()
