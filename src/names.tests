@@ -23,3 +23,8 @@ test "a label may have a date, which can say that the file is absent" {
   expect parse_label("b/x\t1969-12-31 19:00:00.000000000 -0500", 1, true) == "x"
   expect parse_label("/dev/null", 1, false) is none
 }
+
+test "a name of 20,000 folders is refused" {
+  parsed = some(parse("b/{"d/".repeat(20_000)}x", 1)) catch _ { none }
+  expect parsed is none
+}
