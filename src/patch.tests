@@ -193,3 +193,15 @@ test "a patch that's cut off anywhere is refused, unless it could have ended the
 
 expect outline("--- a/x\n+++ b/x\n{edit_text}\\ No newline at end of file") == "x>x:1"
 expect outline("--- a/x\n+++ b/x\n@@ -1,2 +1 @@\n a\n--- \n") == "x>x:1"
+
+test "a name is accepted in any header just if Linux could open it" {
+  size = each(4095, 4096)
+  name = "{"d/".repeat(2000)}{"x".repeat(size - 4000)}"
+  text = each(
+    "--- /dev/null\n+++ b/{name}\n@@ -0,0 +1 @@\n+a\n",
+    "--- a/{name}\n+++ /dev/null\n@@ -1 +0,0 @@\n-a\n",
+    "diff --git a/x b/{name}\nrename from x\nrename to {name}\n",
+    "diff --git a/{name} b/{name}\nnew file mode 100644\n",
+  )
+  expect outline(text).starts_with("line ") == (size == 4096)
+}
