@@ -39,7 +39,7 @@
 - Text between the files of a patch is skipped, including diff's "Only in" lines. A patch with binary changes, copies, symbolic links or submodules is refused, and so is one where diff says, in English, that a file has become a folder or another kind of entry.
 - A patch that ends in the middle of a line or of a file's header is refused as cut off. A cut at a place where a whole patch could end can't be seen.
 - A name with no folder in it is used as it is, whatever `--strip` says. If a plain diff has two names for a file, the new one is used, unless it's the old one with a suffix.
-- Absolute names, `..`, `.git` and `.whole-staging` are refused, and so is a path through a symbolic link.
+- Absolute names, those of over 4,095 bytes, `..`, `.git` and `.whole-staging` are refused, and so is a path through a symbolic link.
 - A file is created only if its name is free. It counts as created if it has just the patch's lines, and is executable if the patch says so. It's deleted only if it has just the patch's lines. Folders are made as needed, and removed when a patch empties them.
 - A changed or renamed file keeps its permissions, and of git's modes only the executable bit is used. Its other hard links keep the old contents. A new file gets the default group and ACL of the top of the tree.
 - A read-only file or folder, or one on another mount than the top of the tree, refuses the whole patch. So does one that a sticky folder keeps the user from replacing. Where everyone may write in a sticky folder, even root can't patch a file of someone else's, or one with a second hard link.

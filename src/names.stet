@@ -28,11 +28,15 @@ fn decode(spelled: [u8]) -> Text {
   name
 }
 
+const max_path_bytes = 4095  // Linux opens no longer path.
+
 fn strip_folders(name: Str, strip: Size) -> TreePath {
   parts = name.split('/').filter(part => not part.is_empty())
   dropped = if parts.size == 1 { 0 } else { strip }
   if dropped >= parts.size { fail Problem.nothing_left }
-  TreePath.of(parts[dropped..].filter(part => part != ".").join("/")) else fail Problem.unsafe_name
+  path = parts[dropped..].filter(part => part != ".").join("/")
+  if system.raw_name_bytes(path).size > max_path_bytes { fail Problem.long_name }
+  TreePath.of(path) else fail Problem.unsafe_name
 }
 
 // `diff -N` dates an absent file at the start of 1970, as in "1969-12-31 19:00:00.000000000 -0500".

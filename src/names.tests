@@ -25,6 +25,5 @@ test "a label may have a date, which can say that the file is absent" {
 }
 
 test "a name of 20,000 folders is refused" {
-  parsed = some(parse("b/{"d/".repeat(20_000)}x", 1)) catch _ { none }
-  expect parsed is none
+  expect parse("b/{"d/".repeat(20_000)}x", 1) fails Problem.long_name
 }
