@@ -2,6 +2,7 @@
 
 ## Open questions about the spec
 - **What makes two matches "equally good"?** Here the nearer match is the better one, so only two at the same distance are refused. As with `patch`, a file that has drifted by over half the distance between two identical blocks then gets the edit in the wrong one. Refusing every edit that matches twice would prevent that, and refuse many good patches to files with repeated lines.
+- **Should an edit count as made while its old lines are still somewhere in the file?** It does if its result is nearer. That keeps a second run from changing a look-alike. But a patch that makes one block like another is called already applied, with code 0, once drift brings the other block nearer.
 - **What about a patch that is partly applied?** It's refused, since the edits that are already there have no match. Applying just the rest would be the other choice.
 - **Is a file that reads both ways already patched?** A file with two copies of a block may be waiting for a third, or have just got its second. If the result is on the line where it's expected, it's taken as made, with code 0, which is wrong for a file that has moved by just the block's length. Anywhere else it's refused, so a second run that isn't recognized costs a code 1. An edit that removes a copy longer than its context is made wherever there are two, even if it already took a third and the file has moved since. Git's `index` hashes could settle this, but only for a file that hasn't drifted.
 - **Should diff's "Only in" lines refuse a patch?** They're skipped, as `patch` does, since they mostly name build output. So a patch from `diff -ru` without `-N` lands with code 0, though it leaves out the new and deleted files.
@@ -41,11 +42,12 @@
 - A name with no folder in it is used as it is, whatever `--strip` says. If a plain diff has two names for a file, the new one is used, unless it's the old one with a suffix.
 - Absolute names, those of over 4,095 bytes, `..`, `.git` and `.whole-staging` are refused, and so is a path through a symbolic link.
 - A file is created only if its name is free. It counts as created if it has just the patch's lines, and is executable if the patch says so. It's deleted only if it has just the patch's lines. Folders are made as needed, and removed when a patch empties them.
-- A changed or renamed file keeps its permissions, and of git's modes only the executable bit is used. Its other hard links keep the old contents. A new file gets the default group and ACL of the top of the tree.
+- A changed or renamed file keeps its permissions, and of git's modes only the executable bit is used. It loses a set-user-ID or set-group-ID bit. It keeps its owner and group only if the user may give it to them, and a new group doesn't get the old one's rights. Its other hard links keep the old contents. A new file gets the default group and ACL of the top of the tree.
 - A read-only file or folder, or one on another mount than the top of the tree, refuses the whole patch. So does one that a sticky folder keeps the user from replacing. Where everyone may write in a sticky folder, even root can't patch a file of someone else's, or one with a second hard link.
+- An append-only file or folder (`chattr +a`) isn't seen beforehand, so the installation stops there with code 3 until the flag is cleared.
 
 ### Restarting
-- Runs on the same top folder take turns.
+- Runs on the same top folder take turns, and a run keeps its turn while it waits for its patch on standard input.
 - `.whole-staging` is the program's own name, and whatever has it is removed if it holds no intent. In a sticky top folder like /tmp, one that belongs to neither the user nor that folder's owner stops every run with code 3.
-- After a crash, a file that was installed and then edited keeps the edit. If one that wasn't yet installed has been edited, or an installed one put back, every run stops with code 3 until that's settled as its message says.
+- After a crash, a file that was installed and then edited keeps the edit. If one that wasn't yet installed has been edited, or an installed one put back, every run stops with code 3 until that's settled as its message says. Only its contents and its executable bit count as an edit, so any other change to its permissions is lost.
 - Other programs don't take the lock, so a write in the instant between a file's last check and its replacement or removal is lost.

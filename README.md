@@ -26,6 +26,8 @@ Results are staged and synced in `.whole-staging`, then the intent is recorded t
 | 2 | The patch or the command is malformed, or a file can't be read or written. It changed nothing. |
 | 3 | An installation is unfinished. The message says how to go on. |
 
+The report is printed last. If it can't be written, the code is 101, or 141 for a closed pipe, though the patch may have landed.
+
 NOTES.md has the rules for matching, line endings and restarts.
 
 ## What's proved
@@ -42,14 +44,14 @@ The proofs start from the patch as it was parsed and the files as they were read
 - Each edit is made once, at the place that's reported. The lines that it removes are the ones at that place, its added lines go between the right neighbors with the endings that NOTES.md gives, and every other line keeps its bytes and its order. That a line ends at each LF, and where its ending begins, are only tested.
 - A file's edits are refused only if one isn't pending, or two really overlap.
 - A patch is accepted only if every section fits, in order. The new files are then exactly what its edits, creations, deletions, renames and modes make of the old ones, and the report has each edit once. src/outcome.stet defines that.
-- A patch counts as already applied only if every section can be undone, from the last to the first.
+- A patch counts as already applied only if every section can be undone, from the last to the first, and each new script is executable. The bytes that undoing leaves for an earlier section of the same file are only tested.
 - That a whole patch which fits is accepted, or recognized the second time, is only tested. So is the wording of the report.
 
 ### All or nothing
-- `apply` reads the files only after taking the lock and finishing any earlier installation. It installs just the files that the patch changes, and only after the check for obstacles has passed. It writes nothing for a patch that doesn't fit, and reports success only for one that has landed or was applied already.
+- `apply` reads the files only after taking the lock and finishing any earlier installation. That it keeps the lock until the end is only tested. It installs just the files that the patch changes, and only after the check for obstacles has passed. It writes nothing for a patch that doesn't fit, and reports success only for one that has landed or was applied already.
 - Staging writes only inside `.whole-staging`. Every new version and the draft of the intent are written, and then synced with their folders, before the intent is recorded. The tree isn't touched until then.
 - The intent is removed only when every step is done and the tree's folders have been synced since, apart from those that can no longer be opened. A step counts as done if this run made it, its result is there, or its staged file has gone. Staged files are never thrown away while there's an intent.
-- A restart installs just the steps that were recorded, and doesn't go on until they're done.
+- A restart installs just the steps that were recorded, and doesn't go on until they're done. No file is staged or resumed until the staging folder's owner has been checked. Which owners pass is only tested.
 - An installation replaces or removes a file only just after finding it missing, or with the fingerprint of the version that was patched. Taking that fingerprint, a SHA-256, is only tested.
 - These are proofs of which calls are made, and in what order. That this order survives a kill or a power cut is only tested.
 
@@ -59,8 +61,10 @@ The proofs start from the patch as it was parsed and the files as they were read
 
 ## What's only tested
 - **Crashes:** a simulated kill, power cut or disk failure at each file operation, and a real SIGKILL at each system call that writes, syncs, renames or removes. After a simulated kill at each operation, each file is edited by hand, and has to survive the restart.
-- **Reading patches, and accepting or recognizing them whole:** examples, a model of drifted files, every diff between two small files, and random trees compared by git and GNU diff. The last two allow a refusal only where a file reads both as patched and as not, which is about one diff in 40 of files made of long runs of equal lines.
+- **Reading patches, and accepting or recognizing them whole:** examples, a model of drifted files, every diff between two small files, and random trees compared by git and GNU diff. The last two allow a refusal only where a file reads both as patched and as not, which is about one diff in 40 of files made of long runs of equal lines. Copies of a block are added and removed at each size, place and drift.
+- **Skipping no part of a patch:** a patch cut off at each byte, and what git and GNU diff write when each kind of entry becomes each other kind.
 - **Read-only and unreadable files and folders:** on a real disk. If the tests run as root, the program runs as root without its capabilities, and not as another user.
-- **Keeping permissions, sticky folders, other obstacles, and two runs at once:** on a simulated disk. Bind mounts are tested with scripted answers from the system, and never with a real mount.
+- **Sticky folders, and a stranger's staging folder:** on a simulated disk, and on a real one if the tests run as root.
+- **Keeping permissions, other obstacles, and two runs at once:** on a simulated disk. Bind mounts are tested with scripted answers from the system, and never with a real mount.
 - **Links out of the tree:** on a real disk, including one that's planted before a restart.
-- **Size:** 20,000 edits to a file of a million lines take about 0.2 s and 115 MB. The patch and its files are held in memory.
+- **Size:** 20,000 edits to a file of a million lines take about 0.2 s and 115 MB. The patch and its files are held in memory, and each section goes through its whole file. Edits of 200,000 equal lines take a moment, but a search can still take time in the size of the edit times that of the file, if the file is full of all of the edit's lines.
