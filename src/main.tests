@@ -326,3 +326,80 @@ test "a file's name can't send control characters to the terminal" with scenario
     expect result.stdout.contains("c: created") and not result.stdout.has(0x1b)
   })
 }
+
+fn with_file(contents: Str, scene: fn()) {
+  scenarios.run(main, autostart: false, files: [("f", contents)], scene)
+}
+
+fn apply_edits(edits: Str) -> CommandResult {
+  run_command("apply", input: "--- a/f\n+++ b/f\n{edits}")
+}
+
+fn expect_refusal(contents: Str, edits: Str, finding: Str) {
+  with_file(contents, () => {
+    expect apply_edits(edits) == CommandResult {
+      exit_code: 1,
+      stderr: "f: {finding}\nwhole: the patch doesn't fit; no file changed\n",
+    }
+
+    expect read_file("f") == contents
+  })
+}
+
+const tls_off = "port=80\ntls=off\nlog=on\n"
+const tls_on = "port=80\ntls=on\nlog=on\n"
+const turn_tls_on = " port=80\n-tls=off\n+tls=on\n log=on\n"
+
+test "a nearer look-alike is neither changed nor taken for the edit's result" with scenarios {
+  expect_refusal(
+    "#1\n#2\n#3\n[dev]\n{each(tls_off, tls_on)}[prod]\n{tls_off}",
+    "@@ -6,3 +6,3 @@\n{turn_tls_on}",
+    "edit 1 matches equally well at lines 5 and 9",
+  )
+}
+
+test "of three look-alikes, the nearest two are named" with scenarios {
+  expect_refusal(
+    "[dev]\n{tls_off}[prod]\n{tls_off}[test]\n{tls_off}",
+    "@@ -9,3 +9,3 @@\n{turn_tls_on}",
+    "edit 1 matches equally well at lines 6 and 10",
+  )
+}
+
+test "an earlier edit shows which look-alike is meant" with scenarios {
+  edits = "@@ -1,2 +1,2 @@\n-name=a\n+name=b\n #\n@@ -9,3 +9,3 @@\n{turn_tls_on}"
+  patched = "#1\n#2\n#3\nname=b\n#\n#\n[dev]\n{tls_off}[prod]\n{tls_on}"
+  with_file("#1\n#2\n#3\nname=a\n#\n#\n[dev]\n{tls_off}[prod]\n{tls_off}", () => {
+    expect apply_edits(edits) == CommandResult {
+      stdout: """
+        f: edit 1 at line 4, moved down 3 lines
+        f: edit 2 at line 12, moved down 3 lines
+        applied: 1 file changed
+
+        """,
+    }
+
+    expect read_file("f") == patched
+    expect apply_edits(edits) == CommandResult {
+      stdout: """
+        f: edit 1 is already at line 4, moved down 3 lines
+        f: edit 2 is already at line 12, moved down 3 lines
+        already applied: no file changed
+
+        """,
+    }
+
+    expect read_file("f") == patched
+  })
+}
+
+test "the end of the file shows which look-alike is meant" with scenarios {
+  contents = "#1\n#2\n#3\n[dev]\n{tls_off}[prod]\n{tls_off}"
+  with_file(contents, () => {
+    expect apply_edits("@@ -7,2 +7,3 @@\n tls=off\n log=on\n+cache=on\n") == CommandResult {
+      stdout: "f: edit 1 at line 10, moved down 3 lines\napplied: 1 file changed\n",
+    }
+
+    expect read_file("f") == "{contents}cache=on\n"
+  })
+}
