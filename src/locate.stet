@@ -19,6 +19,11 @@ pub fn locate(file: [Line], hunk: Hunk, expected: Int) -> Match {
     every at in 0..=file.size { not lines.has_at(file, at, hunk.before) }
   }
 
+  // Nothing is guessed: an edit that has moved has no other place, unless it stays at the end.
+  claim if result is :found(at, _) and at != expected and not stays_at_end(file, hunk, at) {
+    every other in 0..=file.size { other == at or not is_match(file, hunk, expected, other) }
+  }
+
   // One match is nearer than all the others. The edit goes there, or else to the end of the file.
   claim if result is :found(at, _) {
     is_match(file, hunk, expected, at) and any best in 0..=file.size {

@@ -35,6 +35,20 @@ test "an edit that was made isn't made again in a copy further away" {
   expect find("aBc.abc", replace_b, 3) == :found(4, :pending)
 }
 
+test "among any look-alikes, an edit goes to its expected line or to its only match" {
+  blocks = List.filled_by(4, _ => each("abc.", "aBc.", "a.c."))
+  places = [0, 4, 8, 12].filter(at => blocks[at / 4] != "a.c.")
+  for expected in -2..20 {
+    wanted: Match = match places.sorted_by(at => ((at - expected).abs(), at)) {
+      [] => :nowhere
+      [first, second, ..] if first != expected => :tie(min(first, second), max(first, second))
+      [at, ..] => :found(at, if blocks[at / 4] == "abc." { :pending } else { :made })
+    }
+
+    expect find(blocks.join(""), replace_b, expected) == wanted
+  }
+}
+
 test "a block that ends like the one above it is told from that one" {
   expected = each(0, 1, 2, 3, 5)
   expect find("..xyFxyG", "_x _y +F +x +y _G _H", expected) == :nowhere
