@@ -1,15 +1,12 @@
 # Notes
 
 ## Open questions about the spec
-- **What makes two matches "equally good"?** Here the nearer match is the better one, so only two at the same distance are refused. As with `patch`, a file that has drifted by over half the distance between two identical blocks then gets the edit in the wrong one. Refusing every edit that matches twice would prevent that, and refuse many good patches to files with repeated lines.
-- **Should an edit count as made while its old lines are still somewhere in the file?** It does if its result is nearer. That keeps a second run from changing a look-alike. But a patch that makes one block like another is called already applied, with code 0, once drift brings the other block nearer.
-- **What about a patch that is partly applied?** It's refused, since the edits that are already there have no match. Applying just the rest would be the other choice.
 - **Is a file that reads both ways already patched?** A file with two copies of a block may be waiting for a third, or have just got its second. If the result is on the line where it's expected, it's taken as made, with code 0, which is wrong for a file that has moved by just the block's length. Anywhere else it's refused, so a second run that isn't recognized costs a code 1. An edit that removes a copy longer than its context is made wherever there are two, even if it already took a third and the file has moved since. Git's `index` hashes could settle this, but only for a file that hasn't drifted.
 - **Should diff's "Only in" lines refuse a patch?** They're skipped, as `patch` does, since they mostly name build output. So a patch from `diff -ru` without `-N` lands with code 0, though it leaves out the new and deleted files.
 
 ## Rules that must always hold
 1. My files get every edit or none. If the run is killed or the power fails, the next run finishes it.
-2. An edit goes only where its lines are, at the best match. With no match, or two equally good ones, no file changes.
+2. An edit goes only where its lines are. If it isn't where it's expected, it's made, or called made, only if the file has just one place for it, or it's staying at the file's end. A refused patch changes no file.
 3. Running a patch again changes nothing.
 4. Lines that the patch doesn't touch keep their exact bytes, line endings included.
 5. What I write to a file myself, even between a crash and the restart, isn't overwritten.
@@ -20,15 +17,17 @@
 ### Matching
 - Every context line and removed line has to match, in order. There's no fuzz, and only LF and CR LF count as the same.
 - An edit is expected at its line number, plus however far the edit before it moved. Edits may have moved past one another, but they can't overlap, even in their context.
-- An edit with less context below it than above was at the end of its file. If it has moved and matches at the end, it goes there rather than to a nearer match. A tie for the nearest is still refused.
+- A match on the expected line wins. Otherwise an edit with two or more matches, of its old lines or of its result, is refused. The message names the nearest two in the file's order, and prefers the upper where distances tie.
+- The exception is an edit with less context below it than above, which was at the end of its file. It's made or recognized at the end if the nearest match is there, or has the old lines. A tie for the nearest is still refused.
 - Lines that are added with no context at all, as by `diff -U0`, only match an empty file.
 - The report for a file stops at the first edit that can't be placed.
 
 ### Recognizing an applied patch
-- An edit counts as made if its result is a nearer match than its old lines. Where one of the two is a part of the other, the longer counts, unless only the shorter begins on the expected line.
+- An edit counts as made if the match that wins is of its result. Where one of its sides is a part of the other, the longer counts, unless only the shorter begins on the expected line.
 - An edit is refused if the file can't show whether it has been made, as when it changes the length of a run of equal lines that has moved, adds a block that the file has twice in a row and that has moved, or adds to the top of a run that's already long enough to be its result.
 - So a second run can be refused, with no change, if an edit added to the top of a run, or copied a block in a file that had drifted, or if the lines that it removed still seem to be there. The message may then call the patch partly applied.
 - Lines that were removed at the start or end of a file count as gone only if their context is now at that edge. If not, a second run is refused and changes nothing.
+- A patch that's partly applied is refused.
 - A patch that would apply again to its own result is refused the first time.
 - Several sections for one file, as in a series of commits, are applied in order and recognized as a whole.
 

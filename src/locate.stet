@@ -1,9 +1,12 @@
-// Finds where one edit belongs in a file, and whether it has already been made there. The lines
-// from before the edit and the lines from after it compete for the nearest match.
+// Finds where one edit belongs in a file, and whether it has already been made there. A match is of
+// the lines from before the edit or of those from after it. One on the expected line wins, and any
+// other has to be the only one, unless the edit stays at the end of its file.
 import ./hunk { Hunk }
 import ./lines { Line }
-import ./matching { has_new, has_old, is_match, is_nearest, is_nowhere, stays_at_end }
-import ./nearest { gap }
+import ./matching {
+  are_two_nearest, has_new, has_old, is_match, is_nearest, is_nowhere, stays_at_end,
+}
+import ./nearest
 
 // `unclear` is a place whose lines read as well before the edit as after it.
 pub type State = pending | made | unclear
@@ -24,23 +27,19 @@ pub fn locate(file: [Line], hunk: Hunk, expected: Int) -> Match {
     every other in 0..=file.size { other == at or not is_match(file, hunk, expected, other) }
   }
 
-  // One match is nearer than all the others. The edit goes there, or else to the end of the file.
-  claim if result is :found(at, _) {
-    is_match(file, hunk, expected, at) and any best in 0..=file.size {
-      is_nearest(file, hunk, expected, best)
-        and (at == best or (best != expected and stays_at_end(file, hunk, at)))
-    }
+  claim if result is :found(at, _) { is_match(file, hunk, expected, at) }
+  claim if result is :tie(above, below) { are_two_nearest(file, hunk, expected, above, below) }
+
+  // A match on the expected line wins.
+  claim if 0 <= expected <= file.size and is_match(file, hunk, expected, expected) {
+    result is :found(at, _) and at == expected
   }
 
-  // Two matches are as near as any other.
-  claim if result is :tie(above, below) {
-    above < below
-      and gap(above, expected) == gap(below, expected)
-      and is_match(file, hunk, expected, above)
-      and is_match(file, hunk, expected, below)
-      and every at in 0..=file.size {
-        if is_match(file, hunk, expected, at) { gap(above, expected) <= gap(at, expected) }
-      }
+  // The end of the file wins only if it's the one nearest match, or that one has the old lines.
+  claim if result is :found(at, _) {
+    any best in 0..=file.size {
+      is_nearest(file, hunk, expected, best) and (at == best or has_old(file, hunk, best))
+    }
   }
 
   claim (result == :nowhere) == every at in 0..=file.size { not is_match(file, hunk, expected, at) }
@@ -51,12 +50,12 @@ pub fn locate(file: [Line], hunk: Hunk, expected: Int) -> Match {
     at == end or not (has_old(file, hunk, end) and is_match(file, hunk, expected, end))
   }
 
-  // Where an edit's result is nowhere in the file, it isn't made in one copy of its old lines while
-  // another is as near, and it isn't refused if there's just one copy.
+  // Where an edit's result is nowhere in the file, it isn't made in one copy of its old lines among
+  // several, unless it's expected there, and it isn't refused if there's just one copy.
   claim if is_nowhere(file, hunk.after) and result is :found(at, state) {
     state == :pending
       and (hunk.is_at_end_of_file() or every other in 0..=file.size {
-        if other != at and has_old(file, hunk, other) { gap(at, expected) < gap(other, expected) }
+        if other != at and has_old(file, hunk, other) { at == expected }
       })
   }
 
@@ -76,17 +75,23 @@ pub fn locate(file: [Line], hunk: Hunk, expected: Int) -> Match {
   }
 
   search = Search.new(file, hunk, expected)
-  match nearest.find(expected, file.size, at => search.state_at(at) is not none) {
-    :one(at) => {
-      state = search.state_at(at) else panic("the search only stops at a match")
-      if state == :pending and at != expected and search.match_at_end() is some(found) {
-        return found
+  if Size.of(expected) is some(at) and search.state_at(at) is some(state) {
+    return :found(at, state)
+  }
+
+  match nearest.find(expected, search.find_matches()) {
+    :nowhere => :nowhere
+    :only(at) => :found(at, search.state_at(at) else panic("it's a match"))
+    :several(first, second) => {
+      if (first - expected).abs() < (second - expected).abs()
+          and search.match_at_end() is some(:found(end, state))
+          and state != :unclear
+          and (first == end or search.state_at(first) == :pending) {
+        return :found(end, state)
       }
 
-      :found(at, state)
+      :tie(min(first, second), max(first, second))
     }
-    :tie(above, below) => :tie(above, below)
-    :nowhere => :nowhere
   }
 }
 
@@ -138,6 +143,20 @@ fn Search.fits(self, side: Side, at: Int) -> Bool {
   needs_start = side == :after and @hunk.removes_first_lines()
   needs_end = @hunk.lacks_final_newline() or (side == :after and @hunk.removes_last_lines())
   (at == 0 or not needs_start) and (at + wanted.size == @file.size or not needs_end)
+}
+
+fn Search.find_matches(self) -> List<Size> {
+  claim every at in result { at <= @file.size and is_match(@file, @hunk, @expected, at) }
+  claim every at in 0..=@file.size {
+    if is_match(@file, @hunk, @expected, at) { result.has(at) }
+  }
+
+  var matches = List<Size>()
+  for at in 0..@file.size + 1 {
+    if @state_at(at) is not none { matches.push(at) }
+  }
+
+  matches
 }
 
 // The shorter side can be a part of the longer one, as when an added function ends like the one

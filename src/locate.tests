@@ -23,16 +23,16 @@ test "an edit is found wherever it has moved" {
   expect find(each("", "ab", "a.c", "ab.c", "Abc"), replace_b, expected) == :nowhere
 }
 
-test "the nearer match wins, and two at one distance are a tie" {
-  expect find("abc.abc", replace_b, 1) == :found(0, :pending)
-  expect find("abc.abc", replace_b, 2) == :tie(0, 4)
-  expect find("abc.abc", replace_b, 3) == :found(4, :pending)
+test "two matches are a tie, unless one is on the expected line" {
+  expect find("abc.abc", replace_b, 0) == :found(0, :pending)
+  expect find("abc.abc", replace_b, each(1, 2, 3)) == :tie(0, 4)
+  expect find("abc.abc", replace_b, 4) == :found(4, :pending)
 }
 
 test "an edit that was made isn't made again in a copy further away" {
-  expect find("aBc.abc", replace_b, 1) == :found(0, :made)
-  expect find("aBc.abc", replace_b, 2) == :tie(0, 4)
-  expect find("aBc.abc", replace_b, 3) == :found(4, :pending)
+  expect find("aBc.abc", replace_b, 0) == :found(0, :made)
+  expect find("aBc.abc", replace_b, each(1, 2, 3)) == :tie(0, 4)
+  expect find("aBc.abc", replace_b, 4) == :found(4, :pending)
 }
 
 test "among any look-alikes, an edit goes to its expected line or to its only match" {
@@ -110,15 +110,22 @@ test "lines that were replaced at an edge are seen wherever they have moved" {
 test "an edit that was at the end of its file stays there" {
   expect find(".xy...xy", "_x _y +N", 0) == :found(6, :pending)
   expect find(".xy...xyN", "_x _y +N", 0) == :found(6, :made)
-  expect find(".xyN..xy", "_x _y +N", 0) == :found(1, :made)
+  expect find(".xy...xyN", "_x _y +N", 5) == :found(6, :made)
+  expect find(".xyN..xyN", "_x _y +N", 5) == :found(6, :made)
+  expect find(".xyN..xy", "_x _y +N", 5) == :found(6, :pending)
+}
+
+test "the end of the file doesn't win over a result that's nearer" {
+  expect find(each(".xyN..xy", ".xyN..xyN"), "_x _y +N", 0) == :tie(1, 6)
 }
 
 test "a tie is refused, even for an edit that also matches at the end of the file" {
   expect find("xy..xy..xy", "_x _y +N", 2) == :tie(0, 4)
 }
 
-test "an edit that was at the end of its file goes to the nearest match if lines now follow it" {
-  expect find(".xy...xy.", "_x _y +N", 0) == :found(1, :pending)
+test "an edit that was at the end of its file needs a single match if lines now follow it" {
+  expect find(".xy......", "_x _y +N", 0) == :found(1, :pending)
+  expect find(".xy...xy.", "_x _y +N", 0) == :tie(1, 6)
 }
 
 test "where both sides begin on one line, the longer counts" {

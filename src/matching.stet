@@ -2,7 +2,7 @@
 // search's mistakes.
 import ./hunk { Hunk }
 import ./lines { Line }
-import ./nearest { gap }
+import ./nearest { comes_before, gap }
 
 // No lines at all only match an empty file, and a missing newline only the end of a file.
 spec fn has_side(file: [Line], hunk: Hunk, side: [Line], at: Size) -> Bool {
@@ -35,6 +35,23 @@ pub spec fn is_nearest(file: [Line], hunk: Hunk, expected: Int, best: Size) -> B
   is_match(file, hunk, expected, best) and every at in 0..=file.size {
     if at != best and is_match(file, hunk, expected, at) { gap(best, expected) < gap(at, expected) }
   }
+}
+
+pub spec fn are_two_nearest(
+  file: [Line],
+  hunk: Hunk,
+  expected: Int,
+  above: Size,
+  below: Size,
+) -> Bool {
+  above < below
+    and is_match(file, hunk, expected, above)
+    and is_match(file, hunk, expected, below)
+    and every at in 0..=file.size {
+      if at != above and at != below and is_match(file, hunk, expected, at) {
+        comes_before(above, at, expected) and comes_before(below, at, expected)
+      }
+    }
 }
 
 pub spec fn stays_at_end(file: [Line], hunk: Hunk, at: Size) -> Bool {

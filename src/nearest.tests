@@ -1,16 +1,25 @@
-fn model(expected: Int, fits: [Bool]) -> Nearest {
-  places = List.filled_by(fits.size, at => at).filter(at => fits[at])
-  least = places.map(at => (at - expected).abs()).min() else return :nowhere
-  best = places.filter(at => (at - expected).abs() == least)
-  if best.size == 1 { :one(best[0]) } else { :tie(best[0], best[1]) }
+fn model(expected: Int, places: [Size]) -> Nearest {
+  var met = List<Size>()
+  for distance in 0..20 {
+    for at in [expected - distance, expected + distance] {
+      if at >= 0 and places.has(at) { met.push_unique(at) }
+    }
+  }
+
+  match met {
+    [] => :nowhere
+    [at] => :only(at)
+    [first, second, ..] => :several(first, second)
+  }
 }
 
-test "agrees with a search of every position" {
+test "agrees with a walk outward from the line, whatever the order of the places" {
   (pattern, expected) = (each(0..64), each(-2..9))
-  fits = List.filled_by(6, at => ((pattern >> at) & 1) == 1)
-  expect find(expected, 5, at => fits[at]) == model(expected, fits)
+  positions: List<Size> = [3, 0, 5, 1, 4, 2]
+  places = positions.filter(at => ((pattern >> at) & 1) == 1)
+  expect find(expected, places) == model(expected, places)
 }
 
 test "a line number far past the end doesn't make the search long" {
-  expect find(1 << 55, 3, at => at == 1) == :one(1)
+  expect find(1 << 55, [1]) == :only(1)
 }
