@@ -1,6 +1,7 @@
 // Places all of one file's edits, and makes them if every one is where it should be.
 import ./findings { Finding, Spot }
 import ./hunk { Hunk }
+import ./line_index { Index }
 import ./lines { Line }
 import ./locate { Match, State }
 import ./splice { Placed }
@@ -115,17 +116,18 @@ fn find_all(file: [Line], hunks: [Hunk]) -> List<Finding> {
     or (result.size < hunks.size and result.last()?.state() == :unclear)
   claim every i, finding in result {
     expected = hunks[i].before_start + drift(hunks[..i], result[..i])
-    reports(finding, i + 1, hunks[i], locate.locate(file, hunks[i], expected))
+    reports(finding, i + 1, hunks[i], locate.locate(index_for(file, hunks), hunks[i], expected))
   }
 
   claim every i, finding in result { is_placed(finding, i + 1, hunks[i], file) }
 
+  index = index_for(file, hunks)
   var findings = List<Finding>(), shift = 0
-  for index, hunk in hunks {
-    invariant findings.size == index and shift == drift(hunks[..index], findings)
+  for done, hunk in hunks {
+    invariant findings.size == done and shift == drift(hunks[..done], findings)
 
-    number = index + 1
-    match locate.locate(file, hunk, hunk.before_start + shift) {
+    number = done + 1
+    match locate.locate(index, hunk, hunk.before_start + shift) {
       :found(at, :made) => {
         findings.push(:made(Spot { number, at, moved: at - hunk.after_start }))
         shift = at + hunk.after.size - (hunk.before_start + hunk.before.size)
@@ -141,6 +143,19 @@ fn find_all(file: [Line], hunks: [Hunk]) -> List<Finding> {
   }
 
   findings
+}
+
+// An edit that has moved is looked for in the whole file. Indexing its lines only changes how long
+// that takes, so it's skipped for one edit, or where none has moved.
+fn index_for(file: [Line], hunks: [Hunk]) -> Index {
+  is_unmoved = hunks.all(hunk => lines.has_at(file, hunk.before_start, hunk.before))
+    or hunks.all(hunk => lines.has_at(file, hunk.after_start, hunk.after))
+  var index = Index.new(file)
+  if hunks.size > 1 and not is_unmoved {
+    index.prepare(hunks.map(hunk => hunk.before[..]) + hunks.map(hunk => hunk.after[..]))
+  }
+
+  index
 }
 
 // How far the line below the last of these edits is from where the patch had it.

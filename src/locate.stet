@@ -2,6 +2,7 @@
 // the lines from before the edit or of those from after it. One on the expected line wins, and any
 // other has to be the only one, unless the edit stays at the end of its file.
 import ./hunk { Hunk }
+import ./line_index { Index }
 import ./lines { Line }
 import ./matching {
   are_two_nearest, has_new, has_old, is_match, is_nearest, is_nowhere, stays_at_end,
@@ -13,7 +14,8 @@ pub type State = pending | made | unclear
 pub type Match = found(at: Size, state: State) | tie(Size, Size) | nowhere
 
 // `expected` is the index of the line where the edit should begin if nothing else has moved.
-pub fn locate(file: [Line], hunk: Hunk, expected: Int) -> Match {
+pub fn locate(index: Index, hunk: Hunk, expected: Int) -> Match {
+  spec file = index.file
   claim if result is :found(at, :pending) { lines.has_at(file, at, hunk.before) }
   claim if result is :found(at, :made) { lines.has_at(file, at, hunk.after) }
 
@@ -74,12 +76,12 @@ pub fn locate(file: [Line], hunk: Hunk, expected: Int) -> Match {
     }
   }
 
-  search = Search.new(file, hunk, expected)
+  search = Search.new(index.file, hunk, expected)
   if Size.of(expected) is some(at) and search.state_at(at) is some(state) {
     return :found(at, state)
   }
 
-  match nearest.find(expected, search.find_matches()) {
+  match nearest.find(expected, search.find_matches(index)) {
     :nowhere => :nowhere
     :only(at) => :found(at, search.state_at(at) else panic("it's a match"))
     :several(first, second) => {
@@ -137,26 +139,35 @@ fn Search.fits(self, side: Side, at: Int) -> Bool {
   wanted = @lines_of(side)
   if wanted.is_empty() { return @file.is_empty() and at == 0 }
   probe = if side == :before { @before_probe } else { @after_probe }
-  if not lines.has_at_by_probe(@file, at, wanted, probe) { return false }
+  lines.has_at_by_probe(@file, at, wanted, probe) and @suits_edges(side, at)
+}
 
+fn Search.suits_edges(self, side: Side, at: Int) -> Bool {
   // Context on one side of removed lines doesn't show that they're gone. The file's edge does.
   needs_start = side == :after and @hunk.removes_first_lines()
   needs_end = @hunk.lacks_final_newline() or (side == :after and @hunk.removes_last_lines())
-  (at == 0 or not needs_start) and (at + wanted.size == @file.size or not needs_end)
+  (at == 0 or not needs_start) and (at + @lines_of(side).size == @file.size or not needs_end)
 }
 
-fn Search.find_matches(self) -> List<Size> {
+fn Search.find_places(self, side: Side, index: Index) -> List<Size> {
+  if @lines_of(side).is_empty() and not @file.is_empty() { return [] }
+  index.find(@lines_of(side)).filter(at => @suits_edges(side, at))
+}
+
+// For an edit that has no match on its expected line.
+fn Search.find_matches(self, index: Index) -> List<Size> {
   claim every at in result { at <= @file.size and is_match(@file, @hunk, @expected, at) }
   claim every at in 0..=@file.size {
     if is_match(@file, @hunk, @expected, at) { result.has(at) }
   }
 
-  var matches = List<Size>()
-  for at in 0..@file.size + 1 {
-    if @state_at(at) is not none { matches.push(at) }
-  }
+  longer = @find_places(@longer, index)
+  extra = @size_difference()
+  longer + @find_places(@shorter, index).filter(at => not has_between(longer, at - extra, at))
+}
 
-  matches
+fn has_between(sorted: [Size], low: Int, high: Int) -> Bool {
+  sorted.get(sorted.partition_point(at => at < low)) is some(next) and next <= high
 }
 
 // The shorter side can be a part of the longer one, as when an added function ends like the one

@@ -11,7 +11,7 @@ fn find_in(file: Str, rows: Str, expected: Int) -> Match {
   after = rows.lines().count(row => row[0] is ' ' | '+')
   text = "@@ -1,{before} +1,{after} @@\n{rows}"
   var patch = Source.new(text)
-  locate(lines.split(file), hunk.read(edit patch), expected)
+  locate(Index.new(lines.split(file)), hunk.read(edit patch), expected)
 }
 
 const replace_b = "_a -b +B _c"

@@ -1,6 +1,7 @@
 #!/usr/bin/env python3
 """Runs the built program on a very long file with many edits, and on a patch to many files."""
 import os
+import random
 import subprocess
 from pathlib import Path
 
@@ -28,6 +29,17 @@ assert all(line.endswith(f"moved down {DRIFT} lines") for line in report[:-1])
 assert Path("long").read_bytes() == long_file(True)
 assert apply(patch)[-1].startswith("already applied")
 apply(patch.replace("line", "absent"), code=1)
+
+# An edit that isn't where the last one puts it is looked for in the whole file, where no line is rare.
+rng = random.Random(1)
+blocks = [[f"{n}\n" for n in rng.choices(range(100), k=STRIDE)] for _ in range(LINES // STRIDE)]
+patch = "--- a/long\n+++ b/long\n" + "".join(
+    f"@@ -{n * STRIDE + 1},7 +{n * STRIDE + 1},7 @@\n" + " {} {} {}-{}+edited\n {} {} {}".format(*block)
+    for n, block in enumerate(blocks))
+Path("long").write_text("".join("drift\n" + "".join(block) for block in blocks))
+apply(patch)
+assert apply(patch)[-1].startswith("already applied")
+assert Path("long").read_text() == "".join("".join(["drift\n", *block[:3], "edited\n", *block[4:]]) for block in blocks)
 
 names = [f"d{n % 100}/f{n}" for n in range(FILES)]
 apply("".join(f"--- /dev/null\n+++ b/{name}\n@@ -0,0 +1 @@\n+a\n" for name in names))

@@ -1,0 +1,62 @@
+// Finds every place where a file has some lines, without going through the file for each search.
+import fnv
+import ./lines { Line }
+
+// A single line may be all over a file, so a key stands for several in a row. Most edits have six.
+const max_width = 6
+
+// `starts` has the places of just the keys that searches will need.
+pub type Index { pub readonly file: [Line], width: Size, starts: Map<u64, List<Size>> }
+
+pub fn Index.new(file: [Line]) -> Index { Index { file, width: 1, starts: Map() } }
+
+// Makes each of `sides` quick to find. Any other lines are looked for in the whole file.
+pub fn Index.prepare(edit self, sides: [[Line]]) {
+  width = min(sides.map(side => side.size).filter(size => size > 0).min() else 1, max_width)
+  var starts = Map<u64, List<Size>>()
+  for side in sides {
+    for key in keys_of(side, width) { starts[key] = [] }
+  }
+
+  for at, key in keys_of(@file, width) {
+    if edit starts.get(key) is some(places) { places.push(at) }
+  }
+
+  (@width, @starts) = (width, starts)
+}
+
+// Returns the places from the top down.
+pub fn Index.find(self, wanted: [Line]) -> List<Size> {
+  claim every at in result { lines.has_at(@file, at, wanted) }
+  claim every at in 0..=@file.size {
+    if lines.has_at(@file, at, wanted) { result.has(at) }
+  }
+
+  claim result.is_sorted()
+
+  probe = lines.find_rarest(wanted)
+  @candidates(wanted).filter(at => lines.has_at_by_probe(@file, at, wanted, probe))
+}
+
+// The lines can only be where the rarest of their keys is.
+fn Index.candidates(self, wanted: [Line]) -> List<Size> {
+  keys = keys_of(wanted, @width)
+  if keys.find_min_by(key => @starts.get(key)?.size else @file.size) is some(offset)
+      and @starts.get(keys[offset]) is some(places) {
+    return places.filter_map(at => Size.of(at - offset))
+  }
+
+  List.filled_by(@file.size + 1, at => at)
+}
+
+// Returns a key for the `width` lines that begin at each place. Their endings don't count.
+fn keys_of(rows: [Line], width: Size) -> List<u64> {
+  hashes = rows.map(line => fnv.hash_64(lines.text_of(line)))
+  List.filled_by(max(rows.size - width + 1, 0), at => combine(hashes[at..at + width]))
+}
+
+fn combine(hashes: [u64]) -> u64 {
+  var key: u64 = 0
+  for hash in hashes { key = (key +% hash) *% 0x9e37_79b9_7f4a_7c15 }
+  key
+}
