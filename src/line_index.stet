@@ -1,6 +1,7 @@
 // Finds every place where a file has some lines, without going through the file for each search.
 import fnv
 import ./lines { Line }
+import ./occurrences
 
 // A single line may be all over a file, so a key stands for several in a row. Most edits have six.
 const max_width = 6
@@ -34,8 +35,7 @@ pub fn Index.find(self, wanted: [Line]) -> List<Size> {
 
   claim result.is_sorted()
 
-  probe = lines.find_rarest(wanted)
-  @candidates(wanted).filter(at => lines.has_at_by_probe(@file, at, wanted, probe))
+  occurrences.among(@candidates(wanted), @file, wanted)
 }
 
 // The lines can only be where the rarest of their keys is.

@@ -43,22 +43,6 @@ pub fn has_at(file: [Line], at: Int, wanted: [Line]) -> Bool {
   true
 }
 
-// Returns the index of a line that's repeated no more than any other, or 0 if there are none.
-pub fn find_rarest(rows: [Line]) -> Size {
-  var counts = Map<List<u8>, Int>()
-  for line in rows { counts.increment(text_of(line)) }
-  rows.find_min_by(line => counts[text_of(line)]) else 0
-}
-
-// Like `has_at`, but it compares the line at `probe` first.
-pub fn has_at_by_probe(file: [Line], at: Int, wanted: [Line], probe: Size) -> Bool {
-  claim result == has_at(file, at, wanted)
-
-  if at < 0 or at > file.size - wanted.size { return false }
-  if wanted.get(probe) is some(line) and not is_alike(file[at + probe], line) { return false }
-  has_at(file, at, wanted)
-}
-
 // A file that has some lines has each part of them.
 pub proof fn has_part(file: [Line], at: Size, whole: [Line], offset: Size, part: [Line]) {
   claim if has_at(file, at, whole) and has_at(whole, offset, part) {

@@ -16,5 +16,3 @@ test "lines are found only inside the file" {
   at = each(-1..5)
   expect has_at(split("a\nb\na\r\nb\n"), at, split("a\nb\n")) == (at is 0 | 2)
 }
-
-expect find_rarest(split("a\nb\na\r\nc\nb\n")) == 3

@@ -8,6 +8,7 @@ import ./matching {
   are_two_nearest, has_new, has_old, is_match, is_nearest, is_nowhere, stays_at_end,
 }
 import ./nearest
+import ./occurrences
 
 // `unclear` is a place whose lines read as well before the edit as after it.
 pub type State = pending | made | unclear
@@ -102,16 +103,7 @@ table Side | state: State {
   after    | :made
 }
 
-// Each side's rarest line is compared first, or a long run would be compared at each of its lines.
-type Search {
-  file: [Line],
-  hunk: read Hunk,
-  expected: Int,
-  longer: Side,
-  shorter: Side,
-  before_probe: Size,
-  after_probe: Size,
-}
+type Search { file: [Line], hunk: read Hunk, expected: Int, longer: Side, shorter: Side }
   claim @longer != @shorter and (@longer == :after) == (@hunk.after.size > @hunk.before.size)
 
 fn Search.new(file: [Line], hunk: Hunk, expected: Int) -> Search {
@@ -122,8 +114,6 @@ fn Search.new(file: [Line], hunk: Hunk, expected: Int) -> Search {
     expected,
     longer: if grows { :after } else { :before },
     shorter: if grows { :before } else { :after },
-    before_probe: lines.find_rarest(hunk.before),
-    after_probe: lines.find_rarest(hunk.after),
   }
 }
 
@@ -138,8 +128,7 @@ fn Search.fits(self, side: Side, at: Int) -> Bool {
 
   wanted = @lines_of(side)
   if wanted.is_empty() { return @file.is_empty() and at == 0 }
-  probe = if side == :before { @before_probe } else { @after_probe }
-  lines.has_at_by_probe(@file, at, wanted, probe) and @suits_edges(side, at)
+  lines.has_at(@file, at, wanted) and @suits_edges(side, at)
 }
 
 fn Search.suits_edges(self, side: Side, at: Int) -> Bool {
@@ -241,7 +230,9 @@ fn Search.state_by_endings(self, at: Size) -> State {
 fn Search.size_difference(self) -> Int { @lines_of(@longer).size - @lines_of(@shorter).size }
 
 fn Search.is_inside_longer(self, at: Size) -> Bool {
-  any start in max(at - @size_difference(), 0)..at { @fits(@longer, start) }
+  first = max(at - @size_difference(), 0)
+  starts: List<Size> = List.filled_by(at - first, i => first + i)
+  occurrences.among(starts, @file, @lines_of(@longer)).any(start => @suits_edges(@longer, start))
 }
 
 // Whether the edit only changes the length of a run of repeated lines, at the run's end. The run

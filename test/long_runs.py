@@ -37,6 +37,16 @@ for above, rows, below in (
         patch = edit(len(lead) + 1, above, role, rows, below)
         check(patch, lead + before, lead + after)
 
+        # Once it has moved, every place in the run is ruled out. Only the first can't be read then.
+        is_unclear = below == end and role == "-"
+        moved = ["drift\n"] * (4 * RUN) + lead
+        check(patch, moved + before, moved + (before if is_unclear else after), code=int(is_unclear))
+
     # A search that finds nothing tries every line.
     check(edit(1, ["absent\n"] + above, "-", rows, below), zeros * 4, zeros * 4, code=1)
     check(edit(1, above, "-", rows, below + ["absent\n"]), zeros * 4, zeros * 4, code=1)
+
+# An edit with no other line matches all along a run, and nearly matches all along the run's end.
+moved = ["drift\n"] + zeros * 2 + TAIL
+for role in "+-":
+    check(edit(1, zeros[:3], role, zeros, zeros[:3]), moved, moved, code=1)
