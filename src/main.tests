@@ -403,3 +403,11 @@ test "the end of the file shows which look-alike is meant" with scenarios {
     expect read_file("f") == "{contents}cache=on\n"
   })
 }
+
+test "a second run doesn't remove another copy of a block that has moved" with scenarios {
+  expect_refusal(
+    "mine\nt1\nt2\nt3\nt4\nt5\nt6\nt7\nt8\nt9\n{"a\nb\nc\nd\ne\nf\ng\nh\n".repeat(2)}y\nz\nw\n",
+    "@@ -23,14 +23,6 @@\n f\n g\n h\n-a\n-b\n-c\n-d\n-e\n-f\n-g\n-h\n y\n z\n w\n",
+    "edit 1 matches at line 16 both as made and as not yet made",
+  )
+}
