@@ -161,18 +161,21 @@ test "a diff between two small files applies and is then recognized, unless it r
 
 fn marked(rows: [Str], mark: Str) -> Text { rows.map(row => "{mark}{row}\n").join("") }
 
-// Returns an edit that adds or removes `size` lines at `at` in `longer`, with three of context.
+// Returns an edit that adds or removes `size` lines at `at` in `longer`, with up to three of
+// context.
 fn one_block_edit(longer: [Str], at: Int, size: Int, is_added: Bool) -> Text {
+  (above, below) = (longer[..at].last_items(3), longer[at + size..].first_items(3))
+  (line, context) = (at - above.size + 1, above.size + below.size)
   ranges = if is_added {
-    "-{at - 2},6 +{at - 2},{size + 6}"
+    "-{line},{context} +{line},{size + context}"
   } else {
-    "-{at - 2},{size + 6} +{at - 2},6"
+    "-{line},{size + context} +{line},{context}"
   }
 
   "--- x\n+++ x\n@@ {ranges} @@\n"
-    + marked(longer[at - 3..at], " ")
+    + marked(above, " ")
     + marked(longer[at..at + size], if is_added { "+" } else { "-" })
-    + marked(longer[at + size..at + size + 3], " ")
+    + marked(below, " ")
 }
 
 test "adding or removing a copy of a block isn't taken as done, wherever it has drifted" {
@@ -197,6 +200,26 @@ test "adding or removing a copy of a block isn't taken as done, wherever it has 
       }
     }
   }
+}
+
+test "copies of a block aren't removed again after lines were added around them" {
+  (size, removed, kept) = (each(1..=9), each(1..=3), each(1..=4))
+  block = numbered("block", size, "\n")
+  (top, end) = (numbered("top", each(0, 4), "\n"), numbered("end", each(0, 4), "\n"))
+  (before, after) = (top + block.repeat(kept + removed) + end, top + block.repeat(kept) + end)
+  tail = each("", "mine\n")
+  for offset in 0..=size * kept {
+    text =
+      one_block_edit(before.lines(), top.lines().size + offset, size * removed, is_added: false)
+    for drift in [1, 2, 7, 40] { expect_no_second_change(text, shifted(after, drift) + tail) }
+  }
+}
+
+// Nothing can show that old lines on the very line that the patch gives are the wrong ones.
+fn expect_no_second_change(text: Str, file: Str) {
+  hunk = patch.parse(text, 0)[0].hunks[0]
+  expect verdict(text, [("x", file)]) is not :apply(_)
+    or lines.has_at(lines.split(file), hunk.before_start, hunk.before)
 }
 
 // Adds lines at the top, or removes them.
