@@ -1,13 +1,12 @@
 # Notes
 
 ## Open questions about the spec
-- **Is a file that reads both ways already patched?** A file with two copies of a block may be waiting for a third, or have just got its second. If the result is on the line where it's expected, it's taken as made, with code 0, which is wrong for a file that has moved by just the block's length. Anywhere else it's refused, so a second run that isn't recognized costs a code 1. An edit that removes a copy longer than its context is made wherever there are two, even if it already took a third and the file has moved since. Git's `index` hashes could settle this, but only for a file that hasn't drifted.
 - **Should diff's "Only in" lines refuse a patch?** They're skipped, as `patch` does, since they mostly name build output. So a patch from `diff -ru` without `-N` lands with code 0, though it leaves out the new and deleted files.
 
 ## Rules that must always hold
 1. My files get every edit or none. If the run is killed or the power fails, the next run finishes it.
 2. An edit goes only where its lines are. If it isn't where it's expected, it's made, or called made, only if the file has just one place for it, or it's staying at the file's end. A refused patch changes no file.
-3. Running a patch again changes nothing.
+3. Running a patch again changes nothing, even after I've added lines elsewhere, apart from the limits in README.md.
 4. Lines that the patch doesn't touch keep their exact bytes, line endings included.
 5. What I write to a file myself, even between a crash and the restart, isn't overwritten.
 6. A patch can't reach outside the folder that I apply it to.
@@ -24,7 +23,8 @@
 
 ### Recognizing an applied patch
 - An edit counts as made if the match that wins is of its result. Where one of its sides is a part of the other, the longer counts, unless only the shorter begins on the expected line.
-- An edit is refused if the file can't show whether it has been made, as when it changes the length of a run of equal lines that has moved, adds a block that the file has twice in a row and that has moved, or adds to the top of a run that's already long enough to be its result.
+- An edit is refused if the file can't show whether it has been made, as when it changes the length of a run of equal lines that has moved, adds or removes a block that the file has twice in a row and that has moved, or adds to the top of a run that's already long enough to be its result.
+- Removing several copies and leaving one counts as removing such a block. An edit whose context shows both ends of the copies isn't refused, since its result doesn't match there.
 - So a second run can be refused, with no change, if an edit added to the top of a run, or copied a block in a file that had drifted, or if the lines that it removed still seem to be there. The message may then call the patch partly applied.
 - Lines that were removed at the start or end of a file count as gone only if their context is now at that edge. If not, a second run is refused and changes nothing.
 - A patch that's partly applied is refused.

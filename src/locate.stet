@@ -84,13 +84,11 @@ pub fn locate(index: Index, hunk: Hunk, expected: Int) -> Match {
 
   match nearest.find(expected, search.find_matches(index)) {
     :nowhere => :nowhere
-    :only(at) => :found(at, search.state_at(at) else panic("it's a match"))
+    :only(at) => :found(at, search.state_if_moved(at))
     :several(first, second) => {
-      if (first - expected).abs() < (second - expected).abs()
-          and search.match_at_end() is some(:found(end, state))
-          and state != :unclear
-          and (first == end or search.state_at(first) == :pending) {
-        return :found(end, state)
+      if search.choose_end(first, second) is some(end) {
+        state = search.state_if_moved(end)
+        if state != :unclear { return :found(end, state) }
       }
 
       :tie(min(first, second), max(first, second))
@@ -199,18 +197,41 @@ fn Search.state_of_longer(self, at: Size) -> State {
   }
 }
 
+// Old lines that have moved may be what an earlier run left.
+fn Search.state_if_moved(self, at: Size) -> State {
+  state = @state_at(at) else panic("the place is a match")
+  if state == :pending and @removes_from_copies(at) { :unclear } else { state }
+}
+
 // Whether the block that the edit adds is in the file twice running, and the old lines match there
 // too. The file may have had both copies all along.
 fn Search.adds_to_copies(self, at: Size) -> Bool {
   size = @size_difference()
   if @longer != :after or size == 0 { return false }
   if not @fits(:before, at) and not @fits(:before, at + size) { return false }
+  @is_among_copies(at, period: size)
+}
+
+// Whether the edit removes one or more copies of a block and leaves another, and its result is
+// there too. Added lines may have moved that result from the file's edge, so it needn't be a match.
+fn Search.removes_from_copies(self, at: Size) -> Bool {
+  size = @size_difference()
+  @longer == :before
+    and (lines.has_at(@file, at, @hunk.after) or lines.has_at(@file, at + size, @hunk.after))
+    and any period in 1..=size { size % period == 0 and @is_among_copies(at, period) }
+}
+
+// Whether the longer side's extra lines are copies of a block of `period` lines, with one more copy
+// beside them.
+fn Search.is_among_copies(self, at: Size, period: Int) -> Bool {
+  size = @size_difference()
+  start = at + (@hunk.rows.find_where(row => row.role != :context) else panic("it changes lines"))
+  if not lines.has_at(@file, start, @file[start + period..start + size]) { return false }
 
   // The edit may begin anywhere in a copy.
-  start = at + (@hunk.rows.find_where(row => row.role != :context) else panic("it adds lines"))
   var low = start, high = start
-  while high - low < size and @recurs(low - 1, size) { low -= 1 }
-  while high - low < size and @recurs(high, size) { high += 1 }
+  while high - low < size and @recurs(low - 1, period) { low -= 1 }
+  while high - low < size and @recurs(high, period) { high += 1 }
   high - low == size
 }
 
@@ -248,23 +269,30 @@ fn Search.repeats(self, start: Size) -> Bool {
   extra.all(line => @lines_of(@shorter).any(other => lines.is_alike(line, other)))
 }
 
-// A file's last lines are often just closing brackets, which also match nearer places.
-fn Search.match_at_end(self) -> Match? {
-  claim if result is some(found) {
-    found is :found(at, state) and @state_at(at) == state and stays_at_end(@file, @hunk, at)
+// A file's last lines are often just closing brackets, which also match nearer places. `first` and
+// `second` are the nearest matches.
+fn Search.choose_end(self, first: Size, second: Size) -> Size? {
+  end = try @match_at_end()
+  if (first - @expected).abs() == (second - @expected).abs() { return none }
+  if first == end or @state_at(first) == :pending { end } else { none }
+}
+
+fn Search.match_at_end(self) -> Size? {
+  claim if result is some(at) {
+    is_match(@file, @hunk, @expected, at) and stays_at_end(@file, @hunk, at)
   }
 
   claim if @hunk.is_at_end_of_file() and @hunk.before.size <= @file.size {
     end = @file.size - @hunk.before.size
     if has_old(@file, @hunk, end) and is_match(@file, @hunk, @expected, end) {
-      result is some(:found(at, state)) and (at == end or state != :pending)
+      result is some(at) and (at == end or @state_at(at) != :pending)
     }
   }
 
   if not @hunk.is_at_end_of_file() { return none }
   for side in [@longer, @shorter] {
     at = @file.size - @lines_of(side).size
-    if @fits(side, at) and @state_at(at) is some(state) { return :found(at, state) }
+    if @fits(side, at) and @state_at(at) is not none { return at }
   }
 
   none

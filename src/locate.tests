@@ -77,6 +77,23 @@ test "two copies of a block that have moved don't show that one was added" {
   expect find(".yzabcdabcd", "_y _z +a +b +c +d _a _b", 0) == :found(1, :unclear)
 }
 
+test "two copies of a block that have moved don't show that one is still to be removed" {
+  remove_last = "_c _d -a -b -c -d _y _z"
+  expect find("abcdabcdyz", remove_last, 2) == :found(2, :pending)
+  expect find(".abcdabcdyz", remove_last, 2) == :found(3, :unclear)
+  expect find(".abcdyz", remove_last, 2) == :found(3, :made)
+  expect find(".ABcdabcdyz", remove_last, 2) == :found(3, :pending)
+}
+
+test "a copy is removed wherever it has moved, if the context shows both ends of the copies" {
+  expect find("..wababz", "_w _a _b -a -b _z", 0) == :found(2, :pending)
+}
+
+test "lines that aren't copies are removed from beside a run" {
+  expect find(".xxxxxF", "_x _x -x -F", 0) == :found(3, :pending)
+  expect find(".abxx", "_a _b -x -x", 0) == :found(1, :pending)
+}
+
 test "nothing shows whether a line was added at the top of a long run" {
   expect find("xxab", "+x _x _x", 0) == :found(0, :pending)
   expect find("xxxab", "+x _x _x", 0) == :found(0, :unclear)

@@ -194,9 +194,9 @@ test "adding or removing a copy of a block isn't taken as done, wherever it has 
         :apply(files) => expect files == files_of([("x", shifted(after, drift))])
         // It only can be if the file has the result on the very line that the patch gives.
         :already_applied => expect reads_as_result(text, file)
-        // Moving up by a whole block puts the shorter side on the patch's line too. A block that
-        // fits in the context is a run, and one that has moved doesn't show if it has been cut.
-        else => expect copies > 1 or drift == -size or (drift != 0 and size <= 6 and not is_added)
+        // Copies that have moved don't show whether one has been removed. Moving up by a whole
+        // block puts the shorter side on the patch's line too.
+        else => expect copies > 1 or drift == -size or (drift != 0 and not is_added)
       }
     }
   }

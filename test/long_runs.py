@@ -37,8 +37,8 @@ for above, rows, below in (
         patch = edit(len(lead) + 1, above, role, rows, below)
         check(patch, lead + before, lead + after)
 
-        # Once it has moved, every place in the run is ruled out. Only the first can't be read then.
-        is_unclear = below == end and role == "-"
+        # Once it has moved, every place in the run is tried, and a run doesn't show if it has been cut.
+        is_unclear = role == "-" and "middle\n" not in rows
         moved = ["drift\n"] * (4 * RUN) + lead
         check(patch, moved + before, moved + (before if is_unclear else after), code=int(is_unclear))
 
