@@ -411,3 +411,19 @@ test "a second run doesn't remove another copy of a block that has moved" with s
     "edit 1 matches at line 16 both as made and as not yet made",
   )
 }
+
+test "a second run doesn't go to a look-alike once lines are added at the edge" with scenarios {
+  (contents, edits, finding) = each(
+    (
+      "mine\na\nb\n.\nold\na\nb\n",
+      "@@ -1,3 +1,2 @@\n-old\n a\n b\n",
+      "edit 1 matches at line 5 both as made and as not yet made",
+    ),
+    (
+      "mine\nmine\na\nb\n.\na\nb\nnew\nmine\na\nb\n",
+      "@@ -4,2 +4,3 @@\n a\n b\n+new\n",
+      "edit 1 matches equally well at lines 3 and 6",
+    ),
+  )
+  expect_refusal(contents, edits, finding)
+}
