@@ -215,6 +215,33 @@ test "copies of a block aren't removed again after lines were added around them"
   }
 }
 
+test "no look-alike is changed by a second run, wherever lines were added" {
+  block = numbered("block", 5, "\n")
+  edited = each(
+    block + "new\n",
+    "new\n" + block,
+    block.replace("block.0\n", ""),
+    block.replace("block.4\n", ""),
+    block.replace("block.2\n", ""),
+    block.replace("block.0", "new"),
+    block.replace("block.4", "new"),
+  )
+  var blocks = List.filled(3, block)
+  before = blocks.join("gap\n")
+  blocks[each(0..3)] = edited
+  after = blocks.join("gap\n")
+  text = "--- x\n+++ x\n{diff.unified(before, after, 3).utf8_lossy()}"
+  expect verdict(text, [("x", before)]) == :apply(files_of([("x", after)]))
+  for drift in 0..20 {
+    file = shifted(after, drift)
+    expect_no_second_change(text, file)
+    expect_no_second_change(text, "{file}mine\n")
+
+    // Whoever adds removed lines back at the end has undone the edit.
+    if not block.starts_with(edited) { expect_no_second_change(text, "{file}mine\n{block}") }
+  }
+}
+
 // Nothing can show that old lines on the very line that the patch gives are the wrong ones.
 fn expect_no_second_change(text: Str, file: Str) {
   hunk = patch.parse(text, 0)[0].hunks[0]
