@@ -17,7 +17,7 @@
 - Every context line and removed line has to match, in order. There's no fuzz, and only LF and CR LF count as the same.
 - An edit is expected at its line number, plus however far the edit before it moved. Edits may have moved past one another, but they can't overlap, even in their context.
 - A match on the expected line wins. Otherwise an edit with two or more matches, of its old lines or of its result, is refused. The message names the nearest two in the file's order, and prefers the upper where distances tie.
-- The exception is an edit with less context below it than above, which was at the end of its file. It's made or recognized at the end if the nearest match is there, or has the old lines. A tie for the nearest is still refused.
+- The exception is an edit with less context below it than above, which was at the end of its file. It's made or recognized at the end if the nearest match is there, or has the old lines. A tie for the nearest is still refused, and so is making it at the end while its result matches below the expected line.
 - Lines that are added with no context at all, as by `diff -U0`, only match an empty file.
 - The report for a file stops at the first edit that can't be placed.
 
@@ -26,7 +26,7 @@
 - An edit is refused if the file can't show whether it has been made, as when it changes the length of a run of equal lines that has moved, adds or removes a block that the file has twice in a row and that has moved, or adds to the top of a run that's already long enough to be its result.
 - Removing several copies and leaving one counts as removing such a block. An edit whose context shows both ends of the copies isn't refused, since its result doesn't match there.
 - So a second run can be refused, with no change, if an edit added to the top of a run, or copied a block in a file that had drifted, or if the lines that it removed still seem to be there. The message may then call the patch partly applied.
-- Lines that were removed at the start or end of a file count as gone only if their context is now at that edge. If not, a second run is refused and changes nothing.
+- Lines that were removed at the start or end of a file count as gone only if their context is now at that edge. If not, a second run is refused and changes nothing. So such an edit is also refused if it has moved, and its context comes again between its match and that edge.
 - A patch that's partly applied is refused.
 - A patch that would apply again to its own result is refused the first time.
 - Several sections for one file, as in a series of commits, are applied in order and recognized as a whole.

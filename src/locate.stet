@@ -82,12 +82,13 @@ pub fn locate(index: Index, hunk: Hunk, expected: Int) -> Match {
     return :found(at, state)
   }
 
-  match nearest.find(expected, search.find_matches(index)) {
+  matches = search.find_matches(index)
+  match nearest.find(expected, matches.before + matches.after) {
     :nowhere => :nowhere
-    :only(at) => :found(at, search.state_if_moved(at))
+    :only(at) => :found(at, search.state_if_moved(at, index))
     :several(first, second) => {
-      if search.choose_end(first, second) is some(end) {
-        state = search.state_if_moved(end)
+      if search.choose_end(first, second, matches) is some(end) {
+        state = search.state_if_moved(end, index)
         if state != :unclear { return :found(end, state) }
       }
 
@@ -141,16 +142,23 @@ fn Search.find_places(self, side: Side, index: Index) -> List<Size> {
   index.find(@lines_of(side)).filter(at => @suits_edges(side, at))
 }
 
+data Matches { before: List<Size>, after: List<Size> }
+
 // For an edit that has no match on its expected line.
-fn Search.find_matches(self, index: Index) -> List<Size> {
-  claim every at in result { at <= @file.size and is_match(@file, @hunk, @expected, at) }
-  claim every at in 0..=@file.size {
-    if is_match(@file, @hunk, @expected, at) { result.has(at) }
+fn Search.find_matches(self, index: Index) -> Matches {
+  claim every at in result.before + result.after {
+    at <= @file.size and is_match(@file, @hunk, @expected, at)
   }
 
-  longer = @find_places(@longer, index)
+  claim every at in 0..=@file.size {
+    if is_match(@file, @hunk, @expected, at) { result.before.has(at) or result.after.has(at) }
+  }
+
   extra = @size_difference()
-  longer + @find_places(@shorter, index).filter(at => not has_between(longer, at - extra, at))
+  longer = @find_places(@longer, index)
+  shorter = @find_places(@shorter, index).filter(at => not has_between(longer, at - extra, at))
+  (before, after) = if @longer == :before { (longer, shorter) } else { (shorter, longer) }
+  Matches { before, after }
 }
 
 fn has_between(sorted: [Size], low: Int, high: Int) -> Bool {
@@ -198,9 +206,20 @@ fn Search.state_of_longer(self, at: Size) -> State {
 }
 
 // Old lines that have moved may be what an earlier run left.
-fn Search.state_if_moved(self, at: Size) -> State {
+fn Search.state_if_moved(self, at: Size, index: Index) -> State {
   state = @state_at(at) else panic("the place is a match")
-  if state == :pending and @removes_from_copies(at) { :unclear } else { state }
+  if state != :pending { return state }
+  if @removes_from_copies(at) or @has_result_toward_edge(at, index) { :unclear } else { :pending }
+}
+
+// Once lines are removed at an edge and others are added there, the result is no longer a match. It
+// still shows that old lines which are further from that edge may be a look-alike.
+fn Search.has_result_toward_edge(self, at: Size, index: Index) -> Bool {
+  if @hunk.after.is_empty() { return false }
+  end = at + @hunk.before.size
+  (@hunk.removes_first_lines() and index.find(@hunk.after).any(other => other < at))
+    or (@hunk.removes_last_lines()
+      and index.find(@hunk.after).any(other => other + @hunk.after.size > end))
 }
 
 // Whether the block that the edit adds is in the file twice running, and the old lines match there
@@ -271,9 +290,12 @@ fn Search.repeats(self, start: Size) -> Bool {
 
 // A file's last lines are often just closing brackets, which also match nearer places. `first` and
 // `second` are the nearest matches.
-fn Search.choose_end(self, first: Size, second: Size) -> Size? {
+fn Search.choose_end(self, first: Size, second: Size, matches: Matches) -> Size? {
   end = try @match_at_end()
   if (first - @expected).abs() == (second - @expected).abs() { return none }
+
+  // Added lines push an earlier run's result down, and may end the file as it used to end.
+  if @state_at(end) == :pending and matches.after.any(at => at > @expected) { return none }
   if first == end or @state_at(first) == :pending { end } else { none }
 }
 

@@ -119,6 +119,13 @@ test "lines that were to be removed at an edge aren't gone just because they wer
   expect find("Rab", "-r _a _b", 0) == :nowhere
 }
 
+test "lines may be gone from an edge already if their context is between them and that edge" {
+  expect find(".ab.rab", "-r _a _b", 0) == :found(4, :unclear)
+  expect find(".rab.ab", "-r _a _b", 0) == :found(1, :pending)
+  expect find("abr.ab.", "_a _b -r", 4) == :found(0, :unclear)
+  expect find("ab.abr.", "_a _b -r", 4) == :found(3, :pending)
+}
+
 test "lines that were replaced at an edge are seen wherever they have moved" {
   expect find("..Nab..", "-r +N _a _b", 0) == :found(2, :made)
   expect find("..abN..", "_a _b +N -r", 0) == :found(2, :made)
@@ -134,6 +141,12 @@ test "an edit that was at the end of its file stays there" {
 
 test "the end of the file doesn't win over a result that's nearer" {
   expect find(each(".xyN..xy", ".xyN..xyN"), "_x _y +N", 0) == :tie(1, 6)
+}
+
+test "the end of the file doesn't win over a result that added lines may have pushed down" {
+  expect find(".xy.xyN.xy", "_x _y +N", 2) == :tie(1, 4)
+  expect find("xyN.xy..xy", "_x _y +N", 3) == :found(8, :pending)
+  expect find(".xy.xyN.xyN", "_x _y +N", 2) == :found(8, :made)
 }
 
 test "a tie is refused, even for an edit that also matches at the end of the file" {
