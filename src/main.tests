@@ -427,3 +427,15 @@ test "a second run doesn't go to a look-alike once lines are added at the edge" 
   )
   expect_refusal(contents, edits, finding)
 }
+
+test "a file that diff left out of the patch is named" with scenarios {
+  text = "diff -ru a/f b/f\n--- a/f\n+++ b/f\n@@ -1 +1,2 @@\n+import util\n x\nOnly in b: util\n"
+  with_file("x\n", () => {
+    expect run_command("apply", input: text) == CommandResult {
+      stdout: "f: edit 1 at line 1, not moved\napplied: 1 file changed\n",
+      stderr: "whole: not in the patch: Only in b: util\n",
+    }
+
+    expect read_file("f") == "import util\nx\n"
+  })
+}
