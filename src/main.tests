@@ -439,3 +439,32 @@ test "a file that diff left out of the patch is named" with scenarios {
     expect read_file("f") == "import util\nx\n"
   })
 }
+
+test "only a run that succeeds repeats the Only in lines, and just those that it skipped"
+    with scenarios {
+  long_name = "d/".repeat(2000)
+  text = """
+    \u{feff}Only in a: first
+    Only in passing
+    Only in : x
+    Only in b:{" "}
+    --- a/f
+    +++ b/f
+    @@ -1 +1,2 @@
+     Only in a: context
+    +Only in b: added
+    Only in b/x: y: \u{1b}[31m z
+    Only in {long_name}: last
+
+    """.replace("\n", each("\n", "\r\n"))
+  warnings = ["a: first", "b/x: y: \u{fffd}[31m z", "{long_name}: last"]
+    .map(rest => "whole: not in the patch: Only in {rest}\n")
+    .join("")
+  (contents, code) =
+    each(("Only in a: context\n", 0), ("Only in a: context\nOnly in b: added\n", 0), ("mine\n", 1))
+  with_file(contents, () => {
+    result = run_command("apply", input: text)
+    expect result.exit_code == code
+    expect if code == 0 { result.stderr == warnings } else { not result.stderr.contains("Only in") }
+  })
+}

@@ -1,6 +1,7 @@
 #!/usr/bin/env python3
 """Turns each kind of entry into each other kind, beside an ordinary edit, and has git and GNU diff
-describe that. Whatever they write about it, the tree has to become the new one or stay the old one.
+describe that. Whatever they write about it, the tree has to become the new one or stay the old one,
+unless the run says what the patch leaves out.
 """
 import itertools
 import os
@@ -9,7 +10,7 @@ import subprocess
 from pathlib import Path
 
 ENV = {**os.environ, "LC_ALL": "C", "GIT_CONFIG_GLOBAL": os.devnull, "GIT_CONFIG_NOSYSTEM": "1"}
-DIFF = ["diff", "-ruN", "--no-dereference"]
+DIFF = ["diff", "-ru", "--no-dereference"]
 GIT = ["git", "diff", "--no-index", "--no-prefix", "--no-renames"]
 
 
@@ -53,13 +54,14 @@ def check(command, before, after):
     if compared.returncode != 1 or (before != after and b"subject" not in compared.stdout):
         return  # The tool failed, or said nothing of the difference.
 
-    if command == DIFF and {before, after} == {"absent", "pipe"}:
-        return  # Even with -N, this gets an "Only in" line, which NOTES.md says is skipped.
-
     old = read_tree("old")
     run = subprocess.run([os.environ["PROGRAM"], "-C", "old", "apply"], input=compared.stdout, capture_output=True)
-    if run.returncode == 0:
-        assert read_tree("old") == read_tree("new"), (command, before, after, run)
+    if run.returncode == 0 and read_tree("old") == read_tree("new"):
+        assert run.stderr == b"", (command, before, after, run)
+    elif run.returncode == 0:
+        folder = "new" if before == "absent" else "old"
+        assert run.stderr.decode() == f"whole: not in the patch: Only in {folder}: subject\n", (command, before, after, run)
+        assert read_tree("old") == {**old, Path("edited"): b"new\n"}, (command, before, after, run)
     else:
         assert before != after and not {before, after} <= ORDINARY, (command, before, after, run)
         assert run.returncode == 2 and read_tree("old") == old, (command, before, after, run)
@@ -67,5 +69,6 @@ def check(command, before, after):
 
 for before, after in itertools.product(KINDS, KINDS):
     check(DIFF, before, after)
+    check(DIFF + ["-N"], before, after)
     if "pipe" not in (before, after):
         check(GIT, before, after)
