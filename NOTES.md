@@ -1,7 +1,7 @@
 # Notes
 
 ## Open questions about the spec
-- **Should diff's "Only in" lines refuse a patch?** They're skipped, as `patch` does, since they mostly name build output. So a patch from `diff -ru` without `-N` lands with code 0, though it leaves out the new and deleted files.
+None.
 
 ## Rules that must always hold
 1. My files get every edit or none. If the run is killed or the power fails, the next run finishes it.
@@ -36,7 +36,8 @@
 - A patch whose every line ends in CR LF, headers included, is read as if they ended in LF.
 
 ### Files
-- Text between the files of a patch is skipped, including diff's "Only in" lines. A patch with binary changes, copies, symbolic links or submodules is refused, and so is one where diff says, in English, that a file has become a folder or another kind of entry.
+- Text between the files of a patch is skipped, including diff's "Only in FOLDER: NAME" lines. A run that ends with code 0 repeats those on standard error, in order, with U+FFFD for each control character or byte that isn't UTF-8.
+- A patch with binary changes, copies, symbolic links or submodules is refused, and so is one where diff says, in English, that a file has become a folder or another kind of entry.
 - A patch that ends in the middle of a line or of a file's header is refused as cut off. A cut at a place where a whole patch could end can't be seen.
 - A name with no folder in it is used as it is, whatever `--strip` says. If a plain diff has two names for a file, the new one is used, unless it's the old one with a suffix.
 - Absolute names, those of over 4,095 bytes, `..`, `.git` and `.whole-staging` are refused, and so is a path through a symbolic link.

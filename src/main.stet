@@ -73,7 +73,7 @@ fn run(options: Options) -> Exit {
   }
 
   match options.command {
-    :recover => succeed([], "nothing is left to install")
+    :recover => succeed([], "nothing is left to install", [])
     :apply(apply) =>
       apply_patch(root, top, io.reader_or_stdin(apply.patch?.path()).read_all(), apply.strip)
   }
@@ -104,7 +104,7 @@ fn apply_patch(root: io.Folder, top: Path, take bytes: List<u8>, strip: Size) ->
   }
 
   // The report that's printed is the one for that decision, and a patch that fits isn't refused.
-  claim before succeed(report, _) {
+  claim before succeed(report, _, _) {
     last plan.decide returned decided and report == decided.report
   }
 
@@ -123,6 +123,7 @@ fn apply_patch(root: io.Folder, top: Path, take bytes: List<u8>, strip: Size) ->
 
   text = patch.restore_endings(bytes)
   sections = patch.parse(text, strip)
+  omissions = patch.omissions(text)
   files = tree.read_files(root, patch.paths(sections))
   Plan { verdict, report } = plan.decide(sections, files)
   match verdict {
@@ -130,18 +131,22 @@ fn apply_patch(root: io.Folder, top: Path, take bytes: List<u8>, strip: Size) ->
       changes = plan.changes(files, patched)
       obstacles.check(root, top, changes)
       journal.land(root, changes)
-      succeed(report, "applied: {changes.size.with_noun("file", "files")} changed")
+      succeed(report, "applied: {changes.size.with_noun("file", "files")} changed", omissions)
     }
-    :already_applied => succeed(report, "already applied: no file changed")
+    :already_applied => succeed(report, "already applied: no file changed", omissions)
     :no_fit => refuse(report, "the patch doesn't fit")
     :partly_applied => refuse(report, "only a part of the patch is already applied")
     :would_repeat => refuse(report, "the patch would match again after it was applied")
   }
 }
 
-fn succeed(report: [Entry], summary: Str) -> Exit {
+fn succeed(report: [Entry], summary: Str, omissions: [Text]) -> Exit {
   for entry in report { Console.print(line_for(entry)) }
   Console.print(summary)
+  for line in omissions {
+    io.print_error("whole: not in the patch: {printf.replace_control_chars(line)}")
+  }
+
   :success
 }
 

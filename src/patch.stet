@@ -1,4 +1,5 @@
 // Reads a whole unified diff. Text between the files, such as a commit message, is skipped.
+import system
 import ./git_header
 import ./hunk { Hunk }
 import ./lines
@@ -32,11 +33,11 @@ pub fn restore_endings(take text: List<u8>) -> List<u8> {
   if is_converted { text.replace("\r\n", "\n") } else { text }
 }
 
-const byte_order_mark = "\u{feff}"
+fn without_byte_order_mark(text: [u8]) -> [u8] { text.strip_prefix("\u{feff}") else text }
 
 // `strip` is the number of folders to drop from the start of each name.
 pub fn parse(text: [u8], strip: Size) -> List<Section> {
-  var patch = Source.new(text.strip_prefix(byte_order_mark) else text), sections = List<Section>()
+  var patch = Source.new(without_byte_order_mark(text)), sections = List<Section>()
   while not patch.is_at_end() {
     if git_header.is_next(patch) {
       sections.push(read_git_section(edit patch, strip))
@@ -55,6 +56,14 @@ pub fn parse(text: [u8], strip: Size) -> List<Section> {
   }
 
   sections
+}
+
+// Returns the "Only in" lines, which `parse` skips. No line of a header or an edit begins like one.
+pub fn omissions(text: [u8]) -> List<Text> {
+  lines.split(without_byte_order_mark(text))
+    .map(line => lines.text_of(line))
+    .filter(line => prose.is_only_in(line))
+    .map(line => system.decode_file_name(line))
 }
 
 fn read_git_section(edit patch: Source, strip: Size) -> Section {

@@ -37,6 +37,13 @@ fn mentioned_change(line: [u8]) -> Problem? {
   if names_two_kinds(line) { :other_kind } else { none }
 }
 
+// Like "Only in b: util", by which diff names an entry that it gives no edits for.
+pub fn is_only_in(line: [u8]) -> Bool {
+  rest = line.strip_prefix("Only in ") else return false
+  (folder, some(name)) = rest.cut_bytes(": ") else return false
+  not folder.is_empty() and not name.is_empty()
+}
+
 const range_chars = ascii_set("0123456789,")
 
 // Like "2,3c2", which begins an edit from diff without -u.
