@@ -5,9 +5,21 @@ import ./occurrences
 
 // A single line may be all over a file, so a key stands for several in a row. Most edits have six.
 const max_width = 6
+type Width = Int where 1 <= it <= max_width
 
 // `starts` has the places of just the keys that searches will need.
-pub type Index { pub readonly file: [Line], width: Size, starts: Map<u64, List<Size>> }
+pub type Index { pub readonly file: [Line], width: Width, starts: Map<u64, List<Size>> }
+  claim every key, places in @starts {
+    is_rising(places) and every at in 0..@file.size - @width + 1 {
+      key_at(@file, at, @width) != key or places.has(at)
+    }
+  }
+
+pub spec fn is_rising(places: [Size]) -> Bool {
+  every j in 0..places.size {
+    every i in 0..j { places[i] < places[j] }
+  }
+}
 
 pub fn Index.new(file: [Line]) -> Index { Index { file, width: 1, starts: Map() } }
 
@@ -20,6 +32,12 @@ pub fn Index.prepare(edit self, sides: [[Line]]) {
   }
 
   for at, key in keys_of(@file, width) {
+    invariant every other, places in starts {
+      is_rising(places)
+        and places.all(place => place < at)
+        and every place in 0..at { key_at(@file, place, width) != other or places.has(place) }
+    }
+
     if edit starts.get(key) is some(places) { places.push(at) }
   }
 
@@ -33,16 +51,27 @@ pub fn Index.find(self, wanted: [Line]) -> List<Size> {
     if lines.has_at(@file, at, wanted) { result.has(at) }
   }
 
-  claim result.is_sorted()
+  claim is_rising(result)
 
   occurrences.among(@candidates(wanted), @file, wanted)
 }
 
 // The lines can only be where the rarest of their keys is.
 fn Index.candidates(self, wanted: [Line]) -> List<Size> {
+  claim is_rising(result)
+  claim every at in 0..=@file.size {
+    if lines.has_at(@file, at, wanted) { result.has(at) }
+  }
+
   keys = keys_of(wanted, @width)
   if keys.find_min_by(key => @starts.get(key)?.size else @file.size) is some(offset)
       and @starts.get(keys[offset]) is some(places) {
+    prove every at in 0..=@file.size {
+      if lines.has_at(@file, at, wanted) { places.has(at + offset) }
+    } by {
+      has_same_key(@file, at, wanted, offset, @width)
+    }
+
     return places.filter_map(at => Size.of(at - offset))
   }
 
@@ -50,9 +79,24 @@ fn Index.candidates(self, wanted: [Line]) -> List<Size> {
 }
 
 // Returns a key for the `width` lines that begin at each place. Their endings don't count.
-fn keys_of(rows: [Line], width: Size) -> List<u64> {
+fn keys_of(rows: [Line], width: Width) -> List<u64> {
+  claim result.size == max(rows.size - width + 1, 0)
+  claim every at, key in result { key == key_at(rows, at, width) }
+
   hashes = rows.map(line => fnv.hash_64(lines.text_of(line)))
   List.filled_by(max(rows.size - width + 1, 0), at => combine(hashes[at..at + width]))
+}
+
+spec fn key_at(rows: [Line], at: Int, width: Width) -> u64? {
+  if at < 0 or at + width > rows.size { return none }
+  combine(rows.map(line => fnv.hash_64(lines.text_of(line)))[at..at + width])
+}
+
+// A file that has some lines has each of their keys.
+proof fn has_same_key(file: [Line], at: Size, wanted: [Line], offset: Size, width: Width) {
+  claim if lines.has_at(file, at, wanted) and offset + width <= wanted.size {
+    key_at(file, at + offset, width) == key_at(wanted, offset, width)
+  }
 }
 
 fn combine(hashes: [u64]) -> u64 {

@@ -45,6 +45,13 @@ pub fn locate(index: Index, hunk: Hunk, expected: Int) -> Match {
     }
   }
 
+  // An edit that has moved isn't made again while a result that was pushed down still matches.
+  claim if result is :found(at, :pending) and at != expected {
+    every made in max(expected, 0)..=file.size {
+      if is_match(file, hunk, expected, made) { has_old(file, hunk, made) }
+    }
+  }
+
   claim (result == :nowhere) == every at in 0..=file.size { not is_match(file, hunk, expected, at) }
 
   // An edit that has moved isn't made in mid-file if it belongs at the end, and matches there.
@@ -138,6 +145,10 @@ fn Search.suits_edges(self, side: Side, at: Int) -> Bool {
 }
 
 fn Search.find_places(self, side: Side, index: Index) -> List<Size> {
+  proved require identical(index.file, @file)
+  claim line_index.is_rising(result)
+  claim every at: Size { result.has(at) == @fits(side, at) }
+
   if @lines_of(side).is_empty() and not @file.is_empty() { return [] }
   index.find(@lines_of(side)).filter(at => @suits_edges(side, at))
 }
@@ -146,22 +157,35 @@ data Matches { before: List<Size>, after: List<Size> }
 
 // For an edit that has no match on its expected line.
 fn Search.find_matches(self, index: Index) -> Matches {
-  claim every at in result.before + result.after {
-    at <= @file.size and is_match(@file, @hunk, @expected, at)
+  proved require identical(index.file, @file)
+  proved require not @fits(:before, @expected) and not @fits(:after, @expected)
+  claim every at: Size {
+    (result.before.has(at) or result.after.has(at)) == is_match(@file, @hunk, @expected, at)
   }
 
-  claim every at in 0..=@file.size {
-    if is_match(@file, @hunk, @expected, at) { result.before.has(at) or result.after.has(at) }
-  }
+  claim every at in result.before { has_old(@file, @hunk, at) }
 
   extra = @size_difference()
   longer = @find_places(@longer, index)
   shorter = @find_places(@shorter, index).filter(at => not has_between(longer, at - extra, at))
+  prove every at: Size {
+    has_between(longer, at - extra, at)
+      == any start in max(at - extra, 0)..=at { @fits(@longer, start) }
+  }
+
+  prove every at: Size {
+    shorter.has(at) == (@fits(@shorter, at) and not has_between(longer, at - extra, at))
+  }
+
   (before, after) = if @longer == :before { (longer, shorter) } else { (shorter, longer) }
   Matches { before, after }
 }
 
 fn has_between(sorted: [Size], low: Int, high: Int) -> Bool {
+  claim if line_index.is_rising(sorted) {
+    result == any at in sorted { low <= at <= high }
+  }
+
   sorted.get(sorted.partition_point(at => at < low)) is some(next) and next <= high
 }
 
@@ -207,6 +231,10 @@ fn Search.state_of_longer(self, at: Size) -> State {
 
 // Old lines that have moved may be what an earlier run left.
 fn Search.state_if_moved(self, at: Size, index: Index) -> State {
+  proved require identical(index.file, @file)
+  claim result == @state_at(at)
+    or (result == :unclear and @state_at(at) == :pending and not is_nowhere(@file, @hunk.after))
+
   state = @state_at(at) else panic("the place is a match")
   if state != :pending { return state }
   if @removes_from_copies(at) or @has_result_toward_edge(at, index) { :unclear } else { :pending }
@@ -270,8 +298,12 @@ fn Search.state_by_endings(self, at: Size) -> State {
 fn Search.size_difference(self) -> Int { @lines_of(@longer).size - @lines_of(@shorter).size }
 
 fn Search.is_inside_longer(self, at: Size) -> Bool {
+  claim result == any start in max(at - @size_difference(), 0)..at { @fits(@longer, start) }
+
   first = max(at - @size_difference(), 0)
   starts: List<Size> = List.filled_by(at - first, i => first + i)
+  prove every start in first..at { starts[start - first] == start and starts.has(start) }
+
   occurrences.among(starts, @file, @lines_of(@longer)).any(start => @suits_edges(@longer, start))
 }
 
