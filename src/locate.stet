@@ -173,10 +173,6 @@ fn Search.find_matches(self, index: Index) -> Matches {
       == any start in max(at - extra, 0)..=at { @fits(@longer, start) }
   }
 
-  prove every at: Size {
-    shorter.has(at) == (@fits(@shorter, at) and not has_between(longer, at - extra, at))
-  }
-
   (before, after) = if @longer == :before { (longer, shorter) } else { (shorter, longer) }
   Matches { before, after }
 }

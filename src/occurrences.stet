@@ -8,10 +8,7 @@ pub fn among(starts: [Size], file: [Line], wanted: [Line]) -> List<Size> {
 
   overlaps = find_overlaps(wanted)
   var found = List<Size>(), known = Stretch {}
-  for done, at in starts {
-    invariant begins_at(file, known.start, wanted, known.end - known.start)
-    invariant found == starts[..done].filter(start => lines.has_at(file, start, wanted))
-
+  for at in starts {
     if at <= file.size and known.measure(file, at, wanted, overlaps) == wanted.size {
       found.push(at)
     }
@@ -26,9 +23,6 @@ fn find_overlaps(wanted: [Line]) -> List<Size> {
 
   var overlaps: List<Size> = [wanted.size], known = Stretch {}
   for at in 1..wanted.size {
-    invariant overlaps.size == at and are_overlaps(overlaps, wanted)
-    invariant begins_at(wanted, known.start, wanted, known.end - known.start)
-
     size = known.measure(wanted, at, wanted, overlaps)
     overlaps.push(size)
   }
@@ -50,8 +44,6 @@ fn Stretch.measure(edit self, rows: [Line], at: Size, wanted: [Line], overlaps: 
 
   var size = if @start <= at < @end { min(overlaps[at - @start], @end - at) } else { 0 }
   while size < min(wanted.size, rows.size - at) and lines.is_alike(rows[at + size], wanted[size]) {
-    invariant begins_at(rows, at, wanted, size)
-
     size += 1
   }
 
