@@ -1,7 +1,8 @@
 # Notes
 
 ## Open questions about the spec
-None.
+- **Should a moved edit be refused whenever it removes a block that ends like the lines above it,** or begins like those below? It's made, unless the file has the block twice running. So if a patch removed one of two such copies, a second run after drift removes the other, since that file is just what a first run on one copy would see. README.md counts this as a lone look-alike. Refusing it would also refuse many ordinary removals of a function.
+- **Should the end of a file still win while the edit's result is above the expected line?** It does, as when `[dev]` has a setting that's to be added under `[prod]`. So a second run adds the lines again if the first found them moved up, and the file has since grown to end as it used to.
 
 ## Rules that must always hold
 1. My files get every edit or none. If the run is killed or the power fails, the next run finishes it.
@@ -24,8 +25,8 @@ None.
 ### Recognizing an applied patch
 - An edit counts as made if the match that wins is of its result. Where one of its sides is a part of the other, the longer counts, unless only the shorter begins on the expected line.
 - An edit is refused if the file can't show whether it has been made, as when it changes the length of a run of equal lines that has moved, adds or removes a block that the file has twice in a row and that has moved, or adds to the top of a run that's already long enough to be its result.
-- Removing several copies and leaving one counts as removing such a block. An edit whose context shows both ends of the copies isn't refused, since its result doesn't match there.
 - So a second run can be refused, with no change, if an edit added to the top of a run, or copied a block in a file that had drifted, or if the lines that it removed still seem to be there. The message may then call the patch partly applied.
+- An edit that removes several copies of a block and leaves one is refused in the same way. One whose context shows both ends of the copies isn't, since its result doesn't match there.
 - Lines that were removed at the start or end of a file count as gone only if their context is now at that edge. If not, a second run is refused and changes nothing. So such an edit is also refused if it has moved, and its context comes again between its match and that edge.
 - A patch that's partly applied is refused.
 - A patch that would apply again to its own result is refused the first time.

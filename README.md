@@ -28,24 +28,41 @@ Results are staged and synced in `.whole-staging`, then the intent is recorded t
 
 The report is printed last. If it can't be written, the code is 101, or 141 for a closed pipe, though the patch may have landed.
 
+Without `-N`, `diff -ru` leaves out new and deleted files, and only says "Only in". A run that ends with code 0 repeats each such line on standard error, as `whole: not in the patch: Only in b: util`. Copy or remove those files yourself, or ask for a patch from `diff -ruN` to begin with.
+
 NOTES.md has the rules for matching, line endings and restarts.
+
+## Look-alikes
+A match on the line where an edit is expected wins. Off that line, the patch is refused with code 1 if the file can't show what was meant:
+- `edit 1 matches equally well at lines 5 and 9`: the edit's old lines or its result are in two or more places, and these are the nearest two. An edit that was at the end of its file can still go there.
+- `edit 1 matches at line 16 both as made and as not yet made`: usually, the edit adds or removes a block that the file has twice running. Even a first run is refused.
+
+To go on, look at those lines, since the change may be there already. If it isn't, get a diff with enough context to tell the places apart, or to reach past both ends of the copies, as from `diff -U20` or `git diff -U20`. Or correct the edit's `@@` line so that it's expected at the right place: that's its line number, plus however far the edit before it moved.
+
+There are two limits, where code 0 can come with the wrong block changed, or taken as already changed. More context helps with both.
+- A file that has moved by just the distance between two look-alikes puts the wrong one on the expected line, and nothing can show that.
+- A lone look-alike can't be told from a block that you've since changed. Nor can it be told from one that an earlier run removed: if a patch took out one of two copies, and the lines beside the other still match its context, a second run after drift takes that one too.
+
+The end of a file can mislead in the same way. If you add lines that end the file as it ended before the patch, a second run can make the edit there again, where it removed the last lines or the first run found it moved up.
 
 ## What's proved
 The proofs start from the patch as it was parsed and the files as they were read, and end at the calls that write, sync, rename and remove. They say nothing of a run that panics, except that its calls were in the right order until then.
 
 ### Finding an edit
 - An edit is placed only where the file has all of its old lines, apart from LF against CR LF, and counts as made only where it has all of its new ones.
-- It goes to the one match that's nearest to where it's expected, or to a match at the end of the file if it was at the end and has moved. Two equally near are refused, and "no match" is said only if there's none. src/matching.stet defines a match.
+- A match on the expected line wins. Elsewhere, an edit is made or counts as made only at the file's one match, or at the end of the file if it was at the end. A refusal for two matches names the nearest two, and "no match" is said only if there's none. src/matching.stet defines a match.
+- Among several matches, the end of the file wins only if one match is nearest, and that one is at the end or has the old lines. That the end does win then is only tested.
+- An edit isn't made off its expected line while its result, and not its old lines, matches on that line or below it.
 - An edit is expected at its line number, plus however far the one before it moved, and the distance that's reported is measured from the patch's line number.
 - If its old lines match in one place and its new lines are nowhere, an edit is found there. If it's the other way round, it's recognized as made.
-- Where the file has both sides, the choice between "made", "not yet made" and "unclear" is only tested. So is telling from an edit's lines that it was at the start or the end of its file.
+- Where the file has both sides, the choice between "made", "not yet made" and "unclear" is only tested, including the refusal for copies. So is telling from an edit's lines that it was at the start or the end of its file.
 
 ### What the files become
 - Each edit is made once, at the place that's reported. The lines that it removes are the ones at that place, its added lines go between the right neighbors with the endings that NOTES.md gives, and every other line keeps its bytes and its order. That a line ends at each LF, and where its ending begins, are only tested.
 - A file's edits are refused only if one isn't pending, or two really overlap.
 - A patch is accepted only if every section fits, in order. The new files are then exactly what its edits, creations, deletions, renames and modes make of the old ones, and the report has each edit once. src/outcome.stet defines that.
 - A patch counts as already applied only if every section can be undone, from the last to the first, and each new script is executable. The bytes that undoing leaves for an earlier section of the same file are only tested.
-- That a whole patch which fits is accepted, or recognized the second time, is only tested. So is the wording of the report.
+- That a whole patch which fits is accepted, or recognized the second time, is only tested. So are the wording of the report and the "Only in" lines.
 
 ### All or nothing
 - `apply` reads the files only after taking the lock and finishing any earlier installation. That it keeps the lock until the end is only tested. It installs just the files that the patch changes, and only after the check for obstacles has passed. It writes nothing for a patch that doesn't fit, and reports success only for one that has landed or was applied already.
@@ -62,9 +79,10 @@ The proofs start from the patch as it was parsed and the files as they were read
 ## What's only tested
 - **Crashes:** a simulated kill, power cut or disk failure at each file operation, and a real SIGKILL at each system call that writes, syncs, renames or removes. After a simulated kill at each operation, each file is edited by hand, and has to survive the restart.
 - **Reading patches, and accepting or recognizing them whole:** examples, a model of drifted files, every diff between two small files, and random trees compared by git and GNU diff. The last two allow a refusal only where a file reads both as patched and as not, which is about one diff in 40 of files made of long runs of equal lines. Copies of a block are added and removed at each size, place and drift.
-- **Skipping no part of a patch:** a patch cut off at each byte, and what git and GNU diff write when each kind of entry becomes each other kind.
+- **A second run after lines were added:** for removed copies, and for each shape of edit among look-alikes, at a file's edges too.
+- **Skipping no part of a patch:** a patch cut off at each byte, and what git and GNU diff write when each kind of entry becomes each other kind, with and without `-N`.
 - **Read-only and unreadable files and folders:** on a real disk. If the tests run as root, the program runs as root without its capabilities, and not as another user.
 - **Sticky folders, and a stranger's staging folder:** on a simulated disk, and on a real one if the tests run as root.
 - **Keeping permissions, other obstacles, and two runs at once:** on a simulated disk. Bind mounts are tested with scripted answers from the system, and never with a real mount.
 - **Links out of the tree:** on a real disk, including one that's planted before a restart.
-- **Size:** 20,000 edits to a file of a million lines take about 0.2 s and 115 MB. The patch and its files are held in memory, and each section goes through its whole file. Edits of 200,000 equal lines take a moment, but a search can still take time in the size of the edit times that of the file, if the file is full of all of the edit's lines.
+- **Size:** 20,000 edits to a file of a million lines take about 0.2 s and 125 MB, or 0.3 s if each has moved. The patch and its files are held in memory, and each section goes through its whole file. Edits of 200,000 equal lines take a moment, but each edit that has moved can still take time in the size of the file, if every few lines of the edit come again all over it.
