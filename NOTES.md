@@ -1,26 +1,35 @@
 # Notes
 
 ## Open questions about the spec
-- **Should a moved edit be refused whenever it removes a block that ends like the lines above it,** or begins like those below? It's made, unless the file has the block twice running. So if a patch removed one of two such copies, a second run after drift removes the other, since that file is just what a first run on one copy would see. README.md counts this as a lone look-alike. Refusing it would also refuse many ordinary removals of a function.
-- **Should the end of a file still win while the edit's result is above the expected line?** It does, as when `[dev]` has a setting that's to be added under `[prod]`. So a second run adds the lines again if the first found them moved up, and the file has since grown to end as it used to.
+- **Which side counts where both have a near match at one place, and the longer needs more fuzz?** "The fewest lines ignored" speaks for the shorter, and "one side being part of the other" for the longer. If the longer's kept lines reach further down the file, either may be right, so the edit is refused as matching both as made and as not yet made. Otherwise the shorter counts.
+- **Is an overlap one of the misfits that are each reported?** I took a misfit to be an edit that can't be placed. Overlaps are looked for once all of a file's edits are placed, and only the first is reported.
 
 ## Rules that must always hold
 1. My files get every edit or none. If the run is killed or the power fails, the next run finishes it.
-2. An edit goes only where its lines are. If it isn't where it's expected, it's made, or called made, only if the file has just one place for it, or it's staying at the file's end. A refused patch changes no file.
-3. Running a patch again changes nothing, even after I've added lines elsewhere, apart from the limits in README.md.
+2. An edit goes only where its lines are. If it isn't where it's expected, it's made, or called made, only if the file has just one place for it, or it's staying at the file's end. With `--fuzz N`, that place is the file's one near match, with at most N context lines ignored, and no other line. A refused patch changes no file.
+3. Running a patch again changes nothing, with any fuzz, even after I've added lines elsewhere, apart from the limits in README.md.
 4. Lines that the patch doesn't touch keep their exact bytes, line endings included.
 5. What I write to a file myself, even between a crash and the restart, isn't overwritten.
 6. A patch can't reach outside the folder that I apply it to.
+7. A patch that's applied or recognized without fuzz gets the same files and report with it.
 
 ## Other rules
 
 ### Matching
-- Every context line and removed line has to match, in order. There's no fuzz, and only LF and CR LF count as the same.
-- An edit is expected at its line number, plus however far the edit before it moved. Edits may have moved past one another, but they can't overlap, even in their context.
+- Every context line and removed line has to match, in order, unless fuzz ignores it. Only LF and CR LF count as the same.
+- An edit is expected at its line number, plus however far the last edit that was placed had moved, if there's one. Edits may have moved past one another, but they can't overlap, even in their context.
 - A match on the expected line wins. Otherwise an edit with two or more matches, of its old lines or of its result, is refused. The message names the nearest two in the file's order, and prefers the upper where distances tie.
 - The exception is an edit with less context below it than above, which was at the end of its file. It's made or recognized at the end if the nearest match is there, or has the old lines. A tie for the nearest is still refused, and so is making it at the end while its result matches below the expected line.
 - Lines that are added with no context at all, as by `diff -U0`, only match an empty file.
-- The report for a file stops at the first edit that can't be placed.
+- A refusal reports each edit that can't be placed, in order. For one with no match, it names the smallest larger fuzz, up to 4, that would place it, as made or not. That hint doesn't move where the next edit is expected.
+
+### Fuzz
+- Fuzz is only tried for a patch that's refused without it, and then for an edit that has no match of its old lines or of its result.
+- Up to N context lines in all are ignored, outermost first, but never the one just above the first change or just below the last. An edit with no context on one side gets no fuzz.
+- A place is where the edit's first line would be, ignored or not. Each counts once, with the fewest lines ignored that it needs.
+- Two near matches are refused, whatever the expected line, the file's end or their fuzz. The nearest two are those that moved least from where they were expected, and each is named by its first kept line.
+- The rules below on runs, copies and one side being a part of the other hold for the kept lines, as for an edit that has moved. Ignoring lines doesn't change whether an edit was at the end of its file.
+- Ignored lines are never written, don't count for overlaps or line endings, and may lie beyond the file's edge.
 
 ### Recognizing an applied patch
 - An edit counts as made if the match that wins is of its result. Where one of its sides is a part of the other, the longer counts, unless only the shorter begins on the expected line.
