@@ -109,11 +109,9 @@ spec fn overlap(
   lower != upper and outer.at <= inner.at < outer.at + size
 }
 
-// Each edit is expected to have moved as far as the one before it. This stops at the first that
-// can't be placed, since those after it would be expected in the wrong places.
+// Each edit is expected to have moved as far as the last one that was placed.
 fn find_all(file: [Line], hunks: [Hunk]) -> List<Finding> {
   claim result.size == hunks.size
-    or (result.size < hunks.size and result.last()?.state() == :unclear)
   claim every i, finding in result {
     expected = hunks[i].before_start + drift(hunks[..i], result[..i])
     reports(finding, i + 1, hunks[i], locate.locate(index_for(file, hunks), hunks[i], expected))
@@ -136,9 +134,9 @@ fn find_all(file: [Line], hunks: [Hunk]) -> List<Finding> {
         shift = at - hunk.before_start
         findings.push(:pending(Spot { number, at, moved: shift }))
       }
-      :found(at, :unclear) => return findings + [:unclear(number, at)]
-      :tie(above, below) => return findings + [:tie(number, above, below)]
-      :nowhere => return findings + [:no_match(number)]
+      :found(at, :unclear) => findings.push(:unclear(number, at))
+      :tie(above, below) => findings.push(:tie(number, above, below))
+      :nowhere => findings.push(:no_match(number))
     }
   }
 
@@ -148,8 +146,8 @@ fn find_all(file: [Line], hunks: [Hunk]) -> List<Finding> {
 // An edit that has moved is looked for in the whole file. Indexing its lines only changes how long
 // that takes, so it's skipped for one edit, or where none has moved.
 fn index_for(file: [Line], hunks: [Hunk]) -> Index {
-  is_unmoved = hunks.all(hunk => lines.has_at(file, hunk.before_start, hunk.before))
-    or hunks.all(hunk => lines.has_at(file, hunk.after_start, hunk.after))
+  is_unmoved = hunks.all(hunk => locate.state_on(file, hunk, hunk.before_start) == :pending)
+    or hunks.all(hunk => locate.state_on(file, hunk, hunk.after_start) == :made)
   var index = Index.new(file)
   if hunks.size > 1 and not is_unmoved {
     index.prepare(hunks.map(hunk => hunk.before[..]) + hunks.map(hunk => hunk.after[..]))
@@ -158,13 +156,14 @@ fn index_for(file: [Line], hunks: [Hunk]) -> Index {
   index
 }
 
-// How far the line below the last of these edits is from where the patch had it.
+// How far the line below the last edit that was placed is from where the patch had it.
 spec fn drift(hunks: [Hunk], findings: [Finding]) -> Int {
   hunk = hunks.last() else return 0
-  match findings.last() {
-    some(:pending(spot)) => spot.at - hunk.before_start
-    some(:made(spot)) => spot.at + hunk.after.size - (hunk.before_start + hunk.before.size)
-    else => 0
+  finding = findings.last() else return 0
+  match finding {
+    :pending(spot) => spot.at - hunk.before_start
+    :made(spot) => spot.at + hunk.after.size - (hunk.before_start + hunk.before.size)
+    else => drift(hunks[..hunks.size - 1], findings[..findings.size - 1])
   }
 }
 

@@ -1,11 +1,13 @@
 import ./patch
 
-// A file is written as a letter for each line. Returns the result, or else the last finding.
+// A file is written as a letter for each line. Returns the result, or else the findings that are
+// in its way.
 fn outcome(letters: Str, edits: Str, direction: Direction = :forward) -> Text {
   file = letters.char_list().map(letter => "{letter}\n").join("")
   text = "--- x\n+++ x\n{edits}"
   edited = apply(file, patch.parse(text, 0)[0].hunks, direction)
-  bytes = edited.bytes else return edited.findings[edited.findings.size - 1].describe()
+  misfits = edited.findings.filter(finding => finding.state() != direction.needs)
+  bytes = edited.bytes else return misfits.map(finding => finding.describe()).join("; ")
   bytes.utf8_lossy().replace("\n", "")
 }
 
@@ -28,6 +30,22 @@ test "one edit that isn't pending stops them all" {
   expect outcome("abc..xYz", "{first}{second}") == "edit 2 is already at line 6, not moved"
   expect outcome("xyz...xyz", "@@ -4,3 +4,3 @@\n x\n-y\n+Y\n z\n")
     == "edit 1 matches equally well at lines 1 and 7"
+}
+
+test "each edit that can't be placed is reported, in order" {
+  expect outcome("xyz...xyzrrr", "{first}{second}@@ -10,2 +11,3 @@\n+r\n r\n r\n").split_text("; ")
+    == [
+      "edit 1 has no match",
+      "edit 2 matches equally well at lines 1 and 7",
+      "edit 3 matches at line 10 both as made and as not yet made",
+    ]
+}
+
+test "an edit after a misfit is expected to have moved as far as the last one placed, if any" {
+  absent = "@@ -4 +5 @@\n-q\n+Q\n"
+  expect outcome("xyz.abc.xyz", "{first}{absent}{second}") == "edit 2 has no match"
+  expect outcome("xyz.xyz.xyz", "{first}{absent}{second}")
+    == "edit 1 has no match; edit 2 has no match"
 }
 
 test "two edits can't have the same lines" {

@@ -104,6 +104,11 @@ pub fn locate(index: Index, hunk: Hunk, expected: Int) -> Match {
   }
 }
 
+// Returns the edit's state if it matches on the line where it's expected, which takes no search.
+pub fn state_on(file: [Line], hunk: Hunk, expected: Size) -> State? {
+  Search.new(file, hunk, expected).state_at(expected)
+}
+
 table Side | state: State {
   before   | :pending
   after    | :made
