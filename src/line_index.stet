@@ -2,6 +2,7 @@
 import fnv
 import ./lines { Line }
 import ./occurrences
+import ./window { Window }
 
 // A single line may be all over a file, so a key stands for several in a row. Most edits have six.
 const max_width = 6
@@ -53,29 +54,64 @@ pub fn Index.find(self, wanted: [Line]) -> List<Size> {
 
   claim is_rising(result)
 
-  occurrences.among(@candidates(wanted), @file, wanted)
+  @find_in(wanted, Window { low: 0, high: @file.size })
+}
+
+pub fn Index.find_in(self, wanted: [Line], window: Window) -> List<Size> {
+  claim every at: Size {
+    result.has(at) == (window.has(at) and lines.has_at(@file, at, wanted))
+  }
+
+  claim is_rising(result)
+
+  occurrences.among(@candidates(wanted, window), @file, wanted)
+}
+
+// Returns how far from `center` a search can go, and try only about `count` places each way, or
+// none if it can cover the file.
+pub fn Index.reach(self, wanted: [Line], center: Int, count: Size) -> Int? {
+  (offset, places) = @rarest_key(wanted) else return if count < @file.size { count } else { none }
+  middle = places.partition_point(at => at < center + offset)
+  [middle - count - 1, middle + count]
+    .filter_map(i => places.get(i).map(at => (at - offset - center).abs()))
+    .min()
 }
 
 // The lines can only be where the rarest of their keys is.
-fn Index.candidates(self, wanted: [Line]) -> List<Size> {
-  claim is_rising(result)
+fn Index.candidates(self, wanted: [Line], window: Window) -> List<Size> {
+  claim is_rising(result) and result.all(at => window.has(at))
   claim every at in 0..=@file.size {
-    if lines.has_at(@file, at, wanted) { result.has(at) }
+    if window.has(at) and lines.has_at(@file, at, wanted) { result.has(at) }
+  }
+
+  if @rarest_key(wanted) is some((offset, places)) {
+    below = places[places.partition_point(at => at - offset < window.low)..]
+    inside = below[..below.partition_point(at => at - offset <= window.high)]
+    return inside.filter_map(at => Size.of(at - offset))
+  }
+
+  first = max(window.low, 0)
+  List.filled_by(max(min(window.high, @file.size) - first + 1, 0), i => first + i)
+}
+
+// Returns where that key begins in `wanted`, and its places in the file, if any key was indexed.
+fn Index.rarest_key(self, wanted: [Line]) -> (Size, [Size])? {
+  claim if result is some((offset, places)) {
+    is_rising(places) and every at in 0..=@file.size {
+      if lines.has_at(@file, at, wanted) { places.has(at + offset) }
+    }
   }
 
   keys = keys_of(wanted, @width)
-  if keys.find_min_by(key => @starts.get(key)?.size else @file.size) is some(offset)
-      and @starts.get(keys[offset]) is some(places) {
-    prove every at in 0..=@file.size {
-      if lines.has_at(@file, at, wanted) { places.has(at + offset) }
-    } by {
-      has_same_key(@file, at, wanted, offset, @width)
-    }
-
-    return places.filter_map(at => Size.of(at - offset))
+  offset = try keys.find_min_by(key => @starts.get(key)?.size else (@file.size + 1))
+  places = try @starts.get(keys[offset])
+  prove every at in 0..=@file.size {
+    if lines.has_at(@file, at, wanted) { places.has(at + offset) }
+  } by {
+    has_same_key(@file, at, wanted, offset, @width)
   }
 
-  List.filled_by(@file.size + 1, at => at)
+  (offset, places[..])
 }
 
 // Returns a key for the `width` lines that begin at each place. Their endings don't count.

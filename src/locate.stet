@@ -7,8 +7,9 @@ import ./lines { Line }
 import ./matching {
   are_two_nearest, has_new, has_old, is_match, is_nearest, is_nowhere, stays_at_end,
 }
-import ./nearest
+import ./nearest { Nearest, comes_before }
 import ./occurrences
+import ./window { Window }
 
 // `unclear` is a place whose lines read as well before the edit as after it.
 pub type State = pending | made | unclear
@@ -89,12 +90,11 @@ pub fn locate(index: Index, hunk: Hunk, expected: Int) -> Match {
     return :found(at, state)
   }
 
-  matches = search.find_matches(index)
-  match nearest.find(expected, matches.before + matches.after) {
+  match search.find_nearest(index) {
     :nowhere => :nowhere
     :only(at) => :found(at, search.state_if_moved(at, index))
     :several(first, second) => {
-      if search.choose_end(first, second, matches) is some(end) {
+      if search.choose_end(first, second, index) is some(end) {
         state = search.state_if_moved(end, index)
         if state != :unclear { return :found(end, state) }
       }
@@ -149,33 +149,65 @@ fn Search.suits_edges(self, side: Side, at: Int) -> Bool {
   (at == 0 or not needs_start) and (at + @lines_of(side).size == @file.size or not needs_end)
 }
 
-fn Search.find_places(self, side: Side, index: Index) -> List<Size> {
+fn Search.find_places(self, side: Side, index: Index, window: Window) -> List<Size> {
   proved require identical(index.file, @file)
   claim line_index.is_rising(result)
-  claim every at: Size { result.has(at) == @fits(side, at) }
+  claim every at: Size { result.has(at) == (window.has(at) and @fits(side, at)) }
 
   if @lines_of(side).is_empty() and not @file.is_empty() { return [] }
-  index.find(@lines_of(side)).filter(at => @suits_edges(side, at))
+  index.find_in(@lines_of(side), window).filter(at => @suits_edges(side, at))
+}
+
+// For an edit that has no match on its expected line. The search widens until it has two, since the
+// file may have a million.
+fn Search.find_nearest(self, index: Index) -> Nearest {
+  proved require identical(index.file, @file)
+  proved require not @fits(:before, @expected) and not @fits(:after, @expected)
+  claim every at: Size {
+    if is_match(@file, @hunk, @expected, at) {
+      result.accounts_for(at, @expected)
+    } else {
+      not result.has(at)
+    }
+  }
+
+  claim if result is :several(first, second) { comes_before(first, second, @expected) }
+
+  var count: Size = 2
+  loop {
+    radius = [@hunk.before[..], @hunk.after[..]]
+      .filter_map(side => if side.is_empty() { none } else { index.reach(side, @expected, count) })
+      .min()
+    window = radius.map(it => Window.around(@expected, it)) else Window { low: 0, high: @file.size }
+    matches = @find_matches(index, window)
+    found = nearest.find(@expected, matches.before + matches.after)
+    if radius is none or found is :several(_, _) { return found }
+    count *= 8
+  }
 }
 
 data Matches { before: List<Size>, after: List<Size> }
 
-// For an edit that has no match on its expected line.
-fn Search.find_matches(self, index: Index) -> Matches {
+fn Search.find_matches(self, index: Index, window: Window) -> Matches {
   proved require identical(index.file, @file)
   proved require not @fits(:before, @expected) and not @fits(:after, @expected)
   claim every at: Size {
-    (result.before.has(at) or result.after.has(at)) == is_match(@file, @hunk, @expected, at)
+    (result.before.has(at) or result.after.has(at))
+      == (window.has(at) and is_match(@file, @hunk, @expected, at))
   }
 
   claim every at in result.before { has_old(@file, @hunk, at) }
 
   extra = @size_difference()
-  longer = @find_places(@longer, index)
-  shorter = @find_places(@shorter, index).filter(at => not has_between(longer, at - extra, at))
+  around = @find_places(@longer, index, window.extended_up(extra))
+  longer = around.filter(at => at >= window.low)
+  shorter =
+    @find_places(@shorter, index, window).filter(at => not has_between(around, at - extra, at))
   prove every at: Size {
-    has_between(longer, at - extra, at)
-      == any start in max(at - extra, 0)..=at { @fits(@longer, start) }
+    if window.has(at) {
+      has_between(around, at - extra, at)
+        == any start in max(at - extra, 0)..=at { @fits(@longer, start) }
+    }
   }
 
   (before, after) = if @longer == :before { (longer, shorter) } else { (shorter, longer) }
@@ -323,12 +355,16 @@ fn Search.repeats(self, start: Size) -> Bool {
 
 // A file's last lines are often just closing brackets, which also match nearer places. `first` and
 // `second` are the nearest matches.
-fn Search.choose_end(self, first: Size, second: Size, matches: Matches) -> Size? {
+fn Search.choose_end(self, first: Size, second: Size, index: Index) -> Size? {
+  proved require identical(index.file, @file)
+  proved require not @fits(:before, @expected) and not @fits(:after, @expected)
+
   end = try @match_at_end()
   if (first - @expected).abs() == (second - @expected).abs() { return none }
 
   // Added lines push an earlier run's result down, and may end the file as it used to end.
-  if @state_at(end) == :pending and matches.after.any(at => at > @expected) { return none }
+  below = Window { low: @expected + 1, high: @file.size }
+  if @state_at(end) == :pending and not @find_matches(index, below).after.is_empty() { return none }
   if first == end or @state_at(first) == :pending { end } else { none }
 }
 

@@ -49,6 +49,13 @@ test "among any look-alikes, an edit goes to its expected line or to its only ma
   }
 }
 
+test "the nearest two of many matches are found, however far off they are" {
+  gap = each(0, 1, 15, 16, 17, 200)
+  letters = "{"abc".repeat(40)}{".".repeat(2 * gap + 1)}{"aBc".repeat(40)}"
+  expect find(letters, replace_b, 119 + gap) == :tie(117, 121 + 2 * gap)
+  expect find(letters, replace_b, -1000) == :tie(0, 3)
+}
+
 test "a block that ends like the one above it is told from that one" {
   expected = each(0, 1, 2, 3, 5)
   expect find("..xyFxyG", "_x _y +F +x +y _G _H", expected) == :nowhere

@@ -11,6 +11,19 @@ pub spec fn comes_before(a: Int, b: Int, expected: Int) -> Bool {
   gap(a, expected) < gap(b, expected) or (gap(a, expected) == gap(b, expected) and a < b)
 }
 
+pub spec fn Nearest.has(self, at: Int) -> Bool {
+  match self {
+    :nowhere => false
+    :only(place) => at == place
+    :several(first, second) => at == first or at == second
+  }
+}
+
+// Whether the place was picked, or comes after both that were.
+pub spec fn Nearest.accounts_for(self, at: Int, expected: Int) -> Bool {
+  @has(at) or (self is :several(_, second) and comes_before(second, at, expected))
+}
+
 pub fn find(expected: Int, places: [Size]) -> Nearest {
   claim match result {
     :nowhere => places.is_empty()

@@ -11,7 +11,11 @@ LINES, STRIDE, DRIFT, FILES = 1_000_000, 50, 5_000, 3_000
 def apply(patch, code=0):
     run = subprocess.run([os.environ["PROGRAM"], "apply"], input=patch.encode(), capture_output=True, timeout=120)
     assert run.returncode == code, run.stderr[-500:]
-    return run.stdout.decode().splitlines()
+    return (run.stderr if code else run.stdout).decode().splitlines()
+
+
+def check_refusals(patch, finding):
+    assert apply(patch, code=1)[:-1] == [f"long: edit {n + 1} {finding(n)}" for n in range(LINES // STRIDE)]
 
 
 def long_file(is_patched):
@@ -28,7 +32,7 @@ assert len(report) == LINES // STRIDE + 1
 assert all(line.endswith(f"moved down {DRIFT} lines") for line in report[:-1])
 assert Path("long").read_bytes() == long_file(True)
 assert apply(patch)[-1].startswith("already applied")
-apply(patch.replace("line", "absent"), code=1)
+check_refusals(patch.replace("line", "absent"), lambda n: "has no match")
 
 # An edit that isn't where the last one puts it is looked for in the whole file, where no line is rare.
 rng = random.Random(1)
@@ -40,6 +44,16 @@ Path("long").write_text("".join("drift\n" + "".join(block) for block in blocks))
 apply(patch)
 assert apply(patch)[-1].startswith("already applied")
 assert Path("long").read_text() == "".join("".join(["drift\n", *block[:3], "edited\n", *block[4:]]) for block in blocks)
+
+# Each edit is refused, though it matches at almost every line, or has no old lines to look for.
+Path("long").write_text(("drift\n" + "x\n" * (STRIDE - 1)) * len(blocks))
+check_refusals(
+    "--- a/long\n+++ b/long\n" + "".join(
+        f"@@ -{n + 1},7 +{n + 1},7 @@\n x\n x\n x\n-x\n+edited\n x\n x\n x\n" for n in range(0, LINES, STRIDE)),
+    lambda n: f"matches equally well at lines {n * STRIDE + 2} and {n * STRIDE + 3}")
+check_refusals(
+    "--- a/long\n+++ b/long\n" + "".join(f"@@ -{n + 1},0 +{n + 2} @@\n+added\n" for n in range(0, LINES, STRIDE)),
+    lambda n: "has no match")
 
 names = [f"d{n % 100}/f{n}" for n in range(FILES)]
 apply("".join(f"--- /dev/null\n+++ b/{name}\n@@ -0,0 +1 @@\n+a\n" for name in names))
