@@ -11,14 +11,14 @@ pub type Hunk {
   pub readonly rows: List<Row>,
   pub readonly before: List<Line>,
   pub readonly after: List<Line>,
-  pub readonly before_start: Size,
-  pub readonly after_start: Size,
+  pub readonly before_start: Int,
+  pub readonly after_start: Int,
 }
   claim @before.size == @rows.count(row => row.role != :added)
   claim @before == @rows.filter(row => row.role != :added).map(row => row.line)
   claim @after == @rows.filter(row => row.role != :removed).map(row => row.line)
 
-pub fn Hunk.new(take rows: List<Row>, before_start: Size, after_start: Size) -> Hunk {
+pub fn Hunk.new(take rows: List<Row>, before_start: Int, after_start: Int) -> Hunk {
   before = rows.filter(row => row.role != :added).map(row => row.line)
   after = rows.filter(row => row.role != :removed).map(row => row.line)
   Hunk { rows, before, after, before_start, after_start }

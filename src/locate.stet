@@ -9,6 +9,7 @@ import ./matching {
 }
 import ./nearest { Nearest, comes_before }
 import ./occurrences
+import ./trim { Trim }
 import ./window { Window }
 
 // `unclear` is a place whose lines read as well before the edit as after it.
@@ -105,8 +106,19 @@ pub fn locate(index: Index, hunk: Hunk, expected: Int) -> Match {
 }
 
 // Returns the edit's state if it matches on the line where it's expected, which takes no search.
-pub fn state_on(file: [Line], hunk: Hunk, expected: Size) -> State? {
-  Search.new(file, hunk, expected).state_at(expected)
+pub fn state_on(file: [Line], hunk: Hunk, expected: Int) -> State? {
+  Search.new(file, hunk, expected).state_at(try Size.of(expected))
+}
+
+// Judges a near match, whose kept lines begin at `at`, as an edit that has moved.
+pub fn state_of_kept(index: Index, hunk: Hunk, ignored: Trim, at: Size) -> State {
+  kept = ignored.apply(hunk)
+  search = Search {
+    ..Search.new(index.file, kept, expected: -1),
+    was_at_end: hunk.is_at_end_of_file(),
+  }
+
+  search.state_if_moved(at, index)
 }
 
 table Side | state: State {
@@ -114,7 +126,14 @@ table Side | state: State {
   after    | :made
 }
 
-type Search { file: [Line], hunk: read Hunk, expected: Int, longer: Side, shorter: Side }
+type Search {
+  file: [Line],
+  hunk: read Hunk,
+  expected: Int,
+  was_at_end: Bool,
+  longer: Side,
+  shorter: Side,
+}
   claim @longer != @shorter and (@longer == :after) == (@hunk.after.size > @hunk.before.size)
 
 fn Search.new(file: [Line], hunk: Hunk, expected: Int) -> Search {
@@ -123,6 +142,7 @@ fn Search.new(file: [Line], hunk: Hunk, expected: Int) -> Search {
     file,
     hunk,
     expected,
+    was_at_end: hunk.is_at_end_of_file(),
     longer: if grows { :after } else { :before },
     shorter: if grows { :before } else { :after },
   }
@@ -251,7 +271,7 @@ fn Search.state_of_longer(self, at: Size) -> State {
 
     // At the top of a run, both sides begin on one line however long the run is. So a long run
     // doesn't show that lines were added, though it does have lines to remove.
-    is_top_of_run = not @hunk.is_at_end_of_file() and @repeats(@lines_of(@shorter).size)
+    is_top_of_run = not @was_at_end and @repeats(@lines_of(@shorter).size)
     if is_top_of_run and @longer == :after { return :unclear }
   }
 

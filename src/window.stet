@@ -9,3 +9,7 @@ pub fn Window.around(center: Int, radius: Int) -> Window {
 pub spec fn Window.has(self, at: Int) -> Bool { @low <= at <= @high }
 
 pub fn Window.extended_up(self, distance: Int) -> Window { Window { ..self, low: @low - distance } }
+
+pub fn Window.moved_down(self, distance: Int) -> Window {
+  Window { low: @low + distance, high: @high + distance }
+}
