@@ -1,6 +1,7 @@
 # Notes
 
 ## Open questions about the spec
+- **Should rule 3 or rule 7 give way where they clash?** A series can fit without fuzz, hide its first commit's result, and not be recognized afterward. A second run with fuzz can then make all of it again at a lone look-alike. Only refusing the first run would stop that, which rule 7 forbids, so it's a limit in README.md. It came up once in 200,000 random trials on very repetitive files.
 - **Which side counts where both have a near match at one place, and the longer needs more fuzz?** "The fewest lines ignored" speaks for the shorter, and "one side being part of the other" for the longer. If the longer's kept lines reach further down the file, either may be right, so the edit is refused as matching both as made and as not yet made. Otherwise the shorter counts.
 - **Is an overlap one of the misfits that are each reported?** I took a misfit to be an edit that can't be placed. Overlaps are looked for once all of a file's edits are placed, and only the first is reported.
 
@@ -27,7 +28,7 @@
 - Fuzz is only tried for a patch that's refused without it, and then for an edit that has no match of its old lines or of its result.
 - Up to N context lines in all are ignored, outermost first, but never the one just above the first change or just below the last. An edit with no context on one side gets no fuzz.
 - A place is where the edit's first line would be, ignored or not. Each counts once, with the fewest lines ignored that it needs.
-- Two near matches are refused, whatever the expected line, the file's end or their fuzz. The nearest two are those that moved least from where they were expected, and each is named by its first kept line.
+- Two near matches are refused, whatever the expected line, the file's end or their fuzz. The nearest two are those that moved least from where they were expected, and each is named by its first kept line, which in a run can be the same line.
 - The rules below on runs, copies and one side being a part of the other hold for the kept lines, as for an edit that has moved. Ignoring lines doesn't change whether an edit was at the end of its file.
 - Ignored lines are never written, don't count for overlaps or line endings, and may lie beyond the file's edge.
 

@@ -3,7 +3,8 @@ import ./findings { Finding, Spot }
 import ./hunk { Hunk }
 import ./line_index { Index }
 import ./lines { Line }
-import ./locate { Match, State }
+import ./locate { State }
+import ./near { Located }
 import ./splice { Placed }
 
 // Going backward undoes edits in memory, to show that a patch has been applied.
@@ -15,7 +16,7 @@ pub table Direction | needs: State {
 // `bytes` is none unless every edit is in the state that the direction needs.
 pub data Edited { findings: List<Finding>, bytes: List<u8>? }
 
-pub fn apply(bytes: [u8], hunks: [Hunk], direction: Direction) -> Edited {
+pub fn apply(bytes: [u8], hunks: [Hunk], direction: Direction, fuzz: Size = 0) -> Edited {
   // There's a result only if every edit has been placed, and is in the report.
   claim if result.bytes is not none {
     result.findings.size == hunks.size and every i, finding in result.findings {
@@ -26,34 +27,33 @@ pub fn apply(bytes: [u8], hunks: [Hunk], direction: Direction) -> Edited {
   // The report is what the search found, unless two of those places really overlap.
   claim if result.findings is [:overlap(lower, upper)] {
     result.bytes is none
-      and overlap(find_all(lines.split(bytes), hunks), hunks, direction, lower, upper)
+      and overlap(find_all(lines.split(bytes), hunks, fuzz), hunks, direction, lower, upper)
   } else {
-    result.findings == find_all(lines.split(bytes), hunks)
+    result.findings == find_all(lines.split(bytes), hunks, fuzz)
       and (result.bytes is not none) == result.findings.all(each => each.state() == direction.needs)
   }
 
   // Each edit is made once, at the place that's reported, and the rest of the file is as it was.
   claim if direction == :forward and result.bytes is some(edited) {
     placed = from_the_top(result.findings)
-      .map(spot => Placed { hunk: hunks[spot.number - 1], at: spot.at })
+      .map(spot => Placed { hunk: spot.ignored.apply(hunks[spot.number - 1]), at: spot.at })
     splice.are_in_order(lines.split(bytes), placed)
       and edited == splice.spliced(lines.split(bytes), placed)
   }
 
   file = lines.split(bytes)
-  findings = find_all(file, hunks)
+  findings = find_all(file, hunks, fuzz)
   if findings.any(finding => finding.state() != direction.needs) {
     return Edited { findings, bytes: none }
   }
 
-  directed = hunks.map(hunk => if direction == :forward { hunk } else { hunk.reversed() })
   spots = from_the_top(findings)
-  edits = spots.map(spot => Placed { hunk: directed[spot.number - 1], at: spot.at })
+  edits = spots.map(spot => to_make(hunks[spot.number - 1], spot, direction))
   prove every i, spot in spots {
     is_placed(findings[spot.number - 1], spot.number, hunks[spot.number - 1], file)
       and findings[spot.number - 1].state() == direction.needs
       and edits[i].at == spot.at
-      and edits[i].hunk.before.size
+      and edits[i].hunk.before.size + spot.ignored.size()
         == (if direction == :forward {
           hunks[spot.number - 1].before.size
         } else {
@@ -69,10 +69,19 @@ pub fn apply(bytes: [u8], hunks: [Hunk], direction: Direction) -> Edited {
   }
 
   prove if direction == :forward {
-    identical(edits, spots.map(spot => Placed { hunk: hunks[spot.number - 1], at: spot.at }))
+    identical(edits, spots.map(spot => Placed {
+      hunk: spot.ignored.apply(hunks[spot.number - 1]),
+      at: spot.at,
+    }))
   }
 
   Edited { findings, bytes: splice.apply(file, edits) }
+}
+
+// Ignored lines are no part of the edit.
+fn to_make(hunk: Hunk, spot: Spot, direction: Direction) -> Placed {
+  kept = spot.ignored.apply(hunk)
+  Placed { hunk: if direction == :forward { kept } else { kept.reversed() }, at: spot.at }
 }
 
 // Edits may have moved past one another.
@@ -106,33 +115,45 @@ spec fn overlap(
   inner = findings.get(lower - 1)?.spot() else return false
   outer = findings.get(upper - 1)?.spot() else return false
   size = if direction == :forward { hunk.before.size } else { hunk.after.size }
-  lower != upper and outer.at <= inner.at < outer.at + size
+  lower != upper and outer.at <= inner.at < outer.at + size - outer.ignored.size()
 }
 
 // Each edit is expected to have moved as far as the last one that was placed.
-fn find_all(file: [Line], hunks: [Hunk]) -> List<Finding> {
+fn find_all(file: [Line], hunks: [Hunk], fuzz: Size) -> List<Finding> {
   claim result.size == hunks.size
   claim every i, finding in result {
     expected = hunks[i].before_start + drift(hunks[..i], result[..i])
-    reports(finding, i + 1, hunks[i], locate.locate(index_for(file, hunks), hunks[i], expected))
+    reports(
+      finding,
+      i + 1,
+      hunks[i],
+      find_one(index_for(file, hunks, fuzz), hunks[i], expected, fuzz),
+    )
   }
 
   claim every i, finding in result { is_placed(finding, i + 1, hunks[i], file) }
 
-  index = index_for(file, hunks)
+  index = index_for(file, hunks, fuzz)
   var findings = List<Finding>(), shift = 0
   for done, hunk in hunks {
     invariant findings.size == done and shift == drift(hunks[..done], findings)
 
     number = done + 1
-    match locate.locate(index, hunk, hunk.before_start + shift) {
+    Located { found, ignored } = find_one(index, hunk, hunk.before_start + shift, fuzz)
+    match found {
       :found(at, :made) => {
-        findings.push(:made(Spot { number, at, moved: at - hunk.after_start }))
-        shift = at + hunk.after.size - (hunk.before_start + hunk.before.size)
+        findings.push(:made(Spot {
+          number,
+          at,
+          moved: at - ignored.top - hunk.after_start,
+          ignored,
+        }))
+
+        shift = at - ignored.top + hunk.after.size - (hunk.before_start + hunk.before.size)
       }
       :found(at, :pending) => {
-        shift = at - hunk.before_start
-        findings.push(:pending(Spot { number, at, moved: shift }))
+        shift = at - ignored.top - hunk.before_start
+        findings.push(:pending(Spot { number, at, moved: shift, ignored }))
       }
       :found(at, :unclear) => findings.push(:unclear(number, at))
       :tie(above, below) => findings.push(:tie(number, above, below))
@@ -143,14 +164,24 @@ fn find_all(file: [Line], hunks: [Hunk]) -> List<Finding> {
   findings
 }
 
+// Fuzz is only for an edit that has no match without it.
+fn find_one(index: Index, hunk: Hunk, expected: Int, fuzz: Size) -> Located {
+  found = locate.locate(index, hunk, expected)
+  if found == :nowhere and fuzz > 0 {
+    near.find(index, hunk, expected, fuzz)
+  } else {
+    Located { found }
+  }
+}
+
 // An edit that has moved is looked for in the whole file. Indexing its lines only changes how long
 // that takes, so it's skipped for one edit, or where none has moved.
-fn index_for(file: [Line], hunks: [Hunk]) -> Index {
+fn index_for(file: [Line], hunks: [Hunk], fuzz: Size) -> Index {
   is_unmoved = hunks.all(hunk => locate.state_on(file, hunk, hunk.before_start) == :pending)
     or hunks.all(hunk => locate.state_on(file, hunk, hunk.after_start) == :made)
   var index = Index.new(file)
   if hunks.size > 1 and not is_unmoved {
-    index.prepare(hunks.map(hunk => hunk.before[..]) + hunks.map(hunk => hunk.after[..]))
+    index.prepare(hunks.flat_map(hunk => near.wanted_lines(hunk, fuzz)))
   }
 
   index
@@ -161,21 +192,25 @@ spec fn drift(hunks: [Hunk], findings: [Finding]) -> Int {
   hunk = hunks.last() else return 0
   finding = findings.last() else return 0
   match finding {
-    :pending(spot) => spot.at - hunk.before_start
-    :made(spot) => spot.at + hunk.after.size - (hunk.before_start + hunk.before.size)
+    :pending(spot) => spot.at - spot.ignored.top - hunk.before_start
+    :made(spot) =>
+      spot.at - spot.ignored.top + hunk.after.size - (hunk.before_start + hunk.before.size)
     else => drift(hunks[..hunks.size - 1], findings[..findings.size - 1])
   }
 }
 
 // Whether a finding says just what the search found, and how far that is from the patch's line.
-spec fn reports(finding: Finding, number: Int, hunk: Hunk, found: Match) -> Bool {
+spec fn reports(finding: Finding, number: Int, hunk: Hunk, located: Located) -> Bool {
+  Located { found, ignored } = located
   match finding {
     :pending(spot) => spot.number == number
       and found == :found(spot.at, :pending)
-      and spot.moved == spot.at - hunk.before_start
+      and spot.ignored == ignored
+      and spot.moved == spot.at - (hunk.before_start + ignored.top)
     :made(spot) => spot.number == number
       and found == :found(spot.at, :made)
-      and spot.moved == spot.at - hunk.after_start
+      and spot.ignored == ignored
+      and spot.moved == spot.at - (hunk.after_start + ignored.top)
     :unclear(its_number, at) => its_number == number and found == :found(at, :unclear)
     :tie(its_number, above, below) => its_number == number and found == :tie(above, below)
     :no_match(its_number) => its_number == number and found == :nowhere
@@ -185,8 +220,10 @@ spec fn reports(finding: Finding, number: Int, hunk: Hunk, found: Match) -> Bool
 
 spec fn is_placed(finding: Finding, number: Int, hunk: Hunk, file: [Line]) -> Bool {
   match finding {
-    :pending(spot) => spot.number == number and lines.has_at(file, spot.at, hunk.before)
-    :made(spot) => spot.number == number and lines.has_at(file, spot.at, hunk.after)
+    :pending(spot) =>
+      spot.number == number and lines.has_at(file, spot.at, spot.ignored.kept(hunk.before))
+    :made(spot) =>
+      spot.number == number and lines.has_at(file, spot.at, spot.ignored.kept(hunk.after))
     :unclear(_, _) | :tie(_, _, _) | :no_match(_) => true
     :overlap(_, _) | :file(_) => false
   }

@@ -60,3 +60,32 @@ test "how far each edit moved is measured from the patch's line numbers" {
   expect closer.findings.map(finding => finding.describe())
     == ["edit 1 at line 1, not moved", "edit 2 at line 4, moved up 1 line"]
 }
+
+const wide = "@@ -1,5 +1,6 @@\n a\n b\n-c\n+C\r\n+C\n d\n e\n"
+
+fn with_fuzz(file: Str, edits: Str, direction: Direction = :forward) -> Edited {
+  text = "--- x\n+++ x\n{edits}"
+  apply(file, patch.parse(text, 0)[0].hunks, direction, fuzz: 2)
+}
+
+test "the next edit is expected to have moved as far as the first kept line" {
+  edits = "{wide}@@ -7 +8 @@\n-x\n+X\n"
+  (before, after) = ("b\nc\nd\ne\nx\nx\nx\n", "b\nC\r\nC\nd\ne\nx\nX\nx\n")
+  expect with_fuzz(before, edits).bytes == after.bytes
+  expect with_fuzz(after, edits, :backward).bytes == before.bytes
+}
+
+test "an ignored line's ending doesn't count" {
+  expect with_fuzz("A\r\nb\nc\nd\ne", wide).bytes == "A\r\nb\nC\r\nC\nd\ne".bytes
+  expect with_fuzz("a\nb\nc\nd\ne\nf\n", "{wide}\\\n").bytes == "a\nb\nC\r\nC\nd\ne\nf\n".bytes
+}
+
+test "an edit that has a match gets no fuzz, even on its expected line" {
+  expect with_fuzz("A\nb\nc\nd\ne\na\nb\nC\nC\nd\ne\n", wide).findings[0].describe()
+    == "edit 1 is already at line 6, moved down 5 lines"
+}
+
+test "fuzz finds an edit that has the largest line number" {
+  edit_far_down = wide.replace("1,", "{(1 << 56) - 1},")
+  expect with_fuzz("b\nc\nd\n", edit_far_down).bytes == "b\nC\r\nC\nd\n".bytes
+}

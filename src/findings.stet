@@ -1,5 +1,6 @@
 // What was found for each change in a patch, and how that's reported.
 import ./locate { State }
+import ./trim { Trim }
 
 pub table FileFinding | state: State | message: Str {
   to_create           | :pending     | "created"
@@ -17,8 +18,9 @@ pub table FileFinding | state: State | message: Str {
   differs             | :unclear     | "can't be deleted, as its lines aren't the ones in the patch"
 }
 
-// Edits are numbered from 1 within their section, and positions count lines from 0.
-pub data Spot { number: Int, at: Size, moved: Int }
+// Edits are numbered from 1 within their section, and positions count lines from 0. `at` is the
+// first line that isn't ignored.
+pub data Spot { number: Int, at: Size, moved: Int, ignored: Trim }
 
 pub type Finding =
   | pending(Spot)
@@ -58,8 +60,13 @@ pub fn Finding.describe(self) -> Text {
 }
 
 fn Spot.describe(self) -> Text {
-  if @moved == 0 { return "line {@at + 1}, not moved" }
+  fuzz = if @ignored.size() == 0 { "" } else { ", with fuzz {@ignored.size()}" }
+  "line {@at + 1}, {@movement()}{fuzz}"
+}
+
+fn Spot.movement(self) -> Text {
+  if @moved == 0 { return "not moved" }
   way = if @moved > 0 { "down" } else { "up" }
   unit = if @moved.abs() == 1 { "line" } else { "lines" }
-  "line {@at + 1}, moved {way} {@moved.abs()} {unit}"
+  "moved {way} {@moved.abs()} {unit}"
 }

@@ -24,10 +24,25 @@ type Command =
 data Apply {
   patch: cli.FileOrDash?,  // the patch, if it isn't on standard input
   strip: Size = 1,         // how many folders to drop from the start of each name
+  fuzz: Count = Count {},  // how many context lines may be ignored in an edit that has no match
+}
+
+// Any whole number. One that's too large for a Size is more lines than a patch can have.
+data Count { value: Size = 0 }
+
+Count is Shown {
+  fn text(self) -> Text { "{@value}" }
+}
+
+Count is FromText {
+  fn read(text: Str) -> Count? { Count { value: try text.bytes.parse_size_clamped() } }
 }
 
 Options is cli.Cli { folder as "-C --folder DIR", command as "COMMAND" }
-Apply is cli.Cli { patch as "PATCH", strip as "-p --strip N" }
+
+Apply is cli.Cli {
+  patch as "PATCH", strip as "-p --strip N", fuzz as "-F --fuzz N"
+}
 
 table Exit   | code: u8 {
   success    | 0
@@ -75,11 +90,11 @@ fn run(options: Options) -> Exit {
   match options.command {
     :recover => succeed([], "nothing is left to install", [])
     :apply(apply) =>
-      apply_patch(root, top, io.reader_or_stdin(apply.patch?.path()).read_all(), apply.strip)
+      apply_patch(root, top, io.reader_or_stdin(apply.patch?.path()).read_all(), apply)
   }
 }
 
-fn apply_patch(root: io.Folder, top: Path, take bytes: List<u8>, strip: Size) -> Exit {
+fn apply_patch(root: io.Folder, top: Path, take bytes: List<u8>, options: Apply) -> Exit {
   // No file changes unless the whole patch fits, and nothing stands in its way.
   claim before journal.land(_, _) {
     obstacles.check returned _
@@ -88,8 +103,9 @@ fn apply_patch(root: io.Folder, top: Path, take bytes: List<u8>, strip: Size) ->
   }
 
   // What's checked and installed is just what this patch makes of the files that were read.
-  claim before plan.decide(sections, files) {
-    last patch.parse returned parsed
+  claim before plan.decide(sections, files, fuzz) {
+    fuzz == options.fuzz.value
+      and last patch.parse returned parsed
       and identical(parsed, sections)
       and last tree.read_files(_, paths) returned found
       and identical(paths, patch.paths(sections))
@@ -97,7 +113,7 @@ fn apply_patch(root: io.Folder, top: Path, take bytes: List<u8>, strip: Size) ->
   }
 
   claim before journal.land(_, changes) {
-    last plan.decide(_, files) returned decided
+    last plan.decide(_, files, _) returned decided
       and decided.verdict is :apply(patched)
       and changes == plan.changes(files, patched)
       and obstacles.check(changes: changes) returned _
@@ -122,10 +138,10 @@ fn apply_patch(root: io.Folder, top: Path, take bytes: List<u8>, strip: Size) ->
   claim if succeeds and result == :refused { journal.land never called }
 
   text = patch.restore_endings(bytes)
-  sections = patch.parse(text, strip)
+  sections = patch.parse(text, options.strip)
   omissions = patch.omissions(text)
   files = tree.read_files(root, patch.paths(sections))
-  Plan { verdict, report } = plan.decide(sections, files)
+  Plan { verdict, report } = plan.decide(sections, files, options.fuzz.value)
   match verdict {
     :apply(patched) => {
       changes = plan.changes(files, patched)

@@ -331,13 +331,13 @@ fn with_file(contents: Str, scene: fn()) {
   scenarios.run(main, autostart: false, files: [("f", contents)], scene)
 }
 
-fn apply_edits(edits: Str) -> CommandResult {
-  run_command("apply", input: "--- a/f\n+++ b/f\n{edits}")
+fn apply_edits(edits: Str, command: Str = "apply") -> CommandResult {
+  run_command(command, input: "--- a/f\n+++ b/f\n{edits}")
 }
 
-fn expect_refusal(contents: Str, edits: Str, finding: Str) {
+fn expect_refusal(contents: Str, edits: Str, finding: Str, command: Str = "apply") {
   with_file(contents, () => {
-    expect apply_edits(edits) == CommandResult {
+    expect apply_edits(edits, command) == CommandResult {
       exit_code: 1,
       stderr: "f: {finding}\nwhole: the patch doesn't fit; no file changed\n",
     }
@@ -466,5 +466,62 @@ test "only a run that succeeds repeats the Only in lines, and just those that it
     result = run_command("apply", input: text)
     expect result.exit_code == code
     expect if code == 0 { result.stderr == warnings } else { not result.stderr.contains("Only in") }
+  })
+}
+
+fn lines_of(words: Str, ending: Str = "\n") -> Text { words.replace(" ", ending) + ending }
+
+const replace_d = "@@ -1,7 +1,7 @@\n a\n b\n c\n-d\n+D\n e\n f\n g\n"
+const spell_4 = "@@ -1,7 +1,7 @@\n 1\n 2\n 3\n-4\n+four\n 5\n 6\n 7\n"
+const spell_12 = "@@ -9,7 +9,7 @@\n 9\n 10\n 11\n-12\n+twelve\n 13\n 14\n 15\n"
+
+test "with fuzz, an edit whose context has changed is made, and then recognized" with scenarios {
+  with_file(lines_of("new A b c d e f g"), () => {
+    expect apply_edits(replace_d, "apply --fuzz 1") == CommandResult {
+      stdout: "f: edit 1 at line 3, moved down 1 line, with fuzz 1\napplied: 1 file changed\n",
+    }
+
+    expect read_file("f") == lines_of("new A b c D e f g")
+    expect apply_edits(replace_d, "apply -F {each("3", "99999999999999999999")}") == CommandResult {
+      stdout: """
+        f: edit 1 is already at line 3, moved down 1 line, with fuzz 1
+        already applied: no file changed
+
+        """,
+    }
+
+    expect read_file("f") == lines_of("new A b c D e f g")
+  })
+}
+
+test "fuzz doesn't guess, or ignore a line beside the change" with scenarios {
+  (words, edits, fuzz, finding) = each(
+    ("A b c d e f g - X b c d e f Y", replace_d, 2, "matches equally well at lines 2 and 10"),
+    ("a b C d e f g", replace_d, 9, "has no match"),
+    ("A b c", "@@ -1,3 +1,4 @@\n a\n b\n c\n+d\n", 2, "has no match"),
+  )
+  expect_refusal(lines_of(words), edits, "edit 1 {finding}", "apply --fuzz {fuzz}")
+}
+
+test "ignored lines don't overlap, and aren't written" with scenarios {
+  with_file(lines_of("1 2 3 4 5 6 10 11 12 13 14 15", "\r\n"), () => {
+    expect apply_edits("{spell_4}{spell_12}", "apply --fuzz 1") == CommandResult {
+      stdout: """
+        f: edit 1 at line 1, not moved, with fuzz 1
+        f: edit 2 at line 7, moved up 3 lines, with fuzz 1
+        applied: 1 file changed
+
+        """,
+    }
+
+    expect read_file("f") == lines_of("1 2 3 four 5 6 10 11 twelve 13 14 15", "\r\n")
+  })
+}
+
+test "fuzz has to be a whole number" with scenarios {
+  option = each("--fuzz", "--fuzz=", "--fuzz -1", "--fuzz 1.5", "-F x", "-F 1e1")
+  with_file(lines_of("a b c d e f g"), () => {
+    expect apply_edits(replace_d, "apply {option}").exit_code == 2
+    expect read_file("f") == lines_of("a b c d e f g")
   })
 }

@@ -35,6 +35,12 @@ pub fn find(index: Index, hunk: Hunk, expected: Int, fuzz: Size) -> Located {
   Located { found: :found(at, state), ignored: first.ignored }
 }
 
+// Returns the lines that are looked for in the file, so that they can be indexed.
+pub fn wanted_lines(hunk: Hunk, fuzz: Size) -> List<[Line]> {
+  (trim.utmost(hunk) else Trim {}).widest_within(fuzz)
+    .flat_map(widest => [widest.kept(hunk.before), widest.kept(hunk.after)])
+}
+
 // Returns the nearest place, with the fewest lines ignored there.
 fn find_first(matches: [Near], expected: Int) -> Near? {
   matches.min_by(near => ((near.start - expected).abs(), near.start, near.ignored.size()))

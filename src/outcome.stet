@@ -14,6 +14,7 @@ pub spec fn is_whole_run(
   trace: Trace,
   sections: [Section],
   direction: Direction,
+  fuzz: Size,
   start: Files,
   end: Files,
   report: [Entry],
@@ -28,6 +29,7 @@ pub spec fn is_whole_run(
       is_reported_step(
         sections[index],
         direction,
+        fuzz,
         trace.stages[step],
         trace.stages[step + 1],
         trace.reports[index],
@@ -38,19 +40,21 @@ pub spec fn is_whole_run(
 pub spec fn is_reported_step(
   section: Section,
   direction: Direction,
+  fuzz: Size,
   start: Files,
   end: Files,
   entries: [Entry],
 ) -> Bool {
   opaque
   entries.all(entry => entry.path == section.path())
-    and is_step(section, direction, start, end, entries.map(entry => entry.finding))
+    and is_step(section, direction, fuzz, start, end, entries.map(entry => entry.finding))
 }
 
 // One section is carried out in full, and touches no file but its own.
 pub spec fn is_step(
   section: Section,
   direction: Direction,
+  fuzz: Size,
   start: Files,
   end: Files,
   findings: [Finding],
@@ -73,12 +77,12 @@ pub spec fn is_step(
     (some(source), some(target)) => start.get(source) is some(before)
       and end.get(target) is some(after)
       and if source == target {
-        is_edited(section, direction, before, after, findings)
+        is_edited(section, direction, fuzz, before, after, findings)
       } else {
         not start.has(target)
           and not end.has(source)
           and findings.first() == :file(if is_forward { :to_rename } else { :renamed })
-          and is_edited(section, direction, before, after, findings[1..])
+          and is_edited(section, direction, fuzz, before, after, findings[1..])
       }
     (none, none) => false
   }
@@ -107,12 +111,13 @@ spec fn has_just_its_lines(section: Section, found: File?) -> Bool {
 spec fn is_edited(
   section: Section,
   direction: Direction,
+  fuzz: Size,
   before: File,
   after: File,
   findings: [Finding],
 ) -> Bool {
   count = section.hunks.size
-  edited = edits.apply(before.bytes, section.hunks, direction)
+  edited = edits.apply(before.bytes, section.hunks, direction, fuzz)
   edited.bytes == after.bytes
     and count <= findings.size
     and findings[..count] == edited.findings

@@ -53,7 +53,21 @@ pub type Verdict =
 
 pub data Plan { verdict: Verdict, report: List<Entry> }
 
-pub fn decide(sections: [Section], files: Files) -> Plan {
+// Fuzz comes second, or it could make an edit again in a series that's recognized without it.
+pub fn decide(sections: [Section], files: Files, fuzz: Size = 0) -> Plan {
+  // A patch that's applied or recognized without fuzz gets the same files and report with it.
+  claim if decide_with(sections, files, 0).verdict is :apply(_) | :already_applied {
+    identical(result, decide_with(sections, files, 0))
+  } else {
+    identical(result, decide_with(sections, files, fuzz))
+  }
+
+  exact = decide_with(sections, files, 0)
+  if fuzz == 0 or exact.verdict is :apply(_) | :already_applied { return exact }
+  decide_with(sections, files, fuzz)
+}
+
+fn decide_with(sections: [Section], files: Files, fuzz: Size) -> Plan {
   claim if result.verdict is :apply(_) {
     result.report.all(entry => entry.finding.state() == :pending)
   }
@@ -65,20 +79,20 @@ pub fn decide(sections: [Section], files: Files) -> Plan {
   // The new files are what every section makes of the old ones, and the report has each edit.
   claim if result.verdict is :apply(patched) {
     any trace: Trace {
-      outcome.is_whole_run(trace, sections, :forward, files, patched, result.report)
+      outcome.is_whole_run(trace, sections, :forward, fuzz, files, patched, result.report)
     }
   }
 
   // Run on its own result, the patch wouldn't change it.
   claim if result.verdict is :apply(patched) {
-    if run(sections, patched, :forward).files is some(again) { again == patched }
+    if run(sections, patched, :forward, fuzz).files is some(again) { again == patched }
   }
 
   // A patch only counts as applied if all of it can be undone, from its last section to its first.
   claim if result.verdict is :already_applied {
     any original: Files {
       any trace: Trace {
-        outcome.is_whole_run(trace, sections, :backward, files, original, result.report)
+        outcome.is_whole_run(trace, sections, :backward, fuzz, files, original, result.report)
       }
     }
   }
@@ -92,16 +106,16 @@ pub fn decide(sections: [Section], files: Files) -> Plan {
     result.report.any(entry => entry.finding.state() == :made)
   }
 
-  forward = run(sections, files, :forward)
+  forward = run(sections, files, :forward, fuzz)
   if forward.files is some(patched) {
     // Someone whose run was killed can't know how far it got, so a second run has to be harmless.
-    would_repeat = run(sections, patched, :forward).files is some(again) and again != patched
+    would_repeat = run(sections, patched, :forward, fuzz).files is some(again) and again != patched
     verdict: Verdict = if would_repeat { :would_repeat } else { :apply(patched) }
     return Plan { verdict, report: forward.report }
   }
 
   // In a series of commits, a later one may hide an earlier one's result until it's undone.
-  backward = run(sections, files, :backward)
+  backward = run(sections, files, :backward, fuzz)
   if backward.files is not none {
     return Plan { verdict: :already_applied, report: backward.report }
   }
@@ -113,12 +127,12 @@ pub fn decide(sections: [Section], files: Files) -> Plan {
 // `files` is none unless every change was in the state that the direction needs.
 data Run { files: Files?, report: List<Entry> }
 
-fn run(sections: [Section], take files: Files, direction: Direction) -> Run {
+fn run(sections: [Section], take files: Files, direction: Direction, fuzz: Size) -> Run {
   claim (result.files is not none)
     == result.report.all(entry => entry.finding.state() == direction.needs)
   claim if result.files is some(end) {
     any trace: Trace {
-      outcome.is_whole_run(trace, sections, direction, old files, end, result.report)
+      outcome.is_whole_run(trace, sections, direction, fuzz, old files, end, result.report)
     }
   }
 
@@ -132,6 +146,7 @@ fn run(sections: [Section], take files: Files, direction: Direction) -> Run {
         outcome.is_reported_step(
           sections[at],
           direction,
+          fuzz,
           stages[done],
           stages[done + 1],
           reports[at],
@@ -141,7 +156,7 @@ fn run(sections: [Section], take files: Files, direction: Direction) -> Run {
 
     index = if direction == :forward { step } else { sections.size - 1 - step }
     section = sections[index]
-    findings = run_section(section, edit files, direction)
+    findings = run_section(section, edit files, direction, fuzz)
     reports[index] = findings.map(finding => Entry { path: section.path(), finding })
     prove reports[index].map(entry => entry.finding) == findings
 
@@ -157,15 +172,28 @@ fn run(sections: [Section], take files: Files, direction: Direction) -> Run {
   }
 
   prove if is_complete {
-    outcome.is_whole_run(Trace { stages, reports }, sections, direction, old files, files, report)
+    outcome.is_whole_run(
+      Trace { stages, reports },
+      sections,
+      direction,
+      fuzz,
+      old files,
+      files,
+      report,
+    )
   }
 
   Run { files: if is_complete { files } else { none }, report }
 }
 
-fn run_section(section: Section, edit files: Files, direction: Direction) -> List<Finding> {
+fn run_section(
+  section: Section,
+  edit files: Files,
+  direction: Direction,
+  fuzz: Size,
+) -> List<Finding> {
   claim if result.all(finding => finding.state() == direction.needs) {
-    outcome.is_step(section, direction, old files, files, result)
+    outcome.is_step(section, direction, fuzz, old files, files, result)
   }
 
   (some(old_path), some(new_path)) = (section.old_path, section.new_path)
@@ -182,7 +210,7 @@ fn run_section(section: Section, edit files: Files, direction: Direction) -> Lis
   // If it has its other name already, the run has failed, but its edits belong in the report.
   var file = files.swap_remove(from) else files.swap_remove(to) else return [:file(:missing)]
   edits.Edited { findings: edit_findings, bytes } =
-    edits.apply(file.bytes, section.hunks, direction)
+    edits.apply(file.bytes, section.hunks, direction, fuzz)
   findings.append(edit_findings)
   if take bytes is some(edited) { file.bytes = edited }
 
@@ -211,7 +239,9 @@ table rename_finding(has_old: Bool, has_new: Bool) -> FileFinding {
 fn create_or_delete(section: Section, edit files: Files, direction: Direction) -> FileFinding {
   require section.old_path is none or section.new_path is none
   claim if result.state == direction.needs {
-    outcome.is_step(section, direction, old files, files, [:file(result)])
+    every fuzz: Size {
+      outcome.is_step(section, direction, fuzz, old files, files, [:file(result)])
+    }
   }
 
   (path, is_creation) = (section.path(), section.old_path is none)

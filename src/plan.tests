@@ -1,4 +1,5 @@
 import diff
+import random
 import ./patch
 
 fn files_of(pairs: [(Str, Str)]) -> Files {
@@ -263,4 +264,80 @@ const create_script = "diff --git y y\nnew file mode 100755\n{create_y}"
 
 test "a script that can't be run doesn't count as created" {
   expect verdict(create_script, [("y", "new\n")]) == :no_fit
+}
+
+fn with_fuzz(text: Str, words: Str, fuzz: Size = 2) -> Plan {
+  decide(patch.parse(text, 0), files_of([("x", marked(words.words().list(), ""))]), fuzz)
+}
+
+fn replacing(from: Str, to: Str) -> Text {
+  "--- x\n+++ x\n@@ -1,5 +1,5 @@\n a\n b\n-{from}\n+{to}\n d\n e\n"
+}
+
+test "with fuzz, a series is applied in order, and recognized as a whole" {
+  series = replacing("1", "2") + replacing("2", "3")
+  expect with_fuzz(series, "A b 1 d e").verdict == :apply(files_of([("x", "A\nb\n3\nd\ne\n")]))
+  expect with_fuzz(series, "A b 2 d e").verdict == :partly_applied
+  expect with_fuzz(series, "A b 3 d e").verdict == :already_applied
+}
+
+test "fuzz doesn't change what becomes of a series that fits without it" {
+  series = replacing("1", "2") + replacing("2", "3")
+  words = "a b {each(1, 3)} d e A b 1 d e"
+  exact = decide(patch.parse(series, 0), files_of([("x", marked(words.words().list(), ""))]))
+  expect exact.verdict is :apply(_) | :already_applied
+  expect with_fuzz(series, words) == exact
+}
+
+test "an edit that needs fuzz is refused if a second run would make it again" {
+  text = "--- x\n+++ x\n@@ -1,4 +1,5 @@\n r\n r\n r\n+r\n z\n"
+  expect with_fuzz(text, "b r r z", fuzz: 1).verdict == :would_repeat
+}
+
+// This is a limit in README.md. The first run can't be refused, since it needs no fuzz.
+test "fuzz can take a lone look-alike for a series that has hidden its own result" {
+  series = replacing("1", "2") + "--- x\n+++ x\n@@ -1,3 +0,0 @@\n-a\n-b\n-2\n"
+  expect with_fuzz(series, "a b 1 d e a b 1 d E").verdict
+    == :apply(files_of([("x", "d\ne\na\nb\n1\nd\nE\n")]))
+  expect with_fuzz(series, "d e a b 1 d E").verdict == :apply(files_of([("x", "d\ne\nd\nE\n")]))
+}
+
+// Replaces up to two lines with up to two others, of so few kinds that look-alikes are common.
+fn scribble(edit rng: random.Rng, file: Str, kinds: Int) -> Text {
+  rows = file.lines()
+  at = rng.below(rows.size + 1)
+  added = random_lines(edit rng, rng.below(3), kinds)
+  marked(rows[..at], "") + added + marked(rows[min(at + rng.below(3), rows.size)..], "")
+}
+
+fn random_lines(edit rng: random.Rng, count: Int, kinds: Int) -> Text {
+  List.filled_by(count, _ => "{rng.below(kinds)}\n").join("")
+}
+
+test "with any fuzz, a second run on a drifted file changes nothing, apart from that limit" {
+  var rng = random.new(1), fuzzed = 0
+  for _ in 0..10_000 {
+    (kinds, fuzz) = (2 + rng.below(5), 1 + rng.below(4))
+    var version = random_lines(edit rng, 30, kinds), text = ""
+    files = files_of([("x", scribble(edit rng, version, kinds))])
+    for _ in 0..=rng.below(3) {
+      next = scribble(edit rng, version, kinds)
+      if next != version {
+        text += "--- x\n+++ x\n{diff.unified(version, next, 3).utf8_lossy()}"
+      }
+
+      version = next
+    }
+
+    if text.is_empty() { continue }
+    sections = patch.parse(text, 0)
+    :apply(patched) = decide(sections, files, fuzz).verdict else continue
+    needs_fuzz = decide(sections, files).verdict is not :apply(_)
+    if needs_fuzz { fuzzed += 1 }
+    if decide(sections, patched, fuzz).verdict is :apply(again) and again != patched {
+      expect sections.size > 1 and not needs_fuzz and decide(sections, patched).verdict == :no_fit
+    }
+  }
+
+  expect fuzzed > 300
 }

@@ -2,7 +2,7 @@
 import ./hunk { Hunk, Row }
 import ./lines { Line }
 
-pub data Placed { hunk: read Hunk, at: Size }
+pub data Placed { hunk: Hunk, at: Size }
 
 pub fn Placed.end(self) -> Int { @at + @hunk.before.size }
 
