@@ -214,7 +214,7 @@ spec fn reports(finding: Finding, number: Int, hunk: Hunk, located: Located) -> 
     :unclear(its_number, at) => its_number == number and found == :found(at, :unclear)
     :tie(its_number, above, below) => its_number == number and found == :tie(above, below)
     :no_match(its_number) => its_number == number and found == :nowhere
-    :overlap(_, _) | :file(_) => false
+    :needs_fuzz(_, _, _) | :overlap(_, _) | :file(_) => false
   }
 }
 
@@ -225,6 +225,6 @@ spec fn is_placed(finding: Finding, number: Int, hunk: Hunk, file: [Line]) -> Bo
     :made(spot) =>
       spot.number == number and lines.has_at(file, spot.at, spot.ignored.kept(hunk.after))
     :unclear(_, _) | :tie(_, _, _) | :no_match(_) => true
-    :overlap(_, _) | :file(_) => false
+    :needs_fuzz(_, _, _) | :overlap(_, _) | :file(_) => false
   }
 }

@@ -28,6 +28,7 @@ pub type Finding =
   | unclear(number: Int, at: Size)
   | tie(number: Int, above: Size, below: Size)
   | no_match(number: Int)
+  | needs_fuzz(number: Int, fuzz: Size, at: Size)
   | overlap(number: Int, other: Int)
   | file(FileFinding)
 
@@ -36,7 +37,8 @@ pub fn Finding.state(self) -> State {
   match self {
     :pending(_) => :pending
     :made(_) => :made
-    :unclear(_, _) | :tie(_, _, _) | :no_match(_) | :overlap(_, _) => :unclear
+    :unclear(_, _) | :tie(_, _, _) | :no_match(_) | :needs_fuzz(_, _, _) | :overlap(_, _) =>
+      :unclear
     :file(finding) => finding.state
   }
 }
@@ -54,6 +56,8 @@ pub fn Finding.describe(self) -> Text {
     :tie(number, above, below) =>
       "edit {number} matches equally well at lines {above + 1} and {below + 1}"
     :no_match(number) => "edit {number} has no match"
+    :needs_fuzz(number, fuzz, at) =>
+      "edit {number} has no match; --fuzz {fuzz} finds it at line {at + 1}"
     :overlap(number, other) => "edit {number} overlaps edit {other}"
     :file(finding) => finding.message
   }

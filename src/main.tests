@@ -525,3 +525,32 @@ test "fuzz has to be a whole number" with scenarios {
     expect read_file("f") == lines_of("a b c d e f g")
   })
 }
+
+test "a refusal names the smallest fuzz up to 4 that would place the edit" with scenarios {
+  (words, hint) = each(
+    ("new A b c d e f g", "; --fuzz 1 finds it at line 3"),
+    ("a b c D e F g", "; --fuzz 2 finds it at line 1"),
+    ("c d e", "; --fuzz 4 finds it at line 1"),
+    ("c d e A b c d e f g", "; --fuzz 1 finds it at line 5"),
+    ("b c d e f g b c d e f g", ""),
+    ("a b C d e f g", ""),
+  )
+  expect_refusal(lines_of(words), replace_d, "edit 1 has no match{hint}")
+}
+
+test "no fuzz is named if it's over 4, or would leave the edit unclear" with scenarios {
+  (words, edits) = each(
+    ("c d e", "{replace_d.replace(",7", ",8")} h\n"),
+    ("A x x x y z", "@@ -1,5 +1,6 @@\n a\n x\n x\n+x\n y\n z\n"),
+  )
+  expect_refusal(lines_of(words), edits, "edit 1 has no match")
+}
+
+test "each misfit is reported, with a hint if more fuzz would place it" with scenarios {
+  expect_refusal(
+    lines_of("1 2 3 mine 5 6 7 8 nine 10 11 12 13 fourteen 15"),
+    "{spell_4}{spell_12}",
+    "edit 1 has no match\nf: edit 2 has no match; --fuzz 3 finds it at line 10",
+    each("apply", "apply --fuzz 2"),
+  )
+}

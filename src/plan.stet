@@ -1,6 +1,7 @@
 // Decides what a patch does to a set of files, all in memory.
 import ./edits { Direction }
 import ./findings { FileFinding, Finding }
+import ./hints
 import ./lines { Line }
 import ./outcome { Trace }
 import ./patch { Section }
@@ -56,18 +57,20 @@ pub data Plan { verdict: Verdict, report: List<Entry> }
 // Fuzz comes second, or it could make an edit again in a series that's recognized without it.
 pub fn decide(sections: [Section], files: Files, fuzz: Size = 0) -> Plan {
   // A patch that's applied or recognized without fuzz gets the same files and report with it.
-  claim if decide_with(sections, files, 0).verdict is :apply(_) | :already_applied {
-    identical(result, decide_with(sections, files, 0))
+  spec without = decide_with(sections, files, 0, with_hints: fuzz == 0)
+  claim if without.verdict is :apply(_) | :already_applied {
+    identical(result, without)
   } else {
-    identical(result, decide_with(sections, files, fuzz))
+    identical(result, decide_with(sections, files, fuzz, with_hints: true))
   }
 
-  exact = decide_with(sections, files, 0)
+  exact = decide_with(sections, files, 0, with_hints: fuzz == 0)
   if fuzz == 0 or exact.verdict is :apply(_) | :already_applied { return exact }
-  decide_with(sections, files, fuzz)
+  decide_with(sections, files, fuzz, with_hints: true)
 }
 
-fn decide_with(sections: [Section], files: Files, fuzz: Size) -> Plan {
+// Hints take more searches, so they're left out of a refusal that won't be shown.
+fn decide_with(sections: [Section], files: Files, fuzz: Size, with_hints: Bool) -> Plan {
   claim if result.verdict is :apply(_) {
     result.report.all(entry => entry.finding.state() == :pending)
   }
@@ -106,7 +109,7 @@ fn decide_with(sections: [Section], files: Files, fuzz: Size) -> Plan {
     result.report.any(entry => entry.finding.state() == :made)
   }
 
-  forward = run(sections, files, :forward, fuzz)
+  forward = run(sections, files, :forward, fuzz, with_hints)
   if forward.files is some(patched) {
     // Someone whose run was killed can't know how far it got, so a second run has to be harmless.
     would_repeat = run(sections, patched, :forward, fuzz).files is some(again) and again != patched
@@ -127,7 +130,13 @@ fn decide_with(sections: [Section], files: Files, fuzz: Size) -> Plan {
 // `files` is none unless every change was in the state that the direction needs.
 data Run { files: Files?, report: List<Entry> }
 
-fn run(sections: [Section], take files: Files, direction: Direction, fuzz: Size) -> Run {
+fn run(
+  sections: [Section],
+  take files: Files,
+  direction: Direction,
+  fuzz: Size,
+  with_hints: Bool = false,
+) -> Run {
   claim (result.files is not none)
     == result.report.all(entry => entry.finding.state() == direction.needs)
   claim if result.files is some(end) {
@@ -156,7 +165,7 @@ fn run(sections: [Section], take files: Files, direction: Direction, fuzz: Size)
 
     index = if direction == :forward { step } else { sections.size - 1 - step }
     section = sections[index]
-    findings = run_section(section, edit files, direction, fuzz)
+    findings = run_section(section, edit files, direction, fuzz, with_hints)
     reports[index] = findings.map(finding => Entry { path: section.path(), finding })
     prove reports[index].map(entry => entry.finding) == findings
 
@@ -191,6 +200,7 @@ fn run_section(
   edit files: Files,
   direction: Direction,
   fuzz: Size,
+  with_hints: Bool,
 ) -> List<Finding> {
   claim if result.all(finding => finding.state() == direction.needs) {
     outcome.is_step(section, direction, fuzz, old files, files, result)
@@ -209,10 +219,13 @@ fn run_section(
 
   // If it has its other name already, the run has failed, but its edits belong in the report.
   var file = files.swap_remove(from) else files.swap_remove(to) else return [:file(:missing)]
-  edits.Edited { findings: edit_findings, bytes } =
-    edits.apply(file.bytes, section.hunks, direction, fuzz)
-  findings.append(edit_findings)
-  if take bytes is some(edited) { file.bytes = edited }
+  var edited = edits.apply(file.bytes, section.hunks, direction, fuzz)
+  if with_hints {
+    hints.add(edit edited.findings, file.bytes, section.hunks, fuzz)
+  }
+
+  findings.append(take edited.findings)
+  if take edited.bytes is some(bytes) { file.bytes = bytes }
 
   if section.is_executable is some(wanted) {
     has_mode = file.is_executable == wanted
