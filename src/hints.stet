@@ -2,7 +2,7 @@
 import ./findings { Finding }
 import ./hunk { Hunk }
 import ./line_index { Index }
-import ./lines
+import ./lines { Line }
 import ./near
 
 const max_fuzz = 4
@@ -14,22 +14,32 @@ pub fn add(edit findings: List<Finding>, bytes: [u8], hunks: [Hunk], fuzz: Size)
     findings[i] == finding or (finding is :no_match(_) and findings[i] is :needs_fuzz(_, _, _))
   }
 
-  if not findings.any(finding => finding is :no_match(_)) { return }
+  unmatched = findings.filter_map(finding => if finding is :no_match(n) { some(n) } else { none })
+  if unmatched.is_empty() or fuzz >= max_fuzz { return }
+
   var index = Index.new(lines.split(bytes))
+  if unmatched.size > 1 {
+    index.prepare(unmatched.flat_map(number => wanted_lines(hunks[number - 1], fuzz)))
+  }
+
+  for edit finding in findings {
+    if finding is :no_match(number) { finding = with_hint(index, number, hunks[number - 1], fuzz) }
+  }
+}
+
+fn wanted_lines(hunk: Hunk, fuzz: Size) -> List<[Line]> {
+  var wanted = List<[Line]>()
+  for larger in fuzz + 1..=max_fuzz { wanted.append(near.wanted_lines(hunk, larger)) }
+  wanted
+}
+
+fn with_hint(index: Index, number: Int, hunk: Hunk, fuzz: Size) -> Finding {
   for larger in fuzz + 1..=max_fuzz {
-    unmatched = findings.filter_map(finding => if finding is :no_match(n) { some(n) } else { none })
-    if unmatched.size > 1 {
-      index.prepare(unmatched.flat_map(number => near.wanted_lines(hunks[number - 1], larger)))
-    }
-
-    for edit finding in findings {
-      :no_match(number) = finding else continue
-      hunk = hunks[number - 1]
-
-      // The expected line only decides which two a tie names.
-      if near.find(index, hunk, hunk.before_start, larger).found is :found(at, :pending | :made) {
-        finding = :needs_fuzz(number, larger, at)
-      }
+    // The expected line only decides which two a tie names.
+    if near.find(index, hunk, hunk.before_start, larger).found is :found(at, :pending | :made) {
+      return :needs_fuzz(number, larger, at)
     }
   }
+
+  :no_match(number)
 }

@@ -8,13 +8,19 @@ import ./window { Window }
 const max_width = 6
 type Width = Int where 1 <= it <= max_width
 
-// `starts` has the places of just the keys that searches will need.
-pub type Index { pub readonly file: [Line], width: Width, starts: Map<u64, List<Size>> }
-  claim every key, places in @starts {
-    is_rising(places) and every at in 0..@file.size - @width + 1 {
-      key_at(@file, at, @width) != key or places.has(at)
-    }
+// The places of just the keys that searches will need.
+type Starts = Map<u64, List<Size>>
+
+// Each width has its own keys, so that a search for a few lines doesn't slow those for more.
+pub type Index { pub readonly file: [Line], by_width: Map<Width, Starts> }
+  claim every width, starts in @by_width { has_all_places(starts, @file, width) }
+
+spec fn has_all_places(starts: Starts, file: [Line], width: Width) -> Bool {
+  every key, places in starts {
+    is_rising(places)
+      and every at in 0..file.size - width + 1 { key_at(file, at, width) != key or places.has(at) }
   }
+}
 
 pub spec fn is_rising(places: [Size]) -> Bool {
   every j in 0..places.size {
@@ -22,27 +28,39 @@ pub spec fn is_rising(places: [Size]) -> Bool {
   }
 }
 
-pub fn Index.new(file: [Line]) -> Index { Index { file, width: 1, starts: Map() } }
+pub fn Index.new(file: [Line]) -> Index { Index { file, by_width: Map() } }
 
 // Makes each of `sides` quick to find. Any other lines are looked for in the whole file.
 pub fn Index.prepare(edit self, sides: [[Line]]) {
-  width = min(sides.map(side => side.size).filter(size => size > 0).min() else 1, max_width)
-  var starts = Map<u64, List<Size>>()
-  for side in sides {
-    for key in keys_of(side, width) { starts[key] = [] }
+  hashes = hashes_of(@file)
+  for width in 1..=max_width {
+    wanted = sides
+      .filter(side => width_of(side) == width)
+      .flat_map(side => keys_of(hashes_of(side), width))
+    if not wanted.is_empty() {
+      @by_width[width] = find_starts(wanted, keys_of(hashes, width))
+    }
+  }
+}
+
+fn find_starts(wanted: [u64], keys: [u64]) -> Starts {
+  claim every key, places in result {
+    is_rising(places) and every at in 0..keys.size { keys[at] != key or places.has(at) }
   }
 
-  for at, key in keys_of(@file, width) {
+  var starts = Starts()
+  for key in wanted { starts[key] = [] }
+  for at, key in keys {
     invariant every other, places in starts {
       is_rising(places)
         and places.all(place => place < at)
-        and every place in 0..at { key_at(@file, place, width) != other or places.has(place) }
+        and every place in 0..at { keys[place] != other or places.has(place) }
     }
 
     if edit starts.get(key) is some(places) { places.push(at) }
   }
 
-  (@width, @starts) = (width, starts)
+  starts
 }
 
 // Returns the places from the top down.
@@ -102,25 +120,31 @@ fn Index.rarest_key(self, wanted: [Line]) -> (Size, [Size])? {
     }
   }
 
-  keys = keys_of(wanted, @width)
-  offset = try keys.find_min_by(key => @starts.get(key)?.size else (@file.size + 1))
-  places = try @starts.get(keys[offset])
+  width = try width_of(wanted)
+  starts = try @by_width.get(width)
+  keys = keys_of(hashes_of(wanted), width)
+  offset = try keys.find_min_by(key => starts.get(key)?.size else (@file.size + 1))
+  places = try starts.get(keys[offset])
   prove every at in 0..=@file.size {
     if lines.has_at(@file, at, wanted) { places.has(at + offset) }
   } by {
-    has_same_key(@file, at, wanted, offset, @width)
+    has_same_key(@file, at, wanted, offset, width)
   }
 
   (offset, places[..])
 }
 
-// Returns a key for the `width` lines that begin at each place. Their endings don't count.
-fn keys_of(rows: [Line], width: Width) -> List<u64> {
-  claim result.size == max(rows.size - width + 1, 0)
-  claim every at, key in result { key == key_at(rows, at, width) }
+fn width_of(wanted: [Line]) -> Width? { Width.of(min(wanted.size, max_width)) }
 
-  hashes = rows.map(line => fnv.hash_64(lines.text_of(line)))
-  List.filled_by(max(rows.size - width + 1, 0), at => combine(hashes[at..at + width]))
+// The lines' endings don't count.
+fn hashes_of(rows: [Line]) -> List<u64> { rows.map(line => fnv.hash_64(lines.text_of(line))) }
+
+// Returns a key for the `width` lines that begin at each place.
+fn keys_of(hashes: [u64], width: Width) -> List<u64> {
+  claim result.size == max(hashes.size - width + 1, 0)
+  claim every at, key in result { key == combine(hashes[at..at + width]) }
+
+  List.filled_by(max(hashes.size - width + 1, 0), at => combine(hashes[at..at + width]))
 }
 
 spec fn key_at(rows: [Line], at: Int, width: Width) -> u64? {

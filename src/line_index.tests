@@ -16,6 +16,8 @@ test "finds what a search of every line does, whatever was indexed" {
     expect index.find(wanted) == places
     index.prepare([wanted.last_items(2)])
     expect index.find(wanted) == places
+    index.prepare([wanted.last_items(2), wanted.last_items(6)])
+    expect index.find(wanted) == places
   }
 }
 
@@ -23,6 +25,6 @@ test "a search of a window finds just the places in it" {
   (contents, low, high) = (binary_text(0b1_0010_0010, "\n"), each(-2..11), each(-2..11))
   wanted = lines.split("1\n0\n")
   var index = Index.new(lines.split(contents))
-  if each(true, false) { index.prepare([wanted.last_items(1)]) }
+  if each(true, false) { index.prepare([wanted.last_items(each(1, 2))]) }
   expect index.find_in(wanted, Window { low, high }) == [2, 6].filter(at => low <= at <= high)
 }

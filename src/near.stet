@@ -37,7 +37,8 @@ pub fn find(index: Index, hunk: Hunk, expected: Int, fuzz: Size) -> Located {
 
 // Returns the lines that are looked for in the file, so that they can be indexed.
 pub fn wanted_lines(hunk: Hunk, fuzz: Size) -> List<[Line]> {
-  (trim.utmost(hunk) else Trim {}).widest_within(fuzz)
+  if fuzz == 0 { return [] }
+  (trim.utmost(hunk) else return []).widest_within(fuzz)
     .flat_map(widest => [widest.kept(hunk.before), widest.kept(hunk.after)])
 }
 

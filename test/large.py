@@ -8,14 +8,15 @@ from pathlib import Path
 LINES, STRIDE, DRIFT, FILES = 1_000_000, 50, 5_000, 3_000
 
 
-def apply(patch, code=0):
-    run = subprocess.run([os.environ["PROGRAM"], "apply"], input=patch.encode(), capture_output=True, timeout=120)
+def apply(patch, code=0, fuzz=0):
+    command = [os.environ["PROGRAM"], "apply", f"--fuzz={fuzz}"]
+    run = subprocess.run(command, input=patch.encode(), capture_output=True, timeout=120)
     assert run.returncode == code, run.stderr[-500:]
     return (run.stderr if code else run.stdout).decode().splitlines()
 
 
-def check_refusals(patch, finding):
-    assert apply(patch, code=1)[:-1] == [f"long: edit {n + 1} {finding(n)}" for n in range(LINES // STRIDE)]
+def check_refusals(patch, finding, fuzz=0):
+    assert apply(patch, 1, fuzz)[:-1] == [f"long: edit {n + 1} {finding(n)}" for n in range(LINES // STRIDE)]
 
 
 def long_file(is_patched):
@@ -54,6 +55,27 @@ check_refusals(
 check_refusals(
     "--- a/long\n+++ b/long\n" + "".join(f"@@ -{n + 1},0 +{n + 2} @@\n+added\n" for n in range(0, LINES, STRIDE)),
     lambda n: "has no match")
+
+
+# Each edit needs fuzz 1. Only its outer context sets it apart, so with fuzz 4 it's near every other.
+def own_context(middle):
+    return "".join(f"mine\n{n}b\nc\n{middle}\ne\n{n}f\n{n}g\n" + "x\n" * (STRIDE - 7) for n in range(0, LINES, STRIDE))
+
+
+patch = "--- a/long\n+++ b/long\n" + "".join(
+    f"@@ -{n + 1},7 +{n + 1},7 @@\n a\n {n}b\n c\n-d\n+D\n e\n {n}f\n {n}g\n" for n in range(0, LINES, STRIDE))
+Path("long").write_text(own_context("d"))
+check_refusals(patch, lambda n: f"has no match; --fuzz 1 finds it at line {n * STRIDE + 2}")
+check_refusals(patch.replace("-d", "-absent"), lambda n: "has no match", fuzz=1)
+check_refusals(
+    patch,
+    lambda n: f"matches equally well at lines {(n - 1) * STRIDE + 3} and {n * STRIDE + 2}" if n
+    else f"matches equally well at lines 2 and {STRIDE + 3}",
+    fuzz=4)
+for wording in ["at", "is already at"]:
+    assert apply(patch, fuzz=1)[:-1] == [
+        f"long: edit {n + 1} {wording} line {n * STRIDE + 2}, not moved, with fuzz 1" for n in range(LINES // STRIDE)]
+    assert Path("long").read_text() == own_context("D")
 
 names = [f"d{n % 100}/f{n}" for n in range(FILES)]
 apply("".join(f"--- /dev/null\n+++ b/{name}\n@@ -0,0 +1 @@\n+a\n" for name in names))
