@@ -181,8 +181,7 @@ fn index_for(file: [Line], hunks: [Hunk], fuzz: Size) -> Index {
     or hunks.all(hunk => locate.state_on(file, hunk, hunk.after_start) == :made)
   var index = Index.new(file)
   if hunks.size > 1 and not is_unmoved {
-    sides = hunks.flat_map(hunk => [hunk.before[..], hunk.after[..]])
-    index.prepare(sides + hunks.flat_map(hunk => near.wanted_lines(hunk, fuzz)))
+    index.prepare(hunks.flat_map(hunk => near.wanted_lines(hunk, [fuzz])))
   }
 
   index

@@ -2,7 +2,7 @@
 import ./findings { Finding }
 import ./hunk { Hunk }
 import ./line_index { Index }
-import ./lines { Line }
+import ./lines
 import ./near
 
 const max_fuzz = 4
@@ -19,18 +19,13 @@ pub fn add(edit findings: List<Finding>, bytes: [u8], hunks: [Hunk], fuzz: Size)
 
   var index = Index.new(lines.split(bytes))
   if unmatched.size > 1 {
-    index.prepare(unmatched.flat_map(number => wanted_lines(hunks[number - 1], fuzz)))
+    larger: List<Size> = List.filled_by(max_fuzz - fuzz, i => fuzz + 1 + i)
+    index.prepare(unmatched.flat_map(number => near.wanted_lines(hunks[number - 1], larger)))
   }
 
   for edit finding in findings {
     if finding is :no_match(number) { finding = with_hint(index, number, hunks[number - 1], fuzz) }
   }
-}
-
-fn wanted_lines(hunk: Hunk, fuzz: Size) -> List<[Line]> {
-  var wanted = List<[Line]>()
-  for larger in fuzz + 1..=max_fuzz { wanted.append(near.wanted_lines(hunk, larger)) }
-  wanted
 }
 
 fn with_hint(index: Index, number: Int, hunk: Hunk, fuzz: Size) -> Finding {

@@ -5,7 +5,7 @@ import ./occurrences
 import ./window { Window }
 
 // A single line may be all over a file, so a key stands for several in a row. Most edits have six.
-const max_width = 6
+pub const max_width = 6
 type Width = Int where 1 <= it <= max_width
 
 // The places of just the keys that searches will need.
@@ -123,7 +123,8 @@ fn Index.rarest_key(self, wanted: [Line]) -> (Size, [Size])? {
   width = try width_of(wanted)
   starts = try @by_width.get(width)
   keys = keys_of(hashes_of(wanted), width)
-  offset = try keys.find_min_by(key => starts.get(key)?.size else (@file.size + 1))
+  lone = keys.find_where(key => starts.get(key)?.size is some(0 | 1))
+  offset = try (lone else keys.find_min_by(key => starts.get(key)?.size else (@file.size + 1)))
   places = try starts.get(keys[offset])
   prove every at in 0..=@file.size {
     if lines.has_at(@file, at, wanted) { places.has(at + offset) }

@@ -35,11 +35,17 @@ pub fn find(index: Index, hunk: Hunk, expected: Int, fuzz: Size) -> Located {
   Located { found: :found(at, state), ignored: first.ignored }
 }
 
-// Returns the lines that are looked for in the file, so that they can be indexed.
-pub fn wanted_lines(hunk: Hunk, fuzz: Size) -> List<[Line]> {
-  if fuzz == 0 { return [] }
-  (trim.utmost(hunk) else return []).widest_within(fuzz)
+// Returns the lines to index, for searches with no fuzz or with any of these amounts.
+pub fn wanted_lines(hunk: Hunk, amounts: [Size]) -> List<[Line]> {
+  from hunk
+
+  utmost = trim.utmost(hunk) else Trim {}
+  parts = amounts
+    .flat_map(fuzz => utmost.widest_within(fuzz))
     .flat_map(widest => [widest.kept(hunk.before), widest.kept(hunk.after)])
+
+  // A longer part has only keys that its whole side has too.
+  parts.filter(part => part.size < line_index.max_width) + [hunk.before[..], hunk.after[..]]
 }
 
 // Returns the nearest place, with the fewest lines ignored there.
