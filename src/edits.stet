@@ -4,8 +4,10 @@ import ./hunk { Hunk }
 import ./line_index { Index }
 import ./lines { Line }
 import ./locate { State }
+import ./matching { may_ignore }
 import ./near { Located }
 import ./splice { Placed }
+import ./trim { Trim }
 
 // Going backward undoes edits in memory, to show that a patch has been applied.
 pub table Direction | needs: State {
@@ -50,7 +52,7 @@ pub fn apply(bytes: [u8], hunks: [Hunk], direction: Direction, fuzz: Size = 0) -
   spots = from_the_top(findings)
   edits = spots.map(spot => to_make(hunks[spot.number - 1], spot, direction))
   prove every i, spot in spots {
-    is_placed(findings[spot.number - 1], spot.number, hunks[spot.number - 1], file)
+    is_placed(findings[spot.number - 1], spot.number, hunks[spot.number - 1], file, fuzz)
       and findings[spot.number - 1].state() == direction.needs
       and edits[i].at == spot.at
       and edits[i].hunk.before.size + spot.ignored.size()
@@ -80,6 +82,11 @@ pub fn apply(bytes: [u8], hunks: [Hunk], direction: Direction, fuzz: Size = 0) -
 
 // Ignored lines are no part of the edit.
 fn to_make(hunk: Hunk, spot: Spot, direction: Direction) -> Placed {
+  claim if spot.ignored.is_context_of(hunk) {
+    side = if direction == :forward { hunk.before } else { hunk.after }
+    result.hunk.before.size == side.size - spot.ignored.size()
+  }
+
   kept = spot.ignored.apply(hunk)
   Placed { hunk: if direction == :forward { kept } else { kept.reversed() }, at: spot.at }
 }
@@ -131,7 +138,7 @@ fn find_all(file: [Line], hunks: [Hunk], fuzz: Size) -> List<Finding> {
     )
   }
 
-  claim every i, finding in result { is_placed(finding, i + 1, hunks[i], file) }
+  claim every i, finding in result { is_placed(finding, i + 1, hunks[i], file, fuzz) }
 
   index = index_for(file, hunks, fuzz)
   var findings = List<Finding>(), shift = 0
@@ -166,6 +173,14 @@ fn find_all(file: [Line], hunks: [Hunk], fuzz: Size) -> List<Finding> {
 
 // Fuzz is only for an edit that has no match without it.
 fn find_one(index: Index, hunk: Hunk, expected: Int, fuzz: Size) -> Located {
+  claim if result.found is :found(at, :pending) {
+    fits(index.file, at, hunk, hunk.before, result.ignored, fuzz)
+  }
+
+  claim if result.found is :found(at, :made) {
+    fits(index.file, at, hunk, hunk.after, result.ignored, fuzz)
+  }
+
   found = locate.locate(index, hunk, expected)
   if found == :nowhere and fuzz > 0 {
     near.find(index, hunk, expected, fuzz)
@@ -218,13 +233,20 @@ spec fn reports(finding: Finding, number: Int, hunk: Hunk, located: Located) -> 
   }
 }
 
-spec fn is_placed(finding: Finding, number: Int, hunk: Hunk, file: [Line]) -> Bool {
+spec fn is_placed(finding: Finding, number: Int, hunk: Hunk, file: [Line], fuzz: Size) -> Bool {
   match finding {
     :pending(spot) =>
-      spot.number == number and lines.has_at(file, spot.at, spot.ignored.kept(hunk.before))
+      spot.number == number and fits(file, spot.at, hunk, hunk.before, spot.ignored, fuzz)
     :made(spot) =>
-      spot.number == number and lines.has_at(file, spot.at, spot.ignored.kept(hunk.after))
+      spot.number == number and fits(file, spot.at, hunk, hunk.after, spot.ignored, fuzz)
     :unclear(_, _) | :tie(_, _, _) | :no_match(_) => true
     :needs_fuzz(_, _, _) | :overlap(_, _) | :file(_) => false
   }
+}
+
+// Whether the file has all of `side` at `at`, apart from context that fuzz may ignore.
+spec fn fits(file: [Line], at: Size, hunk: Hunk, side: [Line], ignored: Trim, fuzz: Size) -> Bool {
+  (ignored == Trim {} or may_ignore(hunk, ignored, fuzz))
+    and ignored.top + ignored.bottom <= side.size
+    and lines.has_at(file, at, side[ignored.top..side.size - ignored.bottom])
 }

@@ -109,7 +109,13 @@ fn Index.candidates(self, wanted: [Line], window: Window) -> List<Size> {
   }
 
   first = max(window.low, 0)
-  List.filled_by(max(min(window.high, @file.size) - first + 1, 0), i => first + i)
+  places: List<Size> =
+    List.filled_by(max(min(window.high, @file.size) - first + 1, 0), i => first + i)
+  prove every at in first..=min(window.high, @file.size) {
+    places[at - first] == at and places.has(at)
+  }
+
+  places
 }
 
 // Returns where that key begins in `wanted`, and its places in the file, if any key was indexed.

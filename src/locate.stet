@@ -112,6 +112,9 @@ pub fn state_on(file: [Line], hunk: Hunk, expected: Int) -> State? {
 
 // Judges a near match, whose kept lines begin at `at`, as an edit that has moved.
 pub fn state_of_kept(index: Index, hunk: Hunk, ignored: Trim, at: Size) -> State {
+  claim if result == :pending { lines.has_at(index.file, at, ignored.apply(hunk).before) }
+  claim if result == :made { lines.has_at(index.file, at, ignored.apply(hunk).after) }
+
   kept = ignored.apply(hunk)
   search = Search {
     ..Search.new(index.file, kept, expected: -1),

@@ -3,6 +3,7 @@
 import ./hunk { Hunk }
 import ./lines { Line }
 import ./nearest { comes_before, gap }
+import ./trim { Trim }
 
 // No lines at all only match an empty file, and a missing newline only the end of a file.
 spec fn has_side(file: [Line], hunk: Hunk, side: [Line], at: Size) -> Bool {
@@ -62,4 +63,8 @@ pub spec fn stays_at_end(file: [Line], hunk: Hunk, at: Size) -> Bool {
 
 pub spec fn is_nowhere(file: [Line], wanted: [Line]) -> Bool {
   every at in 0..=file.size { not lines.has_at(file, at, wanted) }
+}
+
+pub spec fn may_ignore(hunk: Hunk, ignored: Trim, fuzz: Size) -> Bool {
+  ignored.top + ignored.bottom <= fuzz and ignored.leaves_neighbors(hunk)
 }

@@ -4,6 +4,7 @@ import ./hunk { Hunk }
 import ./line_index { Index }
 import ./lines { Line }
 import ./locate { Match }
+import ./matching { may_ignore }
 import ./trim { Trim }
 import ./window { Window }
 
@@ -17,6 +18,16 @@ data Near { start: Int, end: Int, ignored: Trim }
 fn Near.first_kept(self) -> Int { @start + @ignored.top }
 
 pub fn find(index: Index, hunk: Hunk, expected: Int, fuzz: Size) -> Located {
+  // No more lines are ignored than `fuzz` allows, and all of the others match.
+  claim if result.found is :found(_, _) { may_ignore(hunk, result.ignored, fuzz) }
+  claim if result.found is :found(at, :pending) {
+    lines.has_at(index.file, at, result.ignored.apply(hunk).before)
+  }
+
+  claim if result.found is :found(at, :made) {
+    lines.has_at(index.file, at, result.ignored.apply(hunk).after)
+  }
+
   utmost = trim.utmost(hunk) else return Located { found: :nowhere }
   matches = Search { index, hunk, utmost, fuzz }.find_around(expected)
   first = find_first(matches, expected) else return Located { found: :nowhere }
@@ -55,8 +66,14 @@ fn find_first(matches: [Near], expected: Int) -> Near? {
 
 type Search { index: read Index, hunk: read Hunk, utmost: Trim, fuzz: Size }
 
+spec fn Search.allows(self, ignored: Trim) -> Bool {
+  ignored.is_within(@utmost) and ignored.top + ignored.bottom <= @fuzz
+}
+
 // Widens the search until it has two places, or has covered the file.
 fn Search.find_around(self, expected: Int) -> List<Near> {
+  claim every near in result { @allows(near.ignored) }
+
   var count: Size = 2
   while @reach(expected, count) is some(radius) {
     matches = @find_matches(Window.around(expected, radius))
@@ -80,6 +97,8 @@ fn Search.reach(self, expected: Int, count: Size) -> Int? {
 
 // The shorter side doesn't count where it's a part of the longer, with the same lines ignored.
 fn Search.find_matches(self, window: Window) -> List<Near> {
+  claim every near in result { @allows(near.ignored) }
+
   (before, after) = (@hunk.before[..], @hunk.after[..])
   (longer, shorter) = if after.size > before.size { (after, before) } else { (before, after) }
   extra = longer.size - shorter.size
@@ -100,6 +119,8 @@ fn is_inside(near: Near, sorted: [Near], extra: Int) -> Bool {
 
 // A place may be in the list more than once.
 fn Search.find_side(self, side: [Line], window: Window) -> List<Near> {
+  claim every near in result { @allows(near.ignored) }
+
   @utmost.widest_within(@fuzz).flat_map(widest => {
     places = @index.find_in(widest.kept(side), window.moved_down(widest.top))
     places.map(at => keep_most(@index.file, side, at - widest.top, widest))
@@ -108,6 +129,8 @@ fn Search.find_side(self, side: [Line], window: Window) -> List<Near> {
 
 // Takes back the ignored lines that match after all, from the inside out.
 fn keep_most(file: [Line], side: [Line], start: Int, widest: Trim) -> Near {
+  claim result.ignored.is_within(widest)
+
   var top = widest.top, size = side.size - widest.bottom
   while top > 0 and has_line(file, start + top - 1, side[top - 1]) { top -= 1 }
   while size < side.size and has_line(file, start + size, side[size]) { size += 1 }
