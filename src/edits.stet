@@ -173,6 +173,13 @@ fn find_all(file: [Line], hunks: [Hunk], fuzz: Size) -> List<Finding> {
 
 // Fuzz is only for an edit that has no match without it.
 fn find_one(index: Index, hunk: Hunk, expected: Int, fuzz: Size) -> Located {
+  spec exact = locate.locate(index, hunk, expected)
+  claim if exact != :nowhere or fuzz == 0 {
+    result == Located { found: exact }
+  } else {
+    result == near.find(index, hunk, expected, fuzz)
+  }
+
   claim if result.found is :found(at, :pending) {
     fits(index.file, at, hunk, hunk.before, result.ignored, fuzz)
   }
@@ -192,6 +199,8 @@ fn find_one(index: Index, hunk: Hunk, expected: Int, fuzz: Size) -> Located {
 // An edit that has moved is looked for in the whole file. Indexing its lines only changes how long
 // that takes, so it's skipped for one edit, or where none has moved.
 fn index_for(file: [Line], hunks: [Hunk], fuzz: Size) -> Index {
+  claim identical(result.file, file)
+
   is_unmoved = hunks.all(hunk => locate.state_on(file, hunk, hunk.before_start) == :pending)
     or hunks.all(hunk => locate.state_on(file, hunk, hunk.after_start) == :made)
   var index = Index.new(file)

@@ -68,3 +68,20 @@ pub spec fn is_nowhere(file: [Line], wanted: [Line]) -> Bool {
 pub spec fn may_ignore(hunk: Hunk, ignored: Trim, fuzz: Size) -> Bool {
   ignored.top + ignored.bottom <= fuzz and ignored.leaves_neighbors(hunk)
 }
+
+// `start` is where the first line of `side` would be, ignored or not.
+pub spec fn has_kept(file: [Line], start: Int, side: [Line], ignored: Trim) -> Bool {
+  every i in ignored.top..side.size - ignored.bottom {
+    0 <= start + i < file.size and lines.is_alike(file[start + i], side[i])
+  }
+}
+
+// One side doesn't count where its kept lines are only a part of the other's.
+pub spec fn is_near_match(file: [Line], hunk: Hunk, fuzz: Size, start: Int, ignored: Trim) -> Bool {
+  growth = hunk.after.size - hunk.before.size
+  is_inside_new = any above in start - growth..start { has_kept(file, above, hunk.after, ignored) }
+  is_inside_old = any above in start + growth..start { has_kept(file, above, hunk.before, ignored) }
+  may_ignore(hunk, ignored, fuzz)
+    and ((has_kept(file, start, hunk.before, ignored) and not is_inside_new)
+      or (has_kept(file, start, hunk.after, ignored) and not is_inside_old))
+}

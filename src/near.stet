@@ -4,7 +4,7 @@ import ./hunk { Hunk }
 import ./line_index { Index }
 import ./lines { Line }
 import ./locate { Match }
-import ./matching { may_ignore }
+import ./matching { has_kept, is_near_match, may_ignore }
 import ./trim { Trim }
 import ./window { Window }
 
@@ -26,6 +26,35 @@ pub fn find(index: Index, hunk: Hunk, expected: Int, fuzz: Size) -> Located {
 
   claim if result.found is :found(at, :made) {
     lines.has_at(index.file, at, result.ignored.apply(hunk).after)
+  }
+
+  // Nothing is guessed: it's the file's one near match, with the fewest lines ignored that it
+  // needs.
+  claim if result.found is :found(at, _) {
+    is_near_match(index.file, hunk, fuzz, at - result.ignored.top, result.ignored)
+      and every start: Int {
+        every ignored: Trim {
+          if is_near_match(index.file, hunk, fuzz, start, ignored) {
+            start == at - result.ignored.top and ignored.size() >= result.ignored.size()
+          }
+        }
+      }
+  }
+
+  claim if result.found == :nowhere {
+    every start: Int {
+      every ignored: Trim { not is_near_match(index.file, hunk, fuzz, start, ignored) }
+    }
+  }
+
+  claim if result.found is :tie(upper, lower) {
+    any one: Trim {
+      any other: Trim {
+        upper - one.top != lower - other.top
+          and is_near_match(index.file, hunk, fuzz, upper - one.top, one)
+          and is_near_match(index.file, hunk, fuzz, lower - other.top, other)
+      }
+    }
   }
 
   utmost = trim.utmost(hunk) else return Located { found: :nowhere }
@@ -61,18 +90,43 @@ pub fn wanted_lines(hunk: Hunk, amounts: [Size]) -> List<[Line]> {
 
 // Returns the nearest place, with the fewest lines ignored there.
 fn find_first(matches: [Near], expected: Int) -> Near? {
+  claim (result is none) == matches.is_empty()
+  claim if result is some(first) {
+    matches.has(first) and every near in matches {
+      if near.start == first.start { near.ignored.size() >= first.ignored.size() }
+    }
+  }
+
   matches.min_by(near => ((near.start - expected).abs(), near.start, near.ignored.size()))
 }
 
 type Search { index: read Index, hunk: read Hunk, utmost: Trim, fuzz: Size }
+  claim @utmost.top + @utmost.bottom < min(@hunk.before.size, @hunk.after.size)
+  claim every ignored: Trim {
+    ignored.leaves_neighbors(@hunk) == ignored.is_within(@utmost)
+  }
 
 spec fn Search.allows(self, ignored: Trim) -> Bool {
   ignored.is_within(@utmost) and ignored.top + ignored.bottom <= @fuzz
 }
 
+spec fn Search.is_match(self, start: Int, ignored: Trim) -> Bool {
+  is_near_match(@index.file, @hunk, @fuzz, start, ignored)
+}
+
+// Whether the place is listed, with no line ignored but these.
+spec fn lists(matches: [Near], start: Int, ignored: Trim) -> Bool {
+  any near in matches { near.start == start and near.ignored.is_within(ignored) }
+}
+
 // Widens the search until it has two places, or has covered the file.
 fn Search.find_around(self, expected: Int) -> List<Near> {
-  claim every near in result { @allows(near.ignored) }
+  claim every near in result { @is_match(near.start, near.ignored) }
+  claim result.any(near => near.start != result[0].start) or every start: Int {
+    every ignored: Trim {
+      if @is_match(start, ignored) { lists(result, start, ignored) }
+    }
+  }
 
   var count: Size = 2
   while @reach(expected, count) is some(radius) {
@@ -97,18 +151,109 @@ fn Search.reach(self, expected: Int, count: Size) -> Int? {
 
 // The shorter side doesn't count where it's a part of the longer, with the same lines ignored.
 fn Search.find_matches(self, window: Window) -> List<Near> {
-  claim every near in result { @allows(near.ignored) }
+  claim every near in result { @is_match(near.start, near.ignored) }
+  claim every start in window.low..=window.high {
+    every ignored: Trim {
+      if @is_match(start, ignored) { lists(result, start, ignored) }
+    }
+  }
 
   (before, after) = (@hunk.before[..], @hunk.after[..])
   (longer, shorter) = if after.size > before.size { (after, before) } else { (before, after) }
   extra = longer.size - shorter.size
   around = @find_side(longer, window.extended_up(extra)).sorted_by(near => near.start)
-  around.filter(near => near.start >= window.low)
-    + @find_side(shorter, window).filter(near => not is_inside(near, around, extra))
+  prove @is_listing(around, longer, window.extended_up(extra))
+
+  whole = around.filter(near => near.start >= window.low)
+  apart = @find_apart(shorter, longer, around, window)
+  prove @is_listing(whole, longer, window)
+  prove every near in whole { @is_match(near.start, near.ignored) }
+  prove every near in apart { @is_match(near.start, near.ignored) }
+  prove every start in window.low..=window.high {
+    every ignored: Trim {
+      if @is_match(start, ignored) { lists(whole, start, ignored) or lists(apart, start, ignored) }
+    }
+  }
+
+  whole + apart
+}
+
+// Finds the shorter side, where it isn't inside one of the places of the longer that are `around`.
+fn Search.find_apart(
+  self,
+  shorter: [Line],
+  longer: [Line],
+  around: [Near],
+  window: Window,
+) -> List<Near> {
+  proved require @utmost.top + @utmost.bottom < shorter.size <= longer.size and is_sorted(around)
+  proved require @is_listing(around, longer, window.extended_up(longer.size - shorter.size))
+  claim every near in result {
+    @allows(near.ignored)
+      and has_kept(@index.file, near.start, shorter, near.ignored)
+      and not @is_covered(near.start, shorter, longer, near.ignored)
+  }
+
+  claim every start in window.low..=window.high {
+    every ignored: Trim {
+      if @allows(ignored) and has_kept(@index.file, start, shorter, ignored) {
+        lists(result, start, ignored) or @is_covered(start, shorter, longer, ignored)
+      }
+    }
+  }
+
+  extra = longer.size - shorter.size
+  parts = @find_side(shorter, window)
+  apart = parts.filter(near => not is_inside(near, around, extra))
+  prove every near in apart { not is_listed_around(near, around, extra) }
+  prove every near in parts { apart.has(near) or is_listed_around(near, around, extra) }
+  prove every near in parts {
+    if @is_covered(near.start, shorter, longer, near.ignored) {
+      is_listed_around(near, around, extra)
+    }
+  }
+
+  prove every near in parts {
+    every ignored: Trim {
+      if near.ignored.is_within(ignored) and is_listed_around(near, around, extra) {
+        @is_covered(near.start, shorter, longer, ignored)
+      }
+    }
+  }
+
+  apart
+}
+
+spec fn is_listed_around(near: Near, around: [Near], extra: Int) -> Bool {
+  any other in around {
+    near.start - extra <= other.start <= near.start and other.ignored.is_within(near.ignored)
+  }
+}
+
+spec fn Search.is_covered(
+  self,
+  start: Int,
+  shorter: [Line],
+  longer: [Line],
+  ignored: Trim,
+) -> Bool {
+  any above in start - (longer.size - shorter.size)..=start {
+    has_kept(@index.file, above, longer, ignored)
+  }
+}
+
+spec fn is_sorted(matches: [Near]) -> Bool {
+  every j in 0..matches.size {
+    every i in 0..j { matches[i].start <= matches[j].start }
+  }
 }
 
 fn is_inside(near: Near, sorted: [Near], extra: Int) -> Bool {
-  for i in sorted.partition_point(other => other.start < near.start - extra)..sorted.size {
+  proved require is_sorted(sorted)
+  claim result == is_listed_around(near, sorted, extra)
+
+  low = near.start - extra
+  for i in sorted.partition_point(other => other.start < low)..sorted.size {
     Near { start, ignored, .. } = sorted[i]
     if start > near.start { return false }
     if ignored.top <= near.ignored.top and ignored.bottom <= near.ignored.bottom { return true }
@@ -117,19 +262,109 @@ fn is_inside(near: Near, sorted: [Near], extra: Int) -> Bool {
   false
 }
 
+// Whether these are all the places in the window where the file has the side's kept lines.
+spec fn Search.is_listing(self, matches: [Near], side: [Line], window: Window) -> Bool {
+  matches.all(
+    near => window.has(near.start)
+      and @allows(near.ignored)
+      and has_kept(@index.file, near.start, side, near.ignored)
+  )
+    and every start in window.low..=window.high {
+      every ignored: Trim {
+        if @allows(ignored) and has_kept(@index.file, start, side, ignored) {
+          lists(matches, start, ignored)
+        }
+      }
+    }
+}
+
 // A place may be in the list more than once.
 fn Search.find_side(self, side: [Line], window: Window) -> List<Near> {
-  claim every near in result { @allows(near.ignored) }
+  proved require @utmost.top + @utmost.bottom < side.size
+  claim @is_listing(result, side, window)
 
-  @utmost.widest_within(@fuzz).flat_map(widest => {
-    places = @index.find_in(widest.kept(side), window.moved_down(widest.top))
-    places.map(at => keep_most(@index.file, side, at - widest.top, widest))
-  })
+  var matches = List<Near>()
+  ways = @utmost.widest_within(@fuzz)
+  for done, widest in ways {
+    invariant every near in matches {
+      window.has(near.start)
+        and @allows(near.ignored)
+        and has_kept(@index.file, near.start, side, near.ignored)
+    }
+
+    invariant every i in 0..done { lists_all(matches, @index.file, side, window, ways[i]) }
+
+    matches.append(find_kept(@index, side, window, widest))
+  }
+
+  matches
+}
+
+// Whether every place in the window is listed, if it needs no line ignored but these.
+spec fn lists_all(
+  matches: [Near],
+  file: [Line],
+  side: [Line],
+  window: Window,
+  widest: Trim,
+) -> Bool {
+  every start in window.low..=window.high {
+    every ignored: Trim {
+      if ignored.is_within(widest) and has_kept(file, start, side, ignored) {
+        lists(matches, start, ignored)
+      }
+    }
+  }
+}
+
+fn find_kept(index: Index, side: [Line], window: Window, widest: Trim) -> List<Near> {
+  proved require widest.top + widest.bottom < side.size
+  claim every near in result {
+    window.has(near.start)
+      and near.ignored.is_within(widest)
+      and has_kept(index.file, near.start, side, near.ignored)
+  }
+
+  claim lists_all(result, index.file, side, window, widest)
+
+  places = index.find_in(widest.kept(side), window.moved_down(widest.top))
+  prove every at in places { has_kept(index.file, at - widest.top, side, widest) } by {
+    kept_lines_match(index.file, at, side, widest)
+  }
+
+  prove every at in 0..index.file.size {
+    if window.has(at - widest.top) and has_kept(index.file, at - widest.top, side, widest) {
+      places.has(at)
+    }
+  } by {
+    kept_lines_match(index.file, at, side, widest)
+  }
+
+  prove every start in window.low..=window.high {
+    if has_kept(index.file, start, side, widest) {
+      0 <= start + widest.top < index.file.size and places.has(start + widest.top)
+    }
+  }
+
+  places.map(at => keep_most(index.file, side, at - widest.top, widest))
+}
+
+proof fn kept_lines_match(file: [Line], at: Size, side: [Line], ignored: Trim) {
+  require ignored.top + ignored.bottom < side.size
+  claim has_kept(file, at - ignored.top, side, ignored)
+    == lines.has_at(file, at, ignored.kept(side))
 }
 
 // Takes back the ignored lines that match after all, from the inside out.
 fn keep_most(file: [Line], side: [Line], start: Int, widest: Trim) -> Near {
-  claim result.ignored.is_within(widest)
+  proved require widest.top + widest.bottom < side.size
+  claim result.start == start and result.ignored.is_within(widest)
+  claim if has_kept(file, start, side, widest) { has_kept(file, start, side, result.ignored) }
+  claim every ignored: Trim {
+    if ignored.is_within(widest) and has_kept(file, start, side, ignored) {
+      result.ignored.is_within(ignored)
+    }
+  }
 
   var top = widest.top, size = side.size - widest.bottom
   while top > 0 and has_line(file, start + top - 1, side[top - 1]) { top -= 1 }

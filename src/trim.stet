@@ -73,9 +73,21 @@ pub fn utmost(hunk: Hunk) -> Trim? {
     ignored.leaves_neighbors(hunk) == (result is some(most) and ignored.is_within(most))
   }
 
+  claim if result is some(most) {
+    most.top + most.bottom < min(hunk.before.size, hunk.after.size)
+  }
+
   first_change = try hunk.rows.find_where(row => row.role != :context)
   last_change = try hunk.rows.find_last_where(row => row.role != :context)
-  Trim { top: try Size.of(first_change - 1), bottom: try Size.of(hunk.rows.size - last_change - 2) }
+  most = Trim {
+    top: try Size.of(first_change - 1),
+    bottom: try Size.of(hunk.rows.size - last_change - 2),
+  }
+
+  proof keeps_middle(Trim { ..most, top: first_change }, hunk, :added)
+  proof keeps_middle(Trim { ..most, top: first_change }, hunk, :removed)
+
+  most
 }
 
 // Returns each way to ignore as many of these lines as `fuzz` allows.
@@ -84,10 +96,24 @@ pub fn Trim.widest_within(self, fuzz: Size) -> List<Trim> {
     widest.is_within(self) and widest.top + widest.bottom <= fuzz
   }
 
+  claim every ignored: Trim {
+    if ignored.is_within(self) and ignored.top + ignored.bottom <= fuzz {
+      any widest in result { ignored.is_within(widest) }
+    }
+  }
+
   total = min(fuzz, @size())
   least = max(total - @bottom, 0)
-  List.filled_by(min(total, @top) - least + 1, i => Trim {
+  ways = List.filled_by(min(total, @top) - least + 1, i => Trim {
     top: least + i,
     bottom: total - least - i,
   })
+
+  prove every ignored: Trim {
+    if ignored.is_within(self) and ignored.top + ignored.bottom <= fuzz {
+      ignored.is_within(ways[max(ignored.top - least, 0)])
+    }
+  }
+
+  ways
 }
