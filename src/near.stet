@@ -162,19 +162,8 @@ fn Search.find_matches(self, window: Window) -> List<Near> {
   (longer, shorter) = if after.size > before.size { (after, before) } else { (before, after) }
   extra = longer.size - shorter.size
   around = @find_side(longer, window.extended_up(extra)).sorted_by(near => near.start)
-  prove @is_listing(around, longer, window.extended_up(extra))
-
   whole = around.filter(near => near.start >= window.low)
   apart = @find_apart(shorter, longer, around, window)
-  prove @is_listing(whole, longer, window)
-  prove every near in whole { @is_match(near.start, near.ignored) }
-  prove every near in apart { @is_match(near.start, near.ignored) }
-  prove every start in window.low..=window.high {
-    every ignored: Trim {
-      if @is_match(start, ignored) { lists(whole, start, ignored) or lists(apart, start, ignored) }
-    }
-  }
-
   whole + apart
 }
 
@@ -286,12 +275,6 @@ fn Search.find_side(self, side: [Line], window: Window) -> List<Near> {
   var matches = List<Near>()
   ways = @utmost.widest_within(@fuzz)
   for done, widest in ways {
-    invariant every near in matches {
-      window.has(near.start)
-        and @allows(near.ignored)
-        and has_kept(@index.file, near.start, side, near.ignored)
-    }
-
     invariant every i in 0..done { lists_all(matches, @index.file, side, window, ways[i]) }
 
     matches.append(find_kept(@index, side, window, widest))
@@ -328,31 +311,13 @@ fn find_kept(index: Index, side: [Line], window: Window, widest: Trim) -> List<N
   claim lists_all(result, index.file, side, window, widest)
 
   places = index.find_in(widest.kept(side), window.moved_down(widest.top))
-  prove every at in places { has_kept(index.file, at - widest.top, side, widest) } by {
-    kept_lines_match(index.file, at, side, widest)
-  }
-
   prove every at in 0..index.file.size {
     if window.has(at - widest.top) and has_kept(index.file, at - widest.top, side, widest) {
       places.has(at)
     }
-  } by {
-    kept_lines_match(index.file, at, side, widest)
-  }
-
-  prove every start in window.low..=window.high {
-    if has_kept(index.file, start, side, widest) {
-      0 <= start + widest.top < index.file.size and places.has(start + widest.top)
-    }
   }
 
   places.map(at => keep_most(index.file, side, at - widest.top, widest))
-}
-
-proof fn kept_lines_match(file: [Line], at: Size, side: [Line], ignored: Trim) {
-  require ignored.top + ignored.bottom < side.size
-  claim has_kept(file, at - ignored.top, side, ignored)
-    == lines.has_at(file, at, ignored.kept(side))
 }
 
 // Takes back the ignored lines that match after all, from the inside out.

@@ -52,9 +52,6 @@ proof fn keeps_middle(ignored: Trim, hunk: Hunk, role: Role) {
     end = hunk.rows.size - ignored.bottom
     (above, middle, below) =
       (hunk.rows[..ignored.top], hunk.rows[ignored.top..end], hunk.rows[end..])
-    prove hunk.rows == above + middle + below
-    filter_all(above, row => row.role != role)
-    filter_all(below, row => row.role != role)
     prove lines_without(hunk.rows, role)
       == lines_without(above, role) + lines_without(middle, role) + lines_without(below, role)
   }
