@@ -57,20 +57,43 @@ pub data Plan { verdict: Verdict, report: List<Entry> }
 // Fuzz comes second, or it could make an edit again in a series that's recognized without it.
 pub fn decide(sections: [Section], files: Files, fuzz: Size = 0) -> Plan {
   // A patch that's applied or recognized without fuzz gets the same files and report with it.
-  spec without = decide_with(sections, files, 0, with_hints: fuzz == 0)
-  claim if without.verdict is :apply(_) | :already_applied {
-    identical(result, without)
-  } else {
-    identical(result, decide_with(sections, files, fuzz, with_hints: true))
+  spec without = decide_with(sections, files, 0)
+  claim if without.verdict is :apply(_) | :already_applied { identical(result, without) }
+
+  // Any other gets what this fuzz makes of it, apart from the hints in a refusal.
+  claim if without.verdict is not (:apply(_) | :already_applied) {
+    fuzzy = decide_with(sections, files, fuzz)
+    identical(result.verdict, fuzzy.verdict) and is_hinted(result.report, fuzzy.report)
   }
 
-  exact = decide_with(sections, files, 0, with_hints: fuzz == 0)
-  if fuzz == 0 or exact.verdict is :apply(_) | :already_applied { return exact }
-  decide_with(sections, files, fuzz, with_hints: true)
+  var plan = decide_with(sections, files, 0)
+  if plan.verdict is :apply(_) | :already_applied { return plan }
+  if fuzz > 0 { plan = decide_with(sections, files, fuzz) }
+
+  // Hints take more searches, so they wait until the patch is sure to be refused.
+  if plan.verdict == :no_fit and plan.report.any(entry => entry.finding is :no_match(_)) {
+    hinted = run(sections, files, :forward, fuzz, with_hints: true).report
+    for i, edit entry in plan.report {
+      if entry.finding is :no_match(_) and hinted[i].finding is :needs_fuzz(_, _, _) {
+        entry.finding = hinted[i].finding
+      }
+    }
+  }
+
+  plan
 }
 
-// Hints take more searches, so they're left out of a refusal that won't be shown.
-fn decide_with(sections: [Section], files: Files, fuzz: Size, with_hints: Bool) -> Plan {
+// Whether the reports differ only by hints for edits that have no match.
+spec fn is_hinted(report: [Entry], plain: [Entry]) -> Bool {
+  report.size == plain.size and every i, entry in plain {
+    report[i] == entry
+      or (report[i].path == entry.path
+        and entry.finding is :no_match(_)
+        and report[i].finding is :needs_fuzz(_, _, _))
+  }
+}
+
+fn decide_with(sections: [Section], files: Files, fuzz: Size) -> Plan {
   claim if result.verdict is :apply(_) {
     result.report.all(entry => entry.finding.state() == :pending)
   }
@@ -109,7 +132,7 @@ fn decide_with(sections: [Section], files: Files, fuzz: Size, with_hints: Bool) 
     result.report.any(entry => entry.finding.state() == :made)
   }
 
-  forward = run(sections, files, :forward, fuzz, with_hints)
+  forward = run(sections, files, :forward, fuzz)
   if forward.files is some(patched) {
     // Someone whose run was killed can't know how far it got, so a second run has to be harmless.
     would_repeat = run(sections, patched, :forward, fuzz).files is some(again) and again != patched
