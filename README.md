@@ -32,16 +32,32 @@ Without `-N`, `diff -ru` leaves out new and deleted files, and only says "Only i
 
 NOTES.md has the rules for matching, line endings and restarts.
 
+## Fuzz
+If you've changed a line near an edit, `apply --fuzz N`, or `-F N`, may ignore up to N of its context lines, outermost first. A refusal lists each edit that can't be placed, with the smallest N up to 4 that would place it.
+
+    $ printf 'new\nA\nb\nc\nd\ne\nf\ng\n' > f
+    $ printf -- '--- a/f\n+++ b/f\n@@ -1,7 +1,7 @@\n a\n b\n c\n-d\n+D\n e\n f\n g\n' > d.patch
+    $ whole apply d.patch
+    f: edit 1 has no match; --fuzz 1 finds it at line 3
+    whole: the patch doesn't fit; no file changed
+    $ whole apply --fuzz 1 d.patch
+    f: edit 1 at line 3, moved down 1 line, with fuzz 1
+    applied: 1 file changed
+
+The line that's named is the first that was kept. Fuzz is only for an edit that has no match without it, and the file has to have just one near match, of the edit's old lines or of its result. The context lines just above its first change and just below its last always have to match, so an edit with no context on one side gets no fuzz.
+
+Fuzz makes it likelier that a lone look-alike is changed, or taken as already changed, so look at each line that's reported `with fuzz`.
+
 ## Look-alikes
 A match on the line where an edit is expected wins. Off that line, the patch is refused with code 1 if the file can't show what was meant:
 - `edit 1 matches equally well at lines 5 and 9`: the edit's old lines or its result are in two or more places, and these are the nearest two. An edit that was at the end of its file can still go there.
 - `edit 1 matches at line 16 both as made and as not yet made`: usually, the edit adds or removes a block that the file has twice running. Even a first run is refused.
 
-To go on, look at those lines, since the change may be there already. If it isn't, get a diff with enough context to tell the places apart, or to reach past both ends of the copies, as from `diff -U20` or `git diff -U20`. Or correct the edit's `@@` line so that it's expected at the right place: that's its line number, plus however far the edit before it moved.
+To go on, look at those lines, since the change may be there already. If it isn't, get a diff with enough context to tell the places apart, or to reach past both ends of the copies, as from `diff -U20` or `git diff -U20`. Or correct the edit's `@@` line so that it's expected at the right place: that's its line number, plus however far the last edit that was placed had moved.
 
 There are two limits, where code 0 can come with the wrong block changed, or taken as already changed. More context helps with both.
 - A file that has moved by just the distance between two look-alikes puts the wrong one on the expected line, and nothing can show that.
-- A lone look-alike can't be told from a block that you've since changed. Nor can it be told from one that an earlier run removed: if a patch took out one of two copies, and the lines beside the other still match its context, a second run after drift takes that one too. Refusing that would refuse many ordinary removals of a function.
+- A lone look-alike can't be told from a block that you've since changed. Nor can it be told from one that an earlier run removed: if a patch took out one of two copies, and the lines beside the other still match its context, a second run after drift takes that one too. Refusing that would refuse many ordinary removals of a function. Likewise, if a later commit in a series has hidden an earlier one's result, a second run with fuzz can make the series again at a near match.
 
 The end of a file can mislead in the same way, since it wins even while the edit's result is above the expected line, as when `[dev]` has a setting that's to be added under `[prod]`. If you add lines that end the file as it ended before the patch, a second run can make the edit there again, where it removed the last lines or the first run found it moved up.
 
@@ -49,16 +65,24 @@ The end of a file can mislead in the same way, since it wins even while the edit
 The proofs start from the patch as it was parsed and the files as they were read, and end at the calls that write, sync, rename and remove. They say nothing of a run that panics, except that its calls were in the right order until then.
 
 ### Finding an edit
+These are about an edit that gets no fuzz.
 - An edit is placed only where the file has all of its old lines, apart from LF against CR LF, and counts as made only where it has all of its new ones.
 - A match on the expected line wins. Elsewhere, an edit is made or counts as made only at the file's one match, or at the end of the file if it was at the end. A refusal for two matches names the nearest two, and "no match" is said only if there's none. src/matching.stet defines a match.
 - Among several matches, the end of the file wins only if one match is nearest, and that one is at the end or has the old lines. That the end does win then is only tested.
 - An edit isn't made off its expected line while its result, and not its old lines, matches on that line or below it.
-- An edit is expected at its line number, plus however far the one before it moved, and the distance that's reported is measured from the patch's line number.
+- An edit is expected at its line number, plus however far the last one that was placed had moved, and the distance that's reported is measured from the patch's line number. That holds with fuzz too, for the first kept line.
 - If its old lines match in one place and its new lines are nowhere, an edit is found there. If it's the other way round, it's recognized as made.
 - Where the file has both sides, the choice between "made", "not yet made" and "unclear" is only tested, including the refusal for copies. So is telling from an edit's lines that it was at the start or the end of its file.
 
+### With fuzz
+- A patch that's applied or recognized without fuzz gets the same files and report with it. In any other, only an edit that has no match gets fuzz.
+- At most N lines are ignored. They're all outer context, and never the line just above the first change or just below the last. All the other old lines match where the edit is made, and all the other new ones where it counts as made.
+- That place is the file's one near match, with the fewest lines ignored that it needs. An edit is refused for two near matches only if there are two, and for none only if there's none. src/matching.stet defines a near match.
+- That a refusal names the nearest two is only tested. So is whether the one near match is "made", "not yet made" or "unclear", beyond having those lines.
+- A hint only rewords "has no match". That it names the right N and line is only tested.
+
 ### What the files become
-- Each edit is made once, at the place that's reported. The lines that it removes are the ones at that place, its added lines go between the right neighbors with the endings that NOTES.md gives, and every other line keeps its bytes and its order. That a line ends at each LF, and where its ending begins, are only tested.
+- Each edit is made once, at the place that's reported, without its ignored lines. The lines that it removes are the ones at that place, its added lines go between the right neighbors with the endings that NOTES.md gives, and every other line keeps its bytes and its order. That a line ends at each LF, and where its ending begins, are only tested.
 - A file's edits are refused only if one isn't pending, or two really overlap.
 - A patch is accepted only if every section fits, in order. The new files are then exactly what its edits, creations, deletions, renames and modes make of the old ones, and the report has each edit once. src/outcome.stet defines that.
 - A patch counts as already applied only if every section can be undone, from the last to the first, and each new script is executable. The bytes that undoing leaves for an earlier section of the same file are only tested.
@@ -73,16 +97,17 @@ The proofs start from the patch as it was parsed and the files as they were read
 - These are proofs of which calls are made, and in what order. That this order survives a kill or a power cut is only tested.
 
 ## What's checked on every run
-- The patch wouldn't change its own result if it were run again.
+- The patch wouldn't change its own result if it were run again. That check uses fuzz only if the patch needed it.
 - Each path, in the patch or in a recorded intent, stays inside the tree and out of `.git`. The runtime also refuses links, and writes outside the tree.
 
 ## What's only tested
 - **Crashes:** a simulated kill, power cut or disk failure at each file operation, and a real SIGKILL at each system call that writes, syncs, renames or removes. After a simulated kill at each operation, each file is edited by hand, and has to survive the restart.
 - **Reading patches, and accepting or recognizing them whole:** examples, a model of drifted files, every diff between two small files, and random trees compared by git and GNU diff. The last two allow a refusal only where a file reads both as patched and as not, which is about one diff in 40 of files made of long runs of equal lines. Copies of a block are added and removed at each size, place and drift.
 - **A second run after lines were added:** for removed copies, and for each shape of edit among look-alikes, at a file's edges too.
+- **Fuzz:** a model that tries each way to ignore lines at each place, and hints and second runs on random, repetitive files.
 - **Skipping no part of a patch:** a patch cut off at each byte, and what git and GNU diff write when each kind of entry becomes each other kind, with and without `-N`.
 - **Read-only and unreadable files and folders:** on a real disk. If the tests run as root, the program runs as root without its capabilities, and not as another user.
 - **Sticky folders, and a stranger's staging folder:** on a simulated disk, and on a real one if the tests run as root.
 - **Keeping permissions, other obstacles, and two runs at once:** on a simulated disk. Bind mounts are tested with scripted answers from the system, and never with a real mount.
 - **Links out of the tree:** on a real disk, including one that's planted before a restart.
-- **Size:** 20,000 edits to a file of a million lines take about 0.2 s and 125 MB, or 0.3 s if each has moved. The patch and its files are held in memory, and each section goes through its whole file. Edits of 200,000 equal lines take a moment, but each edit that has moved can still take time in the size of the file, if every few lines of the edit come again all over it.
+- **Size:** 20,000 edits to a file of a million lines take about 0.2 s and 125 MB, or 0.3 s if each has moved. If each needs fuzz or is refused, they take 0.4 to 1.2 s and up to 240 MB, by the length of the lines. With fuzz and wide context, the time grows with N: those edits take 2 to 3 s with 20 lines on each side. The patch and its files are held in memory, and each section goes through its whole file. Edits of 200,000 equal lines take a moment, but each edit that has moved can still take time in the size of the file, if every few lines of the edit come again all over it.
