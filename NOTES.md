@@ -1,9 +1,7 @@
 # Notes
 
 ## Open questions about the spec
-- **Should rule 3 or rule 7 give way where they clash?** A series can fit without fuzz, hide its first commit's result, and not be recognized afterward. A second run with fuzz can then make all of it again at a lone look-alike. Only refusing the first run would stop that, which rule 7 forbids, so it's a limit in README.md. It came up once in 200,000 random trials on very repetitive files.
-- **Which side counts where both have a near match at one place, and the longer needs more fuzz?** "The fewest lines ignored" speaks for the shorter, and "one side being part of the other" for the longer. If the longer's kept lines reach further down the file, either may be right, so the edit is refused as matching both as made and as not yet made. Otherwise the shorter counts.
-- **Is an overlap one of the misfits that are each reported?** I took a misfit to be an edit that can't be placed. Overlaps are looked for once all of a file's edits are placed, and only the first is reported.
+None.
 
 ## Rules that must always hold
 1. My files get every edit or none. If the run is killed or the power fails, the next run finishes it.
@@ -22,6 +20,7 @@
 - A match on the expected line wins. Otherwise an edit with two or more matches, of its old lines or of its result, is refused. The message names the nearest two in the file's order, and prefers the upper where distances tie.
 - The exception is an edit with less context below it than above, which was at the end of its file. It's made or recognized at the end if the nearest match is there, or has the old lines. A tie for the nearest is still refused, and so is making it at the end while its result matches below the expected line.
 - Lines that are added with no context at all, as by `diff -U0`, only match an empty file.
+- Overlaps are looked for only once all of a file's edits are placed, and only the first is reported.
 - A refusal reports each edit that can't be placed, in order. For one with no match, it names the smallest larger fuzz, up to 4, that would place it, as made or not. That hint doesn't move where the next edit is expected.
 
 ### Fuzz
@@ -30,6 +29,7 @@
 - A place is where the edit's first line would be, ignored or not. Each counts once, with the fewest lines ignored that it needs.
 - Two near matches are refused, whatever the expected line, the file's end or their fuzz. The nearest two are those that moved least from where they were expected, and each is named by its first kept line, which in a run can be the same line.
 - The rules below on runs, copies and one side being a part of the other hold for the kept lines, as for an edit that has moved. Ignoring lines doesn't change whether an edit was at the end of its file.
+- If both sides have a near match at one place and the longer needs more fuzz, the shorter counts. But if the longer's kept lines reach further down the file, the edit is refused as matching both as made and as not yet made.
 - Ignored lines are never written, don't count for overlaps or line endings, and may lie beyond the file's edge.
 
 ### Recognizing an applied patch

@@ -57,7 +57,7 @@ To go on, look at those lines, since the change may be there already. If it isn'
 
 There are two limits, where code 0 can come with the wrong block changed, or taken as already changed. More context helps with both.
 - A file that has moved by just the distance between two look-alikes puts the wrong one on the expected line, and nothing can show that.
-- A lone look-alike can't be told from a block that you've since changed. Nor can it be told from one that an earlier run removed: if a patch took out one of two copies, and the lines beside the other still match its context, a second run after drift takes that one too. Refusing that would refuse many ordinary removals of a function. Likewise, if a later commit in a series has hidden an earlier one's result, a second run with fuzz can make the series again at a near match.
+- A lone look-alike can't be told from a block that you've since changed. Nor can it be told from one that an earlier run removed: if a patch took out one of two copies, and the lines beside the other still match its context, a second run after drift takes that one too. Refusing that would refuse many ordinary removals of a function. Likewise, if a later commit in a series has hidden an earlier one's result, a second run with fuzz can make the series again at a near match. The first run isn't refused for that, since a patch that fits without fuzz gets the same result with it.
 
 The end of a file can mislead in the same way, since it wins even while the edit's result is above the expected line, as when `[dev]` has a setting that's to be added under `[prod]`. If you add lines that end the file as it ended before the patch, a second run can make the edit there again, where it removed the last lines or the first run found it moved up.
 

@@ -52,6 +52,12 @@ test "two edits can't have the same lines" {
   expect outcome("abc", "{first}{first}") == "edit 2 overlaps edit 1"
 }
 
+test "only the first overlap is reported, and only once every edit is placed" {
+  edits = "{first}{first}{second}{second}"
+  expect outcome("abc.xyz", edits) == "edit 2 overlaps edit 1"
+  expect outcome("abc", edits) == "edit 3 has no match; edit 4 has no match"
+}
+
 test "how far each edit moved is measured from the patch's line numbers" {
   text = "--- x\n+++ x\n{first}{second}"
   edited = apply("0\n1\na\nb\nc\n", patch.parse(text, 0)[0].hunks, :forward)
