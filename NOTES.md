@@ -1,7 +1,7 @@
 # Notes
 
 ## Open questions about the spec
-None.
+- **Should a dry run finish an installation that was cut short?** A dry run is to change no file, but rule 1 says that the next run finishes it, and rule 9 needs a report on the files that the real run would find. So it does finish one, and says so, even if that run had the same patch. The other choice is to stop with code 3 and ask for `recover`, which would need an exception to rule 1.
 
 ## Rules that must always hold
 1. My files get every edit or none. If the run is killed or the power fails, the next run finishes it.
@@ -11,6 +11,8 @@ None.
 5. What I write to a file myself, even between a crash and the restart, isn't overwritten.
 6. A patch can't reach outside the folder that I apply it to.
 7. A patch that's applied or recognized without fuzz gets the same files and report with it.
+8. A dry run makes none of its patch's changes. Apart from finishing an earlier installation, as rule 1 asks, it changes no file or folder and leaves nothing behind.
+9. If I then run the same command without `--dry-run`, and have touched nothing, each edit goes where the dry run said.
 
 ## Other rules
 
@@ -58,7 +60,7 @@ None.
 - An append-only file or folder (`chattr +a`) isn't seen beforehand, so the installation stops there with code 3 until the flag is cleared.
 
 ### Restarting
-- Runs on the same top folder take turns, and a run keeps its turn while it waits for its patch on standard input.
-- `.whole-staging` is the program's own name, and whatever has it is removed if it holds no intent. In a sticky top folder like /tmp, one that belongs to neither the user nor that folder's owner stops every run with code 3.
+- Runs on the same top folder take turns, dry runs included, and a run keeps its turn while it waits for its patch on standard input.
+- `.whole-staging` is the program's own name, and whatever has it is removed if it holds no intent, though not by a dry run. In a sticky top folder like /tmp, one that belongs to neither the user nor that folder's owner stops every run with code 3.
 - After a crash, a file that was installed and then edited keeps the edit. If one that wasn't yet installed has been edited, or an installed one put back, every run stops with code 3 until that's settled as its message says. Only its contents and its executable bit count as an edit, so any other change to its permissions is lost.
 - Other programs don't take the lock, so a write in the instant between a file's last check and its replacement or removal is lost.
