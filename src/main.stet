@@ -25,6 +25,7 @@ data Apply {
   patch: cli.FileOrDash?,  // the patch, if it isn't on standard input
   strip: Size = 1,         // how many folders to drop from the start of each name
   fuzz: Count = Count {},  // how many context lines may be ignored in an edit that has no match
+  is_dry_run: Bool,        // only report where the edits would go
 }
 
 // Any whole number. One that's too large for a Size is more lines than a patch can have.
@@ -41,7 +42,7 @@ Count is FromText {
 Options is cli.Cli { folder as "-C --folder DIR", command as "COMMAND" }
 
 Apply is cli.Cli {
-  patch as "PATCH", strip as "-p --strip N", fuzz as "-F --fuzz N"
+  patch as "PATCH", strip as "-p --strip N", fuzz as "-F --fuzz N", is_dry_run as "-n --dry-run"
 }
 
 table Exit   | code: u8 {
@@ -128,10 +129,19 @@ fn apply_patch(root: io.Folder, top: Path, take bytes: List<u8>, options: Apply)
     last plan.decide returned decided and decided.verdict is not (:apply(_) | :already_applied)
   }
 
-  // Success means that the changes have landed, or that they were there already.
-  claim if succeeds and result != :refused {
+  // A real run's success means that the changes have landed, or that they were there already.
+  claim if succeeds and result != :refused and not options.is_dry_run {
     journal.land returned _
       or (last plan.decide returned decided and decided.verdict == :already_applied)
+  }
+
+  // A dry run's means that they've passed the same checks, and it lands none of them.
+  claim if options.is_dry_run { journal.land never called }
+  claim if succeeds and result != :refused and options.is_dry_run {
+    last plan.decide(_, files, _) returned decided
+      and (decided.verdict == :already_applied
+        or (decided.verdict is :apply(patched)
+          and obstacles.check(changes: plan.changes(files, patched)) returned _))
   }
 
   claim never uses files except [files.read, journal.land]
@@ -146,8 +156,13 @@ fn apply_patch(root: io.Folder, top: Path, take bytes: List<u8>, options: Apply)
     :apply(patched) => {
       changes = plan.changes(files, patched)
       obstacles.check(root, top, changes)
+      count = changes.size.with_noun("file", "files")
+      if options.is_dry_run {
+        return succeed(report, "dry run: {count} would change", omissions)
+      }
+
       journal.land(root, changes)
-      succeed(report, "applied: {changes.size.with_noun("file", "files")} changed", omissions)
+      succeed(report, "applied: {count} changed", omissions)
     }
     :already_applied => succeed(report, "already applied: no file changed", omissions)
     :no_fit => refuse(report, "the patch doesn't fit")

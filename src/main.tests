@@ -554,3 +554,93 @@ test "each misfit is reported, with a hint if more fuzz would place it" with sce
     each("apply", "apply --fuzz 2"),
   )
 }
+
+const spell_2 = "--- a/list\n+++ b/list\n@@ -1,3 +1,3 @@\n one\n-two\n+2\n three\n"
+
+test "a dry run gives the real run's report, and changes nothing" with scenarios {
+  text = """
+    Only in b: logo.png
+    --- a/old
+    +++ /dev/null
+    @@ -1 +0,0 @@
+    -bye
+    --- /dev/null
+    +++ b/doc/new
+    @@ -0,0 +1 @@
+    +hello
+    {spell_2}
+    """
+  report = "old: deleted\ndoc/new: created\nlist: edit 1 at line 2, moved down 1 line\n"
+  stderr = "whole: not in the patch: Only in b: logo.png\n"
+  files: [(Str, [u8])] = [("old", "bye\n"), ("list", "top\none\ntwo\nthree\n")]
+  scenarios.run(main, autostart: false, files: files, () => {
+    expect run_command("apply --dry-run", input: text)
+      == CommandResult { stdout: "{report}dry run: 3 files would change\n", stderr }
+    expect snapshot() == ["list=top|one|two|three|", "old=bye|"]
+    expect not has_folder("doc") and not has_folder(".whole-staging")
+
+    expect run_command("apply", input: text)
+      == CommandResult { stdout: "{report}applied: 3 files changed\n", stderr }
+    expect run_command("apply -n", input: text) == CommandResult {
+      stdout: """
+        old: already deleted
+        doc/new: already created
+        list: edit 1 is already at line 2, moved down 1 line
+        already applied: no file changed
+
+        """,
+      stderr,
+    }
+  })
+}
+
+test "a dry run shows where fuzz would put an edit, or hints at it" with scenarios {
+  contents = lines_of("new A b c d e f g")
+  with_file(contents, () => {
+    expect apply_edits(replace_d, "apply -n --fuzz 1") == CommandResult {
+      stdout: "f: edit 1 at line 3, moved down 1 line, with fuzz 1\ndry run: 1 file would change\n",
+    }
+
+    expect read_file("f") == contents
+  })
+
+  expect_refusal(
+    contents,
+    replace_d,
+    "edit 1 has no match; --fuzz 1 finds it at line 3",
+    "apply --dry-run",
+  )
+}
+
+test "a dry run follows a series through a file, and counts that file once" with scenarios {
+  series = "{spell_2}--- a/list\n+++ b/list\n@@ -1,3 +1,3 @@\n one\n-2\n+II\n three\n"
+  scenarios.run(main, autostart: false, files: [("src/list", "one\ntwo\nthree\n")], () => {
+    expect run_command("-C src apply -n", input: series) == CommandResult {
+      stdout: "{"list: edit 1 at line 1, not moved\n".repeat(2)}dry run: 1 file would change\n",
+    }
+
+    expect snapshot() == ["src/list=one|two|three|"]
+  })
+}
+
+test "a dry run fails just as the real run does" with scenarios {
+  (arguments, text, code, message) = each(
+    ("", "{spell_2}--- /dev/null\n+++ b/doc\n@@ -0,0 +1 @@\n+hello\n", 2, "doc: it's a folder"),
+    ("", "{spell_2}+more\n", 2, "line 8 of the patch"),
+    (" nothing", "", 2, "nothing: no such file"),
+    (" -p 0", spell_2, 1, "no such file"),
+    ("", "{spell_2}--- /dev/null\n+++ b/doc/mine\n@@ -0,0 +1 @@\n+keep\n", 1, "only a part"),
+  )
+  files: [(Str, [u8])] = [("list", "one\ntwo\nthree\n"), ("doc/mine", "keep\n")]
+  scenarios.run(main, autostart: false, files: files, () => {
+    result = run_command("apply --dry-run{arguments}", input: text)
+    expect result.exit_code == code and result.stdout == "" and result.stderr.contains(message)
+    expect snapshot() == ["doc/mine=keep|", "list=one|two|three|"]
+    expect run_command("apply{arguments}", input: text) == result
+  })
+}
+
+test "a dry run never reports on another run's half-made changes" with scenarios {
+  (first, second) = each(("-n sample.patch", "sample.patch"), ("sample.patch", "-n sample.patch"))
+  with_tree(() => check_concurrent("apply {first}", "apply {second}"))
+}
