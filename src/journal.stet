@@ -63,13 +63,19 @@ pub fn land(root: io.Folder, changes: [Change]) {
 }
 
 // Finishes an installation that was cut short, and returns whether there was one. What a run staged
-// without recording its intent is thrown away.
-pub fn recover(root: io.Folder) -> Bool {
+// without recording its intent is thrown away, except by a dry run.
+pub fn recover(root: io.Folder, is_dry_run: Bool = false) -> Bool {
   // What was staged is only thrown away if there's no intent, or once it has all been installed.
   claim never uses files except [files.read, io.Folder.sync, install, discard_staging]
   claim before discard_staging(_) {
     io.Folder.exists(path: intent_path) returned false
       or io.Folder.remove(path: intent_path, durable: true) returned _
+  }
+
+  // A dry run changes nothing unless there's an intent.
+  claim before install(_, _) { io.Folder.exists(path: intent_path) returned true }
+  claim before discard_staging(_) {
+    not is_dry_run or io.Folder.exists(path: intent_path) returned true
   }
 
   // It never returns with an intent unfinished, and installs just the steps that were recorded.
@@ -95,7 +101,7 @@ pub fn recover(root: io.Folder) -> Bool {
   {
     if not obstacles.may_trust_staging(root) { fail Unfinished.foreign }
     if not root.exists(intent_path) {
-      discard_staging(root)
+      if not is_dry_run { discard_staging(root) }
       return false
     }
 

@@ -78,13 +78,18 @@ fn main() -> u8 {
 
 fn run(options: Options) -> Exit {
   // Runs take turns, and each finishes the last one's work before it reads a file to patch.
-  claim before journal.recover(_) { io.Folder.lock(shared: false) returned _ }
+  claim before journal.recover(_, _) { io.Folder.lock(shared: false) returned _ }
   claim before apply_patch(_, _, _, _) { journal.recover returned _ }
+
+  // A dry run lands nothing, and only gets to write if it finds an installation to finish.
+  claim if options.command is :apply(Apply { is_dry_run: true, .. }) {
+    journal.land never called and journal.recover(is_dry_run: false) never called
+  }
 
   top: Path = options.folder?.path() else "."
   root = io.Folder.open_to_edit(top)
   _lock = root.lock()
-  if journal.recover(root) {
+  if journal.recover(root, is_dry_run: options.command is :apply(apply) and apply.is_dry_run) {
     Log.line("whole: finished an installation that was cut short")
   }
 

@@ -199,7 +199,7 @@ test "a restart stops, and touches nothing, rather than overwrite or install the
     interrupt_apply()
     write_file(path, contents)
     before = snapshot()
-    result = run_command(each("recover", "apply other.patch"))
+    result = run_command(each("recover", "apply other.patch", "apply -n other.patch"))
     expect result.exit_code == 3 and result.stderr.contains(message)
     expect snapshot() == before
   })
@@ -279,7 +279,7 @@ test "a restart that the disk stops says so, and the next one finishes" with sce
   with_tree(() => {
     interrupt_apply()
     main_host().edit_disk(disk => disk.denied = [".whole-staging/files/new/y"])
-    result = run_command(each("recover", "apply other.patch"))
+    result = run_command(each("recover", "apply other.patch", "apply -n other.patch"))
     expect result.exit_code == 3 and result.stderr.contains("denied; mend that")
 
     main_host().edit_disk(disk => disk.denied = [])
@@ -643,4 +643,44 @@ test "a dry run fails just as the real run does" with scenarios {
 test "a dry run never reports on another run's half-made changes" with scenarios {
   (first, second) = each(("-n sample.patch", "sample.patch"), ("sample.patch", "-n sample.patch"))
   with_tree(() => check_concurrent("apply {first}", "apply {second}"))
+}
+
+test "a dry run finishes an earlier installation, and makes none of its own changes"
+    with scenarios {
+  with_tree(() => {
+    interrupt_apply()
+    expect run_command("apply -n other.patch") == CommandResult {
+      stdout: "src/x: edit 1 at line 1, not moved\ndry run: 1 file would change\n",
+      stderr: "whole: finished an installation that was cut short\n",
+    }
+
+    expect snapshot() == new_tree and not has_folder(".whole-staging")
+  })
+}
+
+test "wherever a run is killed, a dry run only finishes it, and then agrees with the real run"
+    with scenarios {
+  operation = each(1..=250)
+  with_tree(() => {
+    (_, killed) = sim.pause_at_file_operation(
+      operation,
+      1m,
+      () => run_command("apply sample.patch"),
+      caller => sim.kill(caller),
+    )
+
+    if operation == 250 { expect killed is none }  // So no operation was left out.
+    (before, has_staging) = (snapshot(), has_folder(".whole-staging"))
+    has_intent = read_file(".whole-staging/intent") is not none
+    dry = run_command("apply -n sample.patch")
+    expect dry.exit_code == 0
+    expect snapshot() == if has_intent { new_tree } else { before }
+    expect has_folder(".whole-staging") == (has_staging and not has_intent)
+
+    expect run_command("apply sample.patch") == CommandResult {
+      stdout: dry.stdout.replace("dry run: 3 files would change", "applied: 3 files changed"),
+    }
+
+    expect snapshot() == new_tree and not has_folder(".whole-staging")
+  })
 }
