@@ -163,6 +163,7 @@ fn apply_patch(root: io.Folder, top: Path, take bytes: List<u8>, options: Apply)
       obstacles.check(root, top, changes)
       count = changes.size.with_noun("file", "files")
       if options.is_dry_run {
+        obstacles.check_may_stage(root, top)
         return succeed(report, "dry run: {count} would change", omissions)
       }
 

@@ -21,6 +21,13 @@ pub fn check(root: io.Folder, top: Path, changes: [Change]) {
   }
 }
 
+// A real run learns this by making the staging folder, wherever its changes are.
+pub fn check_may_stage(root: io.Folder, top: Path) {
+  if FileInfo.check_access(top, :write) is :failed(reason) {
+    fail root.error(tree_path.staging_folder, reason)
+  }
+}
+
 // `emptied` has the folders above the files that are `removed`.
 type Survey { root: read io.Folder, top: Path, removed: Set<Text>, emptied: Set<Text> }
 

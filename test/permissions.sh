@@ -17,14 +17,17 @@ echo 1 | tee old/first old/changed/file old/emptied/file old/filled/other > new/
 echo 2 | tee new/first new/changed/file > new/filled/deep/file
 diff -ruN old new > change.patch || [ $? = 1 ]
 
-# Gives a path in a fresh tree a mode, and applies the patch.
+# Gives a path in a fresh tree a mode, and applies the patch. A dry run has to foresee how that ends.
 apply_with() {
   rm -rf tree
   cp -r old tree
   chmod "$1" "tree/$2"
-  code=0
+  dry_code=0 code=0
+  $limited "$PROGRAM" -C tree apply -n change.patch > /dev/null 2> dry_messages || dry_code=$?
   $limited "$PROGRAM" -C tree apply change.patch > /dev/null 2> messages || code=$?
   chmod -R u+rwX tree
+  [ "$dry_code" = "$code" ]
+  diff dry_messages messages
 }
 
 for denied in "444 changed/file" "200 changed/file" "444 emptied/file" \
@@ -40,3 +43,10 @@ done
 apply_with 000 filled/other
 [ "$code" = 0 ]
 diff -r tree new
+
+# But the top folder is, since results are staged there.
+diff -ruN old/changed new/changed > change.patch || [ $? = 1 ]
+apply_with 555 .
+[ "$code" = 2 ]
+grep -q "^whole: tree/.whole-staging: access is denied; the patch wasn't applied" messages
+diff -r tree old
