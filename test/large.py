@@ -8,8 +8,8 @@ from pathlib import Path
 LINES, STRIDE, DRIFT, FILES = 1_000_000, 50, 5_000, 3_000
 
 
-def apply(patch, code=0, fuzz=0):
-    command = [os.environ["PROGRAM"], "apply", f"--fuzz={fuzz}"]
+def apply(patch, code=0, fuzz=0, options=()):
+    command = [os.environ["PROGRAM"], "apply", f"--fuzz={fuzz}", *options]
     run = subprocess.run(command, input=patch.encode(), capture_output=True, timeout=120)
     assert run.returncode == code, run.stderr[-500:]
     return (run.stderr if code else run.stdout).decode().splitlines()
@@ -28,7 +28,10 @@ patch = "--- a/long\n+++ b/long\n" + "".join(
     f"@@ -{n + 1},3 +{n + 1},3 @@\n line {n}\n-line {n + 1}\n+edited {n + 1}\n line {n + 2}\n"
     for n in range(0, LINES, STRIDE))
 Path("long").write_bytes(long_file(False))
+preview = apply(patch, options=["--dry-run"])
+assert Path("long").read_bytes() == long_file(False)
 report = apply(patch)
+assert preview == report[:-1] + ["dry run: 1 file would change"]
 assert len(report) == LINES // STRIDE + 1
 assert all(line.endswith(f"moved down {DRIFT} lines") for line in report[:-1])
 assert Path("long").read_bytes() == long_file(True)

@@ -2,7 +2,7 @@
 """Applies what git and GNU diff write for random trees, and expects the exact new tree.
 
 A run may be refused, with no change, only for an edit that `reads_both_ways`. That should hold for
-any seed, so set FIRST and ROUNDS to try others.
+any seed, so set FIRST and ROUNDS to try others. Each run has to be foretold by a dry run.
 """
 import codecs
 import os
@@ -145,6 +145,23 @@ def check_refusal(run, patch, old, new, is_patched):
     assert any(reads_both_ways(edit, new if is_patched else old, is_patched) for edit in edits_in(patch))
 
 
+def read_stamps(top):
+    """A folder's time changes even if something is only made in it and removed again."""
+    return {path: (path.stat().st_ino, path.stat().st_ctime_ns) for path in [Path(top), *Path(top).rglob("*")]}
+
+
+def apply_after_dry_run(patch):
+    command = [PROGRAM, "-C", "old", "apply"]
+    before = read_tree("old"), read_stamps("old")
+    dry = subprocess.run(command + ["--dry-run"], input=patch, capture_output=True)
+    assert (read_tree("old"), read_stamps("old")) == before, patch
+
+    run = subprocess.run(command, input=patch, capture_output=True)
+    foretold = re.sub(rb"(?m)^applied: (.*) changed\n\Z", rb"dry run: \1 would change\n", run.stdout)
+    assert (dry.returncode, dry.stdout, dry.stderr) == (run.returncode, foretold, run.stderr), (patch, dry, run)
+    return run
+
+
 def check_round(make_trees, seed):
     is_git = seed % 2 == 0
     old, new = make_trees(random.Random(seed), is_git)
@@ -154,7 +171,7 @@ def check_round(make_trees, seed):
     write_tree("new", new)
     patch = make_patch(is_git)
     for is_patched, summary in ((False, b"applied: "), (True, b"already applied: ")):
-        run = subprocess.run([PROGRAM, "-C", "old", "apply"], input=patch, capture_output=True)
+        run = apply_after_dry_run(patch)
         try:
             if run.returncode != 0:
                 return check_refusal(run, patch, old, new, is_patched)
