@@ -21,7 +21,7 @@ Results are staged and synced in `.whole-staging`, then the intent is recorded t
 
 | Exit code | Meaning |
 |-|-|
-| 0 | The patch was applied, or already had been. |
+| 0 | The patch was applied, or already had been. In a dry run, it would be. |
 | 1 | The patch doesn't fit the files. It changed nothing. |
 | 2 | The patch or the command is malformed, or a file can't be read or written. It changed nothing. |
 | 3 | An installation is unfinished. The message says how to go on. |
@@ -46,7 +46,20 @@ If you've changed a line near an edit, `apply --fuzz N`, or `-F N`, may ignore u
 
 The line that's named is the first that was kept. Fuzz is only for an edit that has no match without it, and the file has to have just one near match, of the edit's old lines or of its result. The context lines just above its first change and just below its last always have to match, so an edit with no context on one side gets no fuzz.
 
-Fuzz makes it likelier that a lone look-alike is changed, or taken as already changed, so look at each line that's reported `with fuzz`.
+Fuzz makes it likelier that a lone look-alike is changed, or taken as already changed, so look at each line that's reported `with fuzz`. A dry run shows them first.
+
+## A dry run
+`apply --dry-run`, or `-n`, prints the report and makes none of the patch's changes. With the `f` and `d.patch` from above, before the edit was made:
+
+    $ whole apply --dry-run --fuzz 1 d.patch
+    f: edit 1 at line 3, moved down 1 line, with fuzz 1
+    dry run: 1 file would change
+
+Only that last line differs from the real run's. A patch that's already applied, refused or malformed gets the real run's output and code, and so does one that meets an obstacle, such as a read-only file or a folder in the way.
+
+There are two limits.
+- It can't foresee what only writing would show, so the real run can still fail. That may be a full disk, a new name that's too long for the disk or clashes with another new one, an append-only file, or someone else's file in a folder like /tmp.
+- Like every run, it first finishes an installation that was cut short, and says so, or stops with code 3. That's the only time that it changes a file.
 
 ## Look-alikes
 A match on the line where an edit is expected wins. Off that line, the patch is refused with code 1 if the file can't show what was meant:
@@ -89,12 +102,17 @@ These are about an edit that gets no fuzz.
 - That a whole patch which fits is accepted, or recognized the second time, is only tested. So are the wording of the report and the "Only in" lines.
 
 ### All or nothing
-- `apply` reads the files only after taking the lock and finishing any earlier installation. That it keeps the lock until the end is only tested. It installs just the files that the patch changes, and only after the check for obstacles has passed. It writes nothing for a patch that doesn't fit, and reports success only for one that has landed or was applied already.
+- `apply` reads the files only after taking the lock and finishing any earlier installation. That it keeps the lock until the end is only tested. It installs just the files that the patch changes, and only after the check for obstacles has passed. It writes nothing for a patch that doesn't fit, and a real run reports success only for one that has landed or was applied already.
 - Staging writes only inside `.whole-staging`. Every new version and the draft of the intent are written, and then synced with their folders, before the intent is recorded. The tree isn't touched until then.
 - The intent is removed only when every step is done and the tree's folders have been synced since, apart from those that can no longer be opened. A step counts as done if this run made it, its result is there, or its staged file has gone. Staged files are never thrown away while there's an intent.
 - A restart installs just the steps that were recorded, and doesn't go on until they're done. No file is staged or resumed until the staging folder's owner has been checked. Which owners pass is only tested.
 - An installation replaces or removes a file only just after finding it missing, or with the fingerprint of the version that was patched. Taking that fingerprint, a SHA-256, is only tested.
 - These are proofs of which calls are made, and in what order. That this order survives a kill or a power cut is only tested.
+
+### A dry run
+- It never stages or installs its patch. It changes nothing at all unless it finds an earlier run's intent, and then only finishes that installation.
+- It decides from the patch, the files and the fuzz just as a real run does, and its report is that decision's. It reports success only for a patch that was applied already, or that fits and has passed the same check for obstacles.
+- That its printed lines, messages and code equal those of a real run that follows is only tested. So is noticing a read-only top folder.
 
 ## What's checked on every run
 - The patch wouldn't change its own result if it were run again. That check uses fuzz only if the patch needed it.
@@ -105,6 +123,7 @@ These are about an edit that gets no fuzz.
 - **Reading patches, and accepting or recognizing them whole:** examples, a model of drifted files, every diff between two small files, and random trees compared by git and GNU diff. The last two allow a refusal only where a file reads both as patched and as not, which is about one diff in 40 of files made of long runs of equal lines. Copies of a block are added and removed at each size, place and drift.
 - **A second run after lines were added:** for removed copies, and for each shape of edit among look-alikes, at a file's edges too.
 - **Fuzz:** a model that tries each way to ignore lines at each place, and hints and second runs on random, repetitive files.
+- **Dry runs:** against the real run, on those random trees, with read-only and unreadable files, beside another run, and after a simulated kill at each file operation.
 - **Skipping no part of a patch:** a patch cut off at each byte, and what git and GNU diff write when each kind of entry becomes each other kind, with and without `-N`.
 - **Read-only and unreadable files and folders:** on a real disk. If the tests run as root, the program runs as root without its capabilities, and not as another user.
 - **Sticky folders, and a stranger's staging folder:** on a simulated disk, and on a real one if the tests run as root.

@@ -140,7 +140,7 @@ fn apply_patch(root: io.Folder, top: Path, take bytes: List<u8>, options: Apply)
       or (last plan.decide returned decided and decided.verdict == :already_applied)
   }
 
-  // A dry run's means that they've passed the same checks, and it lands none of them.
+  // A dry run lands nothing, and only reports changes that have passed the real run's checks.
   claim if options.is_dry_run { journal.land never called }
   claim if succeeds and result != :refused and options.is_dry_run {
     last plan.decide(_, files, _) returned decided
