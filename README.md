@@ -75,14 +75,16 @@ There are two limits, where code 0 can come with the wrong block changed, or tak
 The end of a file can mislead in the same way, since it wins even while the edit's result is above the expected line, as when `[dev]` has a setting that's to be added under `[prod]`. If you add lines that end the file as it ended before the patch, a second run can make the edit there again, where it removed the last lines or the first run found it moved up.
 
 ## What's proved
-The proofs start from the patch as it was parsed and the files as they were read, and end at the calls that write, sync, rename and remove. They say nothing of a run that panics, except that its calls were in the right order until then.
+The proofs start once the options, the patch and the files have been read, and end at the calls that write, sync, rename and remove. They say nothing of a run that panics, except that its calls were in the right order until then.
+
+An edit is one `@@` block, and a section is one file's header with its edits. A series of commits can have several sections for a file. An edit "counts as made" if it's reported as already there.
 
 ### Finding an edit
 These are about an edit that gets no fuzz.
 - An edit is placed only where the file has all of its old lines, apart from LF against CR LF, and counts as made only where it has all of its new ones.
 - A match on the expected line wins. Elsewhere, an edit is made or counts as made only at the file's one match, or at the end of the file if it was at the end. A refusal for two matches names the nearest two, and "no match" is said only if there's none. src/matching.stet defines a match.
-- Among several matches, the end of the file wins only if one match is nearest, and that one is at the end or has the old lines. That the end does win then is only tested.
-- An edit isn't made off its expected line while its result, and not its old lines, matches on that line or below it.
+- Among several matches, the end of the file wins only if there's no tie for the nearest, and the nearest is at the end or has the old lines. That the end does win then is only tested.
+- An edit that has moved isn't made if a place on or below its expected line matches only its new lines.
 - An edit is expected at its line number, plus however far the last one that was placed had moved, and the distance that's reported is measured from the patch's line number. That holds with fuzz too, for the first kept line.
 - If its old lines match in one place and its new lines are nowhere, an edit is found there. If it's the other way round, it's recognized as made.
 - Where the file has both sides, the choice between "made", "not yet made" and "unclear" is only tested, including the refusal for copies. So is telling from an edit's lines that it was at the start or the end of its file.
@@ -90,33 +92,34 @@ These are about an edit that gets no fuzz.
 ### With fuzz
 - A patch that's applied or recognized without fuzz gets the same files and report with it. In any other, only an edit that has no match gets fuzz.
 - At most N lines are ignored. They're all outer context, and never the line just above the first change or just below the last. All the other old lines match where the edit is made, and all the other new ones where it counts as made.
-- That place is the file's one near match, with the fewest lines ignored that it needs. An edit is refused for two near matches only if there are two, and for none only if there's none. src/matching.stet defines a near match.
-- That a refusal names the nearest two is only tested. So is whether the one near match is "made", "not yet made" or "unclear", beyond having those lines.
-- A hint only rewords "has no match". That it names the right N and line is only tested.
+- That place is the file's one near match for this N, with the fewest lines ignored that it needs. An edit is refused for two near matches only if there are two, and for none only if there's none. src/matching.stet defines a near match.
+- That a refusal names the nearest two is only tested. So is the choice between "made", "not yet made" and "unclear" at the one near match.
+- A hint, such as "--fuzz 1 finds it", only rewords "has no match". That it names the right N and line is only tested.
 
 ### What the files become
 - Each edit is made once, at the place that's reported, without its ignored lines. The lines that it removes are the ones at that place, its added lines go between the right neighbors with the endings that NOTES.md gives, and every other line keeps its bytes and its order. That a line ends at each LF, and where its ending begins, are only tested.
-- A file's edits are refused only if one isn't pending, or two really overlap.
-- A patch is accepted only if every section fits, in order. The new files are then exactly what its edits, creations, deletions, renames and modes make of the old ones, and the report has each edit once. src/outcome.stet defines that.
-- A patch counts as already applied only if every section can be undone, from the last to the first, and each new script is executable. The bytes that undoing leaves for an earlier section of the same file are only tested.
+- If all of a section's edits are placed and none is made yet, they're refused only if two really overlap. The patch can still be refused for another section, or by the check on a second run below.
+- A patch is accepted only if every section fits, in order. The new files are then exactly what its edits, creations, deletions, renames and modes make of the old ones, and the report has each edit once. src/outcome.stet defines that. That the executable bit and the other permissions then reach the disk is only tested.
+- A patch counts as already applied only if every section can be undone, from the last to the first, and each new script is executable. In a series, an earlier section is looked for in the file with the later ones undone in memory, and that undoing is only tested.
 - That a whole patch which fits is accepted, or recognized the second time, is only tested. So are the wording of the report and the "Only in" lines.
 
 ### All or nothing
-- `apply` reads the files only after taking the lock and finishing any earlier installation. That it keeps the lock until the end is only tested. It installs just the files that the patch changes, and only after the check for obstacles has passed. It writes nothing for a patch that doesn't fit, and a real run reports success only for one that has landed or was applied already.
+- `apply` reads the files only after taking the lock and finishing any earlier installation. That it keeps the lock until the end is only tested. It installs just the files that the patch changes, and only after the check for obstacles has passed. Which obstacles that check finds is only tested.
+- `apply` writes nothing for a patch that doesn't fit, and a real run reports success only for one that has landed or was applied already.
 - Staging writes only inside `.whole-staging`. Every new version and the draft of the intent are written, and then synced with their folders, before the intent is recorded. The tree isn't touched until then.
-- The intent is removed only when every step is done and the tree's folders have been synced since, apart from those that can no longer be opened. A step counts as done if this run made it, its result is there, or its staged file has gone. Staged files are never thrown away while there's an intent.
+- The intent has a step for each file to write or remove. It's removed only when every step is done and the tree's folders have been synced since, apart from those that can no longer be opened. A step counts as done if this run made it, its result is there, or its staged file has gone. Staged files are never thrown away while there's an intent.
 - A restart installs just the steps that were recorded, and doesn't go on until they're done. No file is staged or resumed until the staging folder's owner has been checked. Which owners pass is only tested.
-- An installation replaces or removes a file only just after finding it missing, or with the fingerprint of the version that was patched. Taking that fingerprint, a SHA-256, is only tested.
+- Just before a file is replaced or removed, it's checked to be missing, or to have the fingerprint that its step recorded. That this fingerprint, a SHA-256, is of the version that was patched is only tested.
 - These are proofs of which calls are made, and in what order. That this order survives a kill or a power cut is only tested.
 
 ### A dry run
-- It never stages or installs its patch. It changes nothing at all unless it finds an earlier run's intent, and then only finishes that installation.
-- It decides from the patch, the files and the fuzz just as a real run does, and its report is that decision's. It reports success only for a patch that was applied already, or that fits and has passed the same check for obstacles.
+- It never starts an installation. It changes nothing at all unless an earlier run's installation was cut short. It then finishes that one, even if it was of the same patch.
+- It places the edits just as a real run does, and reports those places. It reports success only for a patch that was applied already, or that fits and has passed the same check for obstacles.
 - That its printed lines, messages and code equal those of a real run that follows is only tested. So is noticing a read-only top folder.
 
 ## What's checked on every run
-- The patch wouldn't change its own result if it were run again. That check uses fuzz only if the patch needed it.
-- Each path, in the patch or in a recorded intent, stays inside the tree and out of `.git`. The runtime also refuses links, and writes outside the tree.
+- Before a patch is applied, it's tried again on its own result, and refused if it would change that. The check uses this run's `--fuzz` if the patch needed it, and otherwise none. It doesn't cover a second run with another N, or after you've changed the files. A second run with a smaller N can make an edit twice, even where a hint names that N: see REVIEWS.md.
+- Each path, in the patch or in a recorded intent, stays inside the tree and out of `.git`. The runtime also refuses to follow a link, or to write outside the tree.
 
 ## What's only tested
 - **Crashes:** a simulated kill, power cut or disk failure at each file operation, and a real SIGKILL at each system call that writes, syncs, renames or removes. After a simulated kill at each operation, each file is edited by hand, and has to survive the restart.
