@@ -684,3 +684,50 @@ test "wherever a run is killed, a dry run only finishes it, and then agrees with
     expect snapshot() == new_tree and not has_folder(".whole-staging")
   })
 }
+
+const dated = "\t2027-01-05 10:00:00.000000000 +0000"
+const absent = "\t1970-01-01 00:00:00.000000000 +0000"
+
+test "a diff with two names creates and deletes the files that it would edit" with scenarios {
+  text = """
+    diff -ruN app.orig/f app/f
+    --- app.orig/f{dated}
+    +++ app/f{dated}
+    @@ -1 +1 @@
+    -one
+    +two
+    diff -ruN app.orig/gone app/gone
+    --- app.orig/gone{dated}
+    +++ app/gone{absent}
+    @@ -1 +0,0 @@
+    -bye
+    --- f.orig{dated}
+    +++ f{absent}
+    @@ -1 +0,0 @@
+    -old
+    --- g{absent}
+    +++ g.new{dated}
+    @@ -0,0 +1 @@
+    +hi
+
+    """
+  with_file("old\n", () => {
+    for folder in ["app.orig", "app"] {
+      write_file("{folder}/f", "one\n")
+      write_file("{folder}/gone", "bye\n")
+    }
+
+    expect run_command("apply -p 0", input: text) == CommandResult {
+      stdout: """
+        app/f: edit 1 at line 1, not moved
+        app/gone: deleted
+        f: deleted
+        g: created
+        applied: 4 files changed
+
+        """,
+    }
+
+    expect snapshot() == ["app.orig/f=one|", "app.orig/gone=bye|", "app/f=two|", "g=hi|"]
+  })
+}
