@@ -3,8 +3,8 @@ import tasks
 const edit_text = "@@ -1 +1 @@\n-a\n+b\n"
 
 // Describes each section as "OLD>NEW:EDITS", or else says what's wrong.
-fn outline(text: Str) -> Text {
-  sections = parse(text, 1) catch e { return "line {e.line_number}: {e.problem.name}" }
+fn outline(text: Str, strip: Size = 1) -> Text {
+  sections = parse(text, strip) catch e { return "line {e.line_number}: {e.problem.name}" }
   sections
     .map(each => "{each.old_path else ""}>{each.new_path else ""}:{each.hunks.size}")
     .join(" ")
@@ -41,6 +41,26 @@ expect outline(sample) == "x>x:2 >café:1 z>:1"
 test "two names for one file give the one without a suffix, or else the new one" {
   (old_name, new_name) = each(("x.orig", "x"), ("x", "x.new"), ("y", "x"))
   expect outline("--- {old_name}\n+++ {new_name}\n{edit_text}") == "x>x:1"
+}
+
+test "whatever a patch does to a file, the same two names give the same file" {
+  names = ["x", "x.orig", "y", "app/x", "app.orig/x", "app/d/y", "./x", "../old/x", "/x"]
+  (old_name, new_name, strip) = (each(names), each(names), each(0..=2))
+  epoch = "\t1970-01-01 00:00:00.000000000 +0000"
+  edited = outline("--- {old_name}\n+++ {new_name}\n{edit_text}", strip)
+  created = outline("--- {old_name}{epoch}\n+++ {new_name}\n@@ -0,0 +1 @@\n+a\n", strip)
+  deleted = outline("--- {old_name}\n+++ {new_name}{epoch}\n@@ -1 +0,0 @@\n-a\n", strip)
+  if edited.cut('>') is (path, some(_)) {
+    expect created == ">{path}:1" and deleted == "{path}>:1"
+  } else {
+    expect created == edited and deleted == edited
+  }
+}
+
+test "beside /dev/null, a name is used as it is" {
+  name = each("x", "x.orig", "x.new")
+  expect outline("--- /dev/null\n+++ {name}\n@@ -0,0 +1 @@\n+a\n") == ">{name}:1"
+  expect outline("--- {name}\n+++ /dev/null\n@@ -1 +0,0 @@\n-a\n") == "{name}>:1"
 }
 
 test "a change that can't be applied is never skipped" {
