@@ -13,6 +13,7 @@
 7. A patch that's applied or recognized without fuzz gets the same files and report with it.
 8. A dry run makes none of its patch's changes. Apart from finishing an earlier installation, as rule 1 asks, it changes no file or folder and leaves nothing behind.
 9. If I then run the same command without `--dry-run`, and have touched nothing, each edit goes where the dry run said.
+10. A patch creates and deletes only the files that it means, and none of its edits is skipped, apart from the limits in README.md.
 
 ## Other rules
 
@@ -52,7 +53,7 @@
 - Text between the files of a patch is skipped, including diff's "Only in FOLDER: NAME" lines. A run that ends with code 0 repeats those on standard error, in order, with U+FFFD for each control character or byte that isn't UTF-8.
 - A patch with binary changes, copies, symbolic links or submodules is refused, and so is one where diff says, in English, that a file has become a folder or another kind of entry.
 - A patch that ends in the middle of a line or of a file's header is refused as cut off. A cut at a place where a whole patch could end can't be seen.
-- A name with no folder in it is used as it is, whatever `--strip` says. If a plain diff has two names for a file, the new one is used, unless it's the old one with a suffix.
+- A name with no folder in it is used as it is, whatever `--strip` says. If a plain diff has two names for a file, the new one is used, unless it's the old one with a suffix. That holds for a creation or a deletion too, unless one name is `/dev/null`, and both names have to be ones that an edit could have.
 - Absolute names, those of over 4,095 bytes, `..`, `.git` and `.whole-staging` are refused, and so is a path through a symbolic link.
 - A file is created only if its name is free. It counts as created if it has just the patch's lines, and is executable if the patch says so. It's deleted only if it has just the patch's lines. Folders are made as needed, and removed when a patch empties them.
 - A changed or renamed file keeps its permissions, and of git's modes only the executable bit is used. It loses a set-user-ID or set-group-ID bit. It keeps its owner and group only if the user may give it to them, and a new group doesn't get the old one's rights. Its other hard links keep the old contents. A new file gets the default group and ACL of the top of the tree.

@@ -4,13 +4,16 @@ import time
 import ./source { Problem }
 import ./tree_path { TreePath }
 
-// Reads what follows "--- " or "+++ ". Returns none if the file is absent on that side. A real file
-// can have the date that stands for that, so it doesn't count on a side that `has_lines`.
-pub fn parse_label(label: [u8], strip: Size, has_lines: Bool) -> TreePath? {
-  (name, stamp) = label.cut('\t')
-  if name == "/dev/null".bytes { return none }
-  if not has_lines and stamp is some(text) and is_epoch(text) { return none }
-  parse(name, strip)
+// Reads what follows "--- " or "+++ ". Returns none for /dev/null.
+pub fn parse_label(label: [u8], strip: Size) -> TreePath? {
+  (name, _) = label.cut('\t')
+  if name == "/dev/null".bytes { none } else { parse(name, strip) }
+}
+
+// A real file can have the date that stands for an absent one, so that doesn't count on a side that
+// `has_lines`.
+pub fn is_dated_absent(label: [u8], has_lines: Bool) -> Bool {
+  not has_lines and label.cut('\t') is (_, some(stamp)) and is_epoch(stamp)
 }
 
 // Drops the first `strip` folders, unless the name has no folder at all.

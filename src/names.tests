@@ -17,11 +17,13 @@ test "a quoted name is read as a C string" {
 }
 
 test "a label may have a date, which can say that the file is absent" {
-  expect parse_label("b/my file\t2026-05-01 10:00:00.000000000 +0000", 1, false) == "my file"
-  expect parse_label("b/x\t1970-01-01 00:00:00.000000000 +0100", 1, false) == "x"
-  expect parse_label("b/x\t1969-12-31 19:00:00.000000000 -0500", 1, false) is none
-  expect parse_label("b/x\t1969-12-31 19:00:00.000000000 -0500", 1, true) == "x"
-  expect parse_label("/dev/null", 1, false) is none
+  expect parse_label("b/my file\t2026-05-01 10:00:00.000000000 +0000", 1) == "my file"
+  expect not is_dated_absent("b/my file\t2026-05-01 10:00:00.000000000 +0000", false)
+  expect not is_dated_absent("b/x\t1970-01-01 00:00:00.000000000 +0100", false)
+  expect is_dated_absent("b/x\t1969-12-31 19:00:00.000000000 -0500", false)
+  expect not is_dated_absent("b/x\t1969-12-31 19:00:00.000000000 -0500", true)
+  expect parse_label("b/x\t1969-12-31 19:00:00.000000000 -0500", 1) == "x"
+  expect parse_label("/dev/null", 1) is none
 }
 
 test "a name of 20,000 folders is refused" {

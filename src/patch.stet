@@ -93,16 +93,8 @@ fn read_git_section(edit patch: Source, strip: Size) -> Section {
   section
 }
 
-// Two names in a plain diff, as from `diff -u x.orig x`, are two versions of one file.
-fn read_plain_section(edit patch: Source, strip: Size) -> Section {
-  section = read_labeled_edits(edit patch, strip)
-  (some(old_path), some(new_path)) = (section.old_path, section.new_path) else return section
-  path = if new_path.starts_with(old_path) { old_path } else { new_path }
-  Section { ..section, old_path: path, new_path: path }
-}
-
 // Reads the --- and +++ lines, and the edits below them.
-fn read_labeled_edits(edit patch: Source, strip: Size) -> Section {
+fn read_plain_section(edit patch: Source, strip: Size) -> Section {
   line_number = patch.line_number()
   old_label = read_label(edit patch)
   new_label = read_label(edit patch)
@@ -129,11 +121,19 @@ fn labeled_section(
   if hunks.is_empty() { fail Problem.no_edits }
   has_old_lines = hunks.any(each => not each.before.is_empty())
   has_new_lines = hunks.any(each => not each.after.is_empty())
-  old_path = names.parse_label(old_label, strip, has_old_lines)
-  new_path = names.parse_label(new_label, strip, has_new_lines)
-  if (old_path is none and has_old_lines) or (new_path is none and has_new_lines) {
+  (old_name, new_name) = (names.parse_label(old_label, strip), names.parse_label(new_label, strip))
+  if (old_name is none and has_old_lines) or (new_name is none and has_new_lines) {
     fail Problem.absent_file
   }
 
-  Section { old_path, new_path, hunks }
+  (some(old_path), some(new_path)) = (old_name, new_name)
+    else return Section { old_path: old_name, new_path: new_name, hunks }
+
+  // Two names, as from `diff -uN x.orig x`, are two versions of one file, even if one is absent.
+  path = if new_path.starts_with(old_path) { old_path } else { new_path }
+  Section {
+    old_path: if names.is_dated_absent(old_label, has_old_lines) { none } else { path },
+    new_path: if names.is_dated_absent(new_label, has_new_lines) { none } else { path },
+    hunks,
+  }
 }
