@@ -731,3 +731,58 @@ test "a diff with two names creates and deletes the files that it would edit" wi
     expect snapshot() == ["app.orig/f=one|", "app.orig/gone=bye|", "app/f=two|", "g=hi|"]
   })
 }
+
+test "a patch from git diff --no-prefix is refused without -p, and lands with -p0" with scenarios {
+  text = """
+    diff --git README README
+    index d00491f..0cfbf08 100644
+    --- README
+    +++ README
+    @@ -1 +1 @@
+    -1
+    +2
+    diff --git docs/NEWS docs/NEWS
+    new file mode 100644
+    index 0000000..8ba3a16
+    --- /dev/null
+    +++ docs/NEWS
+    @@ -0,0 +1 @@
+    +n
+    diff --git pkg/__init__.py pkg/__init__.py
+    deleted file mode 100644
+    index e69de29..0000000
+
+    """
+  files: [(Str, [u8])] = [
+    ("README", "1\n"),
+    ("__init__.py", ""),
+    ("pkg/__init__.py", ""),
+    ("pkg/m.py", "x\n"),
+  ]
+  scenarios.run(main, autostart: false, files: files, () => {
+    before = snapshot()
+    refusal = run_command(each("apply", "apply -n"), input: text)
+    expect refusal.exit_code == 2 and refusal.stdout == "" and refusal.stderr.contains("-p0")
+    expect snapshot() == before
+
+    expect run_command("apply -p0", input: text) == CommandResult {
+      stdout: """
+        README: edit 1 at line 1, not moved
+        docs/NEWS: created
+        pkg/__init__.py: deleted
+        applied: 3 files changed
+
+        """,
+    }
+
+    expect snapshot() == ["README=2|", "__init__.py=", "docs/NEWS=n|", "pkg/m.py=x|"]
+  })
+}
+
+test "a number that's given is used, even for a patch with no prefixes" with scenarios {
+  text = "diff --git old/f old/f\ndeleted file mode 100644\nindex e69de29..0000000\n"
+  with_file("", () => {
+    expect run_command("apply {each("-p1", "-p 1", "--strip=1")}", input: text)
+      == CommandResult { stdout: "f: deleted\napplied: 1 file changed\n" }
+  })
+}
