@@ -15,7 +15,7 @@ Build it with `stet release -o out/whole`, and put out/ on your PATH.
     $ whole recover
     nothing is left to install
 
-`-C DIR` chooses the top of the tree, and `apply -p N` drops N folders from each name (1 by default).
+`-C DIR` chooses the top of the tree, and `apply -p N` drops N folders from each name (1 by default). A patch from `git diff --no-prefix` needs `-p0`. If you give no number, and a `diff --git` line has the same name twice with a folder in it, the patch is refused with code 2 and that advice.
 
 Results are staged and synced in `.whole-staging`, then the intent is recorded there, and only then are they moved into place. Every run first finishes an installation that was cut short, and `recover` does only that. Until then, other programs may see some old files and some new.
 

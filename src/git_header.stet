@@ -1,5 +1,5 @@
 // The lines that git writes above a file's edits, from "diff --git" on.
-import ./lines
+import ./lines { Line }
 import ./names
 import ./source { Malformed, Problem, Source }
 import ./tree_path { TreePath }
@@ -38,6 +38,13 @@ pub fn Header.paths_without_edits(self) -> (TreePath?, TreePath?) {
 const opening = "diff --git "
 
 pub fn is_next(patch: Source) -> Bool { patch.peek().starts_with(opening) }
+
+// Whether the line opens a header with the very same name twice, and that name has a folder.
+pub fn lacks_prefixes(line: Line) -> Bool {
+  pair = lines.text_of(line).strip_prefix(opening) else return false
+  name = pair[..pair.size / 2]
+  name.has('/') and pair == concat([name, " ", name])
+}
 
 // Whether the next line is one by which a header changes a file.
 pub fn is_at_change(patch: Source) -> Bool {

@@ -23,7 +23,7 @@ type Command =
 
 data Apply {
   patch: cli.FileOrDash?,  // the patch, if it isn't on standard input
-  strip: Size = 1,         // how many folders to drop from the start of each name
+  strip: Size?,            // how many folders to drop from the start of each name, if not 1
   fuzz: Count = Count {},  // how many context lines may be ignored in an edit that has no match
   is_dry_run: Bool,        // only report where the edits would go
 }

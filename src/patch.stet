@@ -35,8 +35,16 @@ pub fn restore_endings(take text: List<u8>) -> List<u8> {
 
 fn without_byte_order_mark(text: [u8]) -> [u8] { text.strip_prefix("\u{feff}") else text }
 
-// `strip` is the number of folders to drop from the start of each name.
-pub fn parse(text: [u8], strip: Size) -> List<Section> {
+// The whole patch is looked at first, since a rename can seem malformed for lack of prefixes.
+fn default_strip(text: [u8]) -> Size {
+  rows = lines.split(without_byte_order_mark(text))
+  at = rows.find_where(line => git_header.lacks_prefixes(line)) else return 1
+  fail Malformed { line_number: at + 1, problem: :no_prefix }
+}
+
+// `chosen_strip` is how many folders to drop from the start of each name, if the user has said.
+pub fn parse(text: [u8], chosen_strip: Size?) -> List<Section> {
+  strip = chosen_strip else default_strip(text)
   var patch = Source.new(without_byte_order_mark(text)), sections = List<Section>()
   while not patch.is_at_end() {
     if git_header.is_next(patch) {

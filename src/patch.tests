@@ -3,7 +3,7 @@ import tasks
 const edit_text = "@@ -1 +1 @@\n-a\n+b\n"
 
 // Describes each section as "OLD>NEW:EDITS", or else says what's wrong.
-fn outline(text: Str, strip: Size = 1) -> Text {
+fn outline(text: Str, strip: Size? = 1) -> Text {
   sections = parse(text, strip) catch e { return "line {e.line_number}: {e.problem.name}" }
   sections
     .map(each => "{each.old_path else ""}>{each.new_path else ""}:{each.hunks.size}")
@@ -139,6 +139,16 @@ test "git's headers give renames, modes and empty files" {
   expect outline(git_sample) == "x y>x y:0 >é:0 empty>:0 d/p>q:0 r>s:1"
   modes: List<Bool?> = [true, false, true, none, none]
   expect parse(git_sample, 1).map(section => section.is_executable) == modes
+}
+
+test "with no strip given, the same name twice is refused if it has a folder" {
+  mode = "old mode 100644\nnew mode 100755\n"
+  name = each("d/x", "a/x y", "x y/x y", `"d/\303\251"`, "../x")
+  rename = "diff --git d/r d/s\nrename from d/r\nrename to d/s\n--- d/r\n+++ d/s\n{edit_text}"
+  expect outline("\u{feff}diff --git {name} {name}\n{mode}", none) == "line 1: no_prefix"
+  expect outline("{rename}diff --git {name} {name}\n{mode}", none) == "line 9: no_prefix"
+  expect outline("diff --git x y x y\n{mode}{git_sample}", none)
+    == "x y>x y:0 {outline(git_sample)}"
 }
 
 test "what git can say but this can't apply is refused" {

@@ -10,6 +10,7 @@ pub table Problem | message: Str {
   empty_edit      | "the edit changes nothing"
   bad_quotes      | "the file's name is badly quoted"
   nothing_left    | "--strip leaves nothing of the file's name"
+  no_prefix       | "the names have no a/ and b/ to drop, as from git diff --no-prefix, so use -p0"
   long_name       | "the file's name is longer than Linux allows"
   unsafe_name     | "the file's name leads outside the folder, or into .git or .whole-staging"
   no_header       | "the edit has no --- and +++ lines to name its file"

@@ -55,7 +55,8 @@ def check(command, before, after):
         return  # The tool failed, or said nothing of the difference.
 
     old = read_tree("old")
-    run = subprocess.run([os.environ["PROGRAM"], "-C", "old", "apply"], input=compared.stdout, capture_output=True)
+    run = subprocess.run([os.environ["PROGRAM"], "-C", "old", "apply", "-p1"],
+                         input=compared.stdout, capture_output=True)
     if run.returncode == 0 and read_tree("old") == read_tree("new"):
         assert run.stderr == b"", (command, before, after, run)
     elif run.returncode == 0:

@@ -151,7 +151,7 @@ def read_stamps(top):
 
 
 def apply_after_dry_run(patch):
-    command = [PROGRAM, "-C", "old", "apply"]
+    command = [PROGRAM, "-C", "old", "apply", "-p1"]
     before = read_tree("old"), read_stamps("old")
     dry = subprocess.run(command + ["--dry-run"], input=patch, capture_output=True)
     assert (read_tree("old"), read_stamps("old")) == before, patch
