@@ -786,3 +786,42 @@ test "a number that's given is used, even for a patch with no prefixes" with sce
       == CommandResult { stdout: "f: deleted\napplied: 1 file changed\n" }
   })
 }
+
+fn mail(message: Str, from: Str, to: Str) -> Text {
+  """
+    From aaaaaaaaaaaaaaaaaaaaaaaaaaaaaaaaaaaaaaaa Mon Sep 17 00:00:00 2001
+    From: A <a@example.org>
+    Date: Tue, 5 Jan 2027 10:00:00 +0000
+    Subject: [PATCH] Change a line
+
+    {message}
+    ---
+     f | 2 +-
+     1 file changed, 1 insertion(+), 1 deletion(-)
+
+    diff --git a/f b/f
+    --- a/f
+    +++ b/f
+    @@ -1,3 +1,3 @@
+     one
+    -{from}
+    +{to}
+     three
+    --{" "}
+    2.39.5
+
+
+    """
+}
+
+test "a commit message doesn't make its patch malformed" with scenarios {
+  text = mail("@@ lines are now read.\nFiles in src and lib differ", "two", "2")
+    + mail("It used to print:\n\nBinary files a and b differ", "2", "II")
+  with_file("one\ntwo\nthree\n", () => {
+    expect run_command("apply", input: text) == CommandResult {
+      stdout: "{"f: edit 1 at line 1, not moved\n".repeat(2)}applied: 1 file changed\n",
+    }
+
+    expect read_file("f") == "one\nII\nthree\n"
+  })
+}
