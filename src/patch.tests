@@ -235,3 +235,74 @@ test "a name is accepted in any header just if Linux could open it" {
   )
   expect outline(text).starts_with("line ") == (size == 4096)
 }
+
+const from_line = "From 0123456789abcdef0123456789abcdef01234567 Mon Sep 17 00:00:00 2001\n"
+const one_file = "diff --git a/x b/x\nindex 1234567..89abcde 100644\n--- a/x\n+++ b/x\n{edit_text}"
+
+// Each of these refuses a patch if it's outside a message.
+const sentences: List<Text> = [
+  "@@ lines are now read.",
+  "@@ -1,3 +1,4 @@ is how an edit begins.",
+  "Binary files a and b differ",
+  "Files in src and lib differ",
+  "Symbolic links and folders differ",
+  "Submodule lib moves by 1234567..89abcde",
+  "File x is a folder while file y is a link",
+]
+
+const header_lines: List<Text> = [
+  "diff --git lines are now read.",
+  "diff --git a/y b/y",
+  "diff --cc isn't supported",
+  "GIT binary patch",
+  "new file mode 100644",
+  "new mode 100755",
+  "rename from p\nrename to q",
+]
+
+test "what a message says makes no difference to its patch" {
+  said = sentences + header_lines + ["", "plain words"]
+  mail = "{from_line}Subject: x\n\n{each(said)}\n{each(said)}\n---\n x | 2 +-\n\n{one_file}-- \n2.39.5\n\n"
+  expect outline(mail.repeat(2).replace("\n", each("\n", "\r\n"))) == "x>x:1 x>x:1"
+}
+
+test "a message with no --- line ends at its first file, or at the next mail" {
+  top = each(from_line, "From git@z Thu Jan  1 00:00:00 1970\n")
+  rest = each(one_file, "--- a/x\n+++ b/x\n{edit_text}", "{from_line}---\n{one_file}")
+  expect outline("{top}\n{each(sentences)}\n\n{rest}") == "x>x:1"
+  expect outline("{top}\n{git_sample}") == outline(git_sample)
+}
+
+test "outside a message, the same lines refuse the patch" {
+  above = each(
+    "",
+    "From now on, it's said as it is\n",
+    "From: A <a@example.org>\n",
+    "{from_line}---\n",
+    "{from_line}{one_file}",
+    "{from_line}diff --git a/m b/m\nold mode 100644\nnew mode 100755\n",
+  )
+  line = each(sentences + header_lines)
+  expect outline("{above}\n{line}\n{from_line}---\n{one_file}").starts_with("line ")
+}
+
+test "a message doesn't hide edits that have no header, or aren't unified" {
+  (edits, problem) = each(
+    (edit_text, "no_header"),
+    ("*** a/y\n--- b/y\n***************\n", "not_unified"),
+    ("1c1\n< a\n---\n> b\n", "not_unified"),
+  )
+  expect outline("{from_line}{edits}{each("", "---\n")}{one_file}") == "line 2: {problem}"
+}
+
+test "a message with no --- line doesn't hide a header that's damaged or cut off" {
+  line = each(header_lines)
+  expect outline("{from_line}{line}\n{each("", from_line + "---\n")}{one_file}")
+    .starts_with("line 2")
+  expect outline("{one_file}{from_line}{each("--- a/y", "diff -u a/y b/y")}\n")
+    == "line 9: no_edits"
+}
+
+// This is a limit in README.md.
+expect outline("{from_line}\n--- a/y\n+++ b/y\n{edit_text}\nwas wrong.\n---\n{one_file}")
+  == "y>y:1 x>x:1"
