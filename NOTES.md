@@ -51,6 +51,7 @@
 
 ### Files
 - Text between the files of a patch is skipped, including diff's "Only in FOLDER: NAME" lines. A run that ends with code 0 repeats those on standard error, in order, with U+FFFD for each control character or byte that isn't UTF-8.
+- A mail's message runs from a line like `From 0123abc Mon Sep 17 00:00:00 2001` to its `---` line, or to the first file's header or the next mail if that comes sooner. Sentences in it never refuse the patch. An `@@` line with line numbers and an edit's rows below it, or a diff that isn't unified, still does. So does a stray line of a git header, such as `new mode 100755`, unless the `---` line ends that message.
 - A patch with binary changes, copies, symbolic links or submodules is refused, and so is one where diff says, in English, that a file has become a folder or another kind of entry.
 - A patch that ends in the middle of a line or of a file's header is refused as cut off. A cut at a place where a whole patch could end can't be seen.
 - A name with no folder in it is used as it is, whatever `--strip` says. If a plain diff has two names for a file, the new one is used, unless it's the old one with a suffix. That holds for a creation or a deletion too, unless one name is `/dev/null`, and both names have to be ones that an edit could have.

@@ -39,6 +39,16 @@ const opening = "diff --git "
 
 pub fn is_next(patch: Source) -> Bool { patch.peek().starts_with(opening) }
 
+// Whether the line after the next is a header's second, which it isn't below a sentence.
+pub fn goes_on(patch: Source) -> Bool {
+  match patch.peek(1).words_n(4) {
+    ["old" | "new", "mode", ..] | ["new" | "deleted", "file", "mode", ..] => true
+    ["similarity" | "dissimilarity", "index", ..] | ["rename" | "copy", "from", ..] => true
+    ["index" | "---", _, ..] => true
+    else => false
+  }
+}
+
 // Whether the line opens a header with the very same name twice, and that name has a folder.
 pub fn lacks_prefixes(line: Line) -> Bool {
   pair = lines.text_of(line).strip_prefix(opening) else return false

@@ -60,6 +60,13 @@ pub fn Hunk.lacks_final_newline(self) -> Bool {
 
 pub fn is_next(patch: Source) -> Bool { patch.peek().starts_with("@@ ") }
 
+// Tells an edit from a sentence that begins like one.
+pub fn is_next_with_rows(patch: Source) -> Bool {
+  is_next(patch)
+    and parse_ranges(patch.peek()) is not none
+    and patch.peek(1).first() is some('+' | '-' | ' ')
+}
+
 pub fn read(edit patch: Source) -> Hunk {
   (before, after) = parse_ranges(patch.peek()) else fail patch.malformed(:bad_range)
   if_empty = patch.malformed(:empty_edit)

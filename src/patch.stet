@@ -3,6 +3,7 @@ import system
 import ./git_header
 import ./hunk { Hunk }
 import ./lines
+import ./mail
 import ./names
 import ./prose
 import ./source { Malformed, Problem, Source }
@@ -51,6 +52,8 @@ pub fn parse(text: [u8], chosen_strip: Size?) -> List<Section> {
       sections.push(read_git_section(edit patch, strip))
     } else if patch.is_at_labels() {
       sections.push(read_plain_section(edit patch, strip))
+    } else if mail.is_next(patch) {
+      mail.skip_message(edit patch)
     } else if prose.unsupported_change(patch) is some(problem) {
       fail patch.malformed(problem)
     } else {

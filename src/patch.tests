@@ -262,8 +262,12 @@ const header_lines: List<Text> = [
 
 test "what a message says makes no difference to its patch" {
   said = sentences + header_lines + ["", "plain words"]
-  mail = "{from_line}Subject: x\n\n{each(said)}\n{each(said)}\n---\n x | 2 +-\n\n{one_file}-- \n2.39.5\n\n"
-  expect outline(mail.repeat(2).replace("\n", each("\n", "\r\n"))) == "x>x:1 x>x:1"
+  (first, second) = (each(said), each(said))
+
+  // With a header's line right below it, a diff --git line would be the first file's header.
+  gap = if first.starts_with("diff --git") and header_lines.has(second) { "\n\n" } else { "\n" }
+  text = "{from_line}\n{first}{gap}{second}\n---\n x | 2 +-\n\n{one_file}-- \n2.39.5\n\n"
+  expect outline(text.repeat(2).replace("\n", each("\n", "\r\n"))) == "x>x:1 x>x:1"
 }
 
 test "a message with no --- line ends at its first file, or at the next mail" {

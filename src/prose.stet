@@ -6,20 +6,27 @@ import ./source { Problem, Source }
 
 // To skip one of these as prose would be to apply only a part of the patch.
 pub fn unsupported_change(patch: Source) -> Problem? {
-  (line, next) = (lines.text_of(patch.peek()), patch.peek(1))
   if hunk.is_next(patch) { return :no_header }
+  if is_at_other_format(patch) { return :not_unified }
+  stray_header(patch) else mentioned_change(lines.text_of(patch.peek()))
+}
+
+// Whether a diff from `diff -c`, or from diff with no option, comes next.
+pub fn is_at_other_format(patch: Source) -> Bool {
+  (line, next) = (lines.text_of(patch.peek()), patch.peek(1))
+  (line.starts_with("*** ") and next.starts_with("--- "))
+    or (is_plain_command(line) and (next.starts_with("< ") or next.starts_with("> ")))
+}
+
+// A line of a file's header that can't be read as a part of one.
+pub fn stray_header(patch: Source) -> Problem? {
+  line = lines.text_of(patch.peek())
   if git_header.is_at_change(patch) { return :bad_git_header }
   if line == "GIT binary patch".bytes { return :binary }
   if line.starts_with("diff --cc ") or line.starts_with("diff --combined ") { return :not_unified }
-  if line.starts_with("*** ") and next.starts_with("--- ") { return :not_unified }
-  if is_plain_command(line) and (next.starts_with("< ") or next.starts_with("> ")) {
-    return :not_unified
-  }
 
   is_header = line.starts_with("diff -") or line.starts_with("--- ")
-  if is_header and next.is_empty() { return :no_edits }  // The patch was cut off here.
-
-  mentioned_change(line)
+  if is_header and patch.peek(1).is_empty() { :no_edits } else { none }  // It was cut off here.
 }
 
 // Where diff or git can't write a change as edits, it says so in one line.
