@@ -825,3 +825,36 @@ test "a commit message doesn't make its patch malformed" with scenarios {
     expect read_file("f") == "one\nII\nthree\n"
   })
 }
+
+test "a second run with less fuzz doesn't make the edit again, and no hint asks for it"
+    with scenarios {
+  edits = """
+    @@ -2,6 +2,10 @@
+         return 1
+    {" "}
+    {" "}
+    +def b():
+    +    return 2
+    +
+    +
+     def c():
+         x = 3
+         return x
+
+    """
+  (top, end) = ("def a():\n    return 1\n\n", "def c():\n    x = 3\n    return x\n")
+  patched = "{top}def b():\n    return 2\n\n\n{end}"
+  with_file(top + end, () => {
+    expect apply_edits(edits, "apply --fuzz 2") == CommandResult {
+      stdout: "f: edit 1 at line 3, moved up 1 line, with fuzz 2\napplied: 1 file changed\n",
+    }
+
+    expect read_file("f") == patched
+  })
+
+  (command, finding) = each(
+    ("apply --fuzz 1", "matches at line 6 both as made and as not yet made"),
+    ("apply", "has no match"),
+  )
+  expect_refusal(patched, edits, "edit 1 {finding}", command)
+}
