@@ -368,3 +368,32 @@ test "a hint names the first larger fuzz that places the edit, and the line wher
 
   expect hinted > 100
 }
+
+test "whatever fuzz either run has, the second changes nothing, and no hint leads to a change" {
+  var rng = random.new(1), fuzzed = 0
+  for _ in 0..20_000 {
+    (kinds, context) = (2 + rng.below(4), 2 + rng.below(3))
+    before = random_lines(edit rng, 12, kinds)
+    after = scribble(edit rng, scribble(edit rng, before, kinds), kinds)
+    if after == before { continue }
+    sections = patch.parse("--- x\n+++ x\n{diff.unified(before, after, context).utf8_lossy()}", 0)
+    files = files_of([("x", scribble(edit rng, before, kinds))])
+    first = decide(sections, files, 1 + rng.below(6))
+    :apply(patched) = first.verdict else continue
+    if first.report.any(entry => entry.finding.spot()?.ignored.size() != 0) { fuzzed += 1 }
+
+    // Hints only name these amounts of fuzz, so none of them leads to a change either.
+    for fuzz in 0..=6 {
+      expect decide(sections, patched, fuzz).verdict is not :apply(_)
+    }
+  }
+
+  expect fuzzed > 1000
+}
+
+test "edits that each add a look-alike of the other's old lines aren't made twice" {
+  text = "--- x\n+++ x\n"
+    + "@@ -1,6 +1,11 @@\n a\n b\n c\n+q\n+r\n+s\n+t\n+u\n d\n e\n f\n"
+    + "@@ -8,6 +13,11 @@\n p\n q\n r\n+b\n+c\n+d\n+e\n+f\n s\n t\n u\n"
+  expect with_fuzz(text, "c d e f . r s t u", each(2, 3, 9)).verdict == :would_repeat
+}
