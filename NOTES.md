@@ -6,7 +6,7 @@
 ## Rules that must always hold
 1. My files get every edit or none. If the run is killed or the power fails, the next run finishes it.
 2. An edit goes only where its lines are. If it isn't where it's expected, it's made, or called made, only if the file has just one place for it, or it's staying at the file's end. With `--fuzz N`, that place is the file's one near match, with at most N context lines ignored, and no other line. A refused patch changes no file.
-3. Running a patch again changes nothing, with any fuzz, even after I've added lines elsewhere, apart from the limits in README.md.
+3. Running a patch again changes nothing, whatever fuzz either run has, even after I've added lines elsewhere, apart from the limits in README.md.
 4. Lines that the patch doesn't touch keep their exact bytes, line endings included.
 5. What I write to a file myself, even between a crash and the restart, isn't overwritten.
 6. A patch can't reach outside the folder that I apply it to.
@@ -33,6 +33,7 @@
 - Two near matches are refused, whatever the expected line, the file's end or their fuzz. The nearest two are those that moved least from where they were expected, and each is named by its first kept line, which in a run can be the same line.
 - The rules below on runs, copies and one side being a part of the other hold for the kept lines, as for an edit that has moved. Ignoring lines doesn't change whether an edit was at the end of its file.
 - If both sides have a near match at one place and the longer needs more fuzz, the shorter counts. But if the longer's kept lines reach further down the file, the edit is refused as matching both as made and as not yet made.
+- A near match of the old lines is refused in the same way if a run with more fuzz could have made it: the result has a near match right beside it or across it, and the old lines wouldn't have been a second one for that run. So a first run can be refused too, and a hint never names such a fuzz.
 - Ignored lines are never written, don't count for overlaps or line endings, and may lie beyond the file's edge.
 
 ### Recognizing an applied patch
@@ -42,7 +43,7 @@
 - An edit that removes several copies of a block and leaves one is refused in the same way. One whose context shows both ends of the copies isn't, since its result doesn't match there.
 - Lines that were removed at the start or end of a file count as gone only if their context is now at that edge. If not, a second run is refused and changes nothing. So such an edit is also refused if it has moved, and its context comes again between its match and that edge.
 - A patch that's partly applied is refused.
-- A patch that would apply again to its own result is refused the first time.
+- A patch that would apply again to its own result, with this run's fuzz or with less, is refused the first time.
 - Several sections for one file, as in a series of commits, are applied in order and recognized as a whole.
 
 ### Line endings

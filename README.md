@@ -118,7 +118,7 @@ These are about an edit that gets no fuzz.
 - That its printed lines, messages and code equal those of a real run that follows is only tested. So is noticing a read-only top folder.
 
 ## What's checked on every run
-- Before a patch is applied, it's tried again on its own result, and refused if it would change that. The check uses this run's `--fuzz` if the patch needed it, and otherwise none. It doesn't cover a second run with another N, or after you've changed the files. A second run with a smaller N can make an edit twice, even where a hint names that N: see REVIEWS.md.
+- Before a patch is applied, it's tried again on its own result, and refused if it would change that. The check uses this run's `--fuzz` if the patch needed it, and otherwise none. If that leaves an edit with no clear place, it's repeated with each N up to the largest that an edit needed. That no other N changes the result is only tested. The check doesn't cover a second run after you've changed the files.
 - Each path, in the patch or in a recorded intent, stays inside the tree and out of `.git`. The runtime also refuses to follow a link, or to write outside the tree.
 
 ## What's only tested

@@ -56,10 +56,43 @@ fn model(index: Index, hunk: Hunk, expected: Int, fuzz: Size) -> Located {
     [upper, lower, ..] => Located { found: :tie(upper, lower) }
     [at] => {
       Near { start, end, ignored } = places[starts[0]][0]
-      is_clear = places[start].all(other => other.end <= end)
       state = locate.state_of_kept(index, hunk, ignored, at)
+      is_clear = places[start].all(other => other.end <= end)
+        and not (state == :pending and is_beside_result(index.file, hunk, places[start][0], fuzz))
       Located { found: :found(at, if is_clear { state } else { :unclear }), ignored }
     }
+  }
+}
+
+// Whether a run with more fuzz could have made the edit right beside `found`, at its one near
+// match.
+fn is_beside_result(file: [Line], hunk: Hunk, found: Near, fuzz: Size) -> Bool {
+  above = hunk.rows.find_where(row => row.role != :context) else 0
+  below = hunk.rows.reversed().find_where(row => row.role != :context) else 0
+  trims = List
+    .filled_by(above * below, i => Trim { top: i / below, bottom: i % below })
+    .sorted_by(each => each.size())
+  (old_size, new_size) = (hunk.before.size, hunk.after.size)
+  any start in -above..file.size {
+    trims.first_where(each => lines.has_at(file, start + each.top, each.kept(hunk.after)))
+        is some(needed)
+      and needed.size() > fuzz
+      and {
+        (change, change_end) = (start + above, start + new_size - below)
+        is_beside =
+          change_end + 2 >= found.start + above and change <= found.start + old_size - below + 2
+        is_part = found.start <= start
+          and start + new_size <= found.start + old_size
+          and lines.has_at(file, found.start + needed.top, needed.kept(hunk.before))
+        is_same_place = start == found.start and start + new_size - needed.bottom <= found.end
+        was_tie = trims.any(
+          each => each.size() <= needed.size()
+            and lines.has_at(file, found.start + each.top, each.kept(hunk.before))
+            and (change_end <= found.start + each.top
+              or change >= found.start + old_size - each.bottom)
+        )
+        is_beside and not is_part and not is_same_place and not was_tie
+      }
   }
 }
 
@@ -122,6 +155,18 @@ test "ignoring the lines below a run doesn't put it at the end of the file" {
 test "of two sides at one place, the one with less fuzz counts, unless the other matches more lines" {
   expect find_in("Abcxxd", "_a _b _c +x _x _x _d", 3) == placed(1, :pending, 1, 0)
   expect find_in("abcdeXdEf", "_a _b _c +d +e +X _d _e _f", 2) == placed(0, :unclear, 0, 1)
+}
+
+test "old lines are unclear if they may be what a run with more fuzz left" {
+  add_function = "_r _x _x +F +x +x _c _d _e"
+  expect find_in("rxFxxcde", add_function, 1) == placed(3, :unclear, 1, 0)
+  expect find_in("edcxxFxr", "_e _d _c +x +x +F _x _x _r", 1) == placed(0, :unclear, 0, 1)
+}
+
+test "a result that needs more fuzz doesn't count if no run could have left it" {
+  expect find_in("Abcdefg..cDe", replace_d, 1) == placed(1, :pending, 1, 0)
+  expect find_in("Axxdxfg", "_a _x _x -d _x _f _g", 1) == placed(1, :pending, 1, 0)
+  expect find_in("AbxFxdef", "_a _b _x -F -x _d _e _f", 1) == placed(1, :pending, 1, 0)
 }
 
 fn draw(edit rng: random.Rng, count: Int, choices: [Str]) -> Text {

@@ -135,7 +135,9 @@ fn decide_with(sections: [Section], files: Files, fuzz: Size) -> Plan {
   forward = run(sections, files, :forward, fuzz)
   if forward.files is some(patched) {
     // Someone whose run was killed can't know how far it got, so a second run has to be harmless.
-    would_repeat = run(sections, patched, :forward, fuzz).files is some(again) and again != patched
+    second = run(sections, patched, :forward, fuzz)
+    would_repeat = second.is_change_to(patched)
+      or (second.has_misfit() and repeats_with_less_fuzz(sections, patched, forward.report))
     verdict: Verdict = if would_repeat { :would_repeat } else { :apply(patched) }
     return Plan { verdict, report: forward.report }
   }
@@ -146,12 +148,27 @@ fn decide_with(sections: [Section], files: Files, fuzz: Size) -> Plan {
     return Plan { verdict: :already_applied, report: backward.report }
   }
 
-  has_misfit = forward.report.any(entry => entry.finding.state() == :unclear)
-  Plan { verdict: if has_misfit { :no_fit } else { :partly_applied }, report: forward.report }
+  Plan {
+    verdict: if forward.has_misfit() { :no_fit } else { :partly_applied },
+    report: forward.report,
+  }
+}
+
+// Less fuzz can settle a tie the wrong way. At the most that the first run needed, every result is
+// in sight, and more than that can only add ties.
+fn repeats_with_less_fuzz(sections: [Section], patched: Files, first: [Entry]) -> Bool {
+  needed = first.filter_map(entry => entry.finding.spot()?.ignored.size()).max() else 0
+  any less in 1..=needed {
+    run(sections, copy patched, :forward, less).is_change_to(patched)
+  }
 }
 
 // `files` is none unless every change was in the state that the direction needs.
 data Run { files: Files?, report: List<Entry> }
+
+fn Run.is_change_to(self, start: Files) -> Bool { @files is some(end) and end != start }
+
+fn Run.has_misfit(self) -> Bool { @report.any(entry => entry.finding.state() == :unclear) }
 
 fn run(
   sections: [Section],

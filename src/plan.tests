@@ -291,7 +291,11 @@ test "fuzz doesn't change what becomes of a series that fits without it" {
 
 test "an edit that needs fuzz is refused if a second run would make it again" {
   text = "--- x\n+++ x\n@@ -1,4 +1,5 @@\n r\n r\n r\n+r\n z\n"
-  expect with_fuzz(text, "b r r z", fuzz: 1).verdict == :would_repeat
+  expect with_fuzz(text, "b r r z", fuzz: 1).verdict == :no_fit  // Fuzz 2 makes this of "b r z".
+  expect with_fuzz(text, "b r z").verdict == :apply(files_of([("x", "b\nr\nr\nz\n")]))
+
+  above_run = "--- x\n+++ x\n@@ -1,6 +1,7 @@\n a\n b\n c\n+r\n r\n r\n z\n"
+  expect with_fuzz(above_run, "A b c r Z", fuzz: 3).verdict == :would_repeat
 }
 
 // This is a limit in README.md. The first run can't be refused, since it needs no fuzz.
