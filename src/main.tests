@@ -858,3 +858,25 @@ test "a second run with less fuzz doesn't make the edit again, and no hint asks 
   )
   expect_refusal(patched, edits, "edit 1 {finding}", command)
 }
+
+test "a series that adds a line at an edge and corrects it lands, and is then recognized"
+    with scenarios {
+  text = "--- a/f\n+++ b/f\n@@ -3,3 +3,4 @@\n 3\n 4\n 5\n+teh\n"
+    + "--- a/g\n+++ b/g\n@@ -1,3 +1,4 @@\n+teh\n 1\n 2\n 3\n"
+    + "--- a/f\n+++ b/f\n@@ -3,4 +3,4 @@\n 3\n 4\n 5\n-teh\n+the\n"
+    + "--- a/g\n+++ b/g\n@@ -1,4 +1,4 @@\n-teh\n+the\n 1\n 2\n 3\n"
+  report = "f: edit 1 at line 3, not moved\ng: edit 1 at line 1, not moved\n".repeat(2)
+  patched: List<Text> = ["f=1|2|3|4|5|the|", "g=the|1|2|3|4|5|"]
+  with_file(lines_of("1 2 3 4 5"), () => {
+    write_file("g", lines_of("1 2 3 4 5"))
+    expect run_command("apply", input: text)
+      == CommandResult { stdout: "{report}applied: 2 files changed\n" }
+    expect snapshot() == patched
+
+    expect run_command(each("apply", "apply --fuzz 2"), input: text) == CommandResult {
+      stdout: "{report.replace(" at ", " is already at ")}already applied: no file changed\n",
+    }
+
+    expect snapshot() == patched
+  })
+}
