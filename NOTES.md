@@ -43,8 +43,9 @@
 - An edit that removes several copies of a block and leaves one is refused in the same way. One whose context shows both ends of the copies isn't, since its result doesn't match there.
 - Lines that were removed at the start or end of a file count as gone only if their context is now at that edge. If not, a second run is refused and changes nothing. So such an edit is also refused if it has moved, and its context comes again between its match and that edge.
 - A patch that's partly applied is refused.
-- A patch that would apply again to its own result, with this run's fuzz or with less, is refused the first time.
+- A patch that would apply again to its own result, with this run's fuzz or with less, is refused the first time. The exception is a series that needs no fuzz and whose result would be recognized, if the files show none of its edits as made.
 - Several sections for one file, as in a series of commits, are applied in order and recognized as a whole.
+- A series can fit its own result, as when one commit adds a line at a file's edge and the next corrects it. It then counts as applied if undoing it and making it again gives the same files, and either only its result is on the expected lines, or its result is longer and its old lines aren't the only ones there. One more copy of a block only counts as longer on the expected line, at the end of a file.
 
 ### Line endings
 - Added lines are exactly the patch's if the edit's other lines have the file's endings. Otherwise each ends like the line above it.

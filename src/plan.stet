@@ -5,6 +5,7 @@ import ./hints
 import ./lines { Line }
 import ./outcome { Trace }
 import ./patch { Section }
+import ./series
 import ./tree_path { TreePath }
 
 // `origin` is the file on the disk whose permissions it keeps, unless it's new.
@@ -83,6 +84,15 @@ pub fn decide(sections: [Section], files: Files, fuzz: Size = 0) -> Plan {
   plan
 }
 
+// Once a patch has landed, deciding again with the same fuzz changes nothing.
+pub proof fn second_run_changes_nothing(sections: [Section], files: Files, fuzz: Size) {
+  claim if decide_with(sections, files, fuzz) returns first and first.verdict is :apply(patched) {
+    if decide_with(sections, patched, fuzz) returns second and second.verdict is :apply(again) {
+      again == patched
+    }
+  }
+}
+
 // Whether the reports differ only by hints for edits that have no match.
 spec fn is_hinted(report: [Entry], plain: [Entry]) -> Bool {
   report.size == plain.size and every i, entry in plain {
@@ -109,9 +119,10 @@ fn decide_with(sections: [Section], files: Files, fuzz: Size) -> Plan {
     }
   }
 
-  // Run on its own result, the patch wouldn't change it.
+  // Run on its own result, the patch wouldn't change it, or would be recognized before it did.
   claim if result.verdict is :apply(patched) {
-    if run(sections, patched, :forward, fuzz).files is some(again) { again == patched }
+    (fuzz == 0 and series.recognize(sections, patched) is not none)
+      or if run(sections, patched, :forward, fuzz).files is some(again) { again == patched }
   }
 
   // A patch only counts as applied if all of it can be undone, from its last section to its first.
@@ -134,10 +145,20 @@ fn decide_with(sections: [Section], files: Files, fuzz: Size) -> Plan {
 
   forward = run(sections, files, :forward, fuzz)
   if forward.files is some(patched) {
+    if fuzz == 0 and series.recognize(sections, files) is some(report) {
+      return Plan { verdict: :already_applied, report }
+    }
+
     // Someone whose run was killed can't know how far it got, so a second run has to be harmless.
     second = run(sections, patched, :forward, fuzz)
-    would_repeat = second.is_change_to(patched)
-      or (second.has_misfit() and repeats_with_less_fuzz(sections, patched, forward.report))
+    would_repeat = if second.is_change_to(patched) {
+      fuzz > 0
+        or series.recognize(sections, patched) is none
+        or series.may_be_begun(sections, files, forward.report)
+    } else {
+      second.has_misfit() and repeats_with_less_fuzz(sections, patched, fuzz, forward.report)
+    }
+
     verdict: Verdict = if would_repeat { :would_repeat } else { :apply(patched) }
     return Plan { verdict, report: forward.report }
   }
@@ -156,21 +177,21 @@ fn decide_with(sections: [Section], files: Files, fuzz: Size) -> Plan {
 
 // Less fuzz can settle a tie the wrong way. At the most that the first run needed, every result is
 // in sight, and more than that can only add ties.
-fn repeats_with_less_fuzz(sections: [Section], patched: Files, first: [Entry]) -> Bool {
+fn repeats_with_less_fuzz(sections: [Section], patched: Files, fuzz: Size, first: [Entry]) -> Bool {
   needed = first.filter_map(entry => entry.finding.spot()?.ignored.size()).max() else 0
-  any less in 1..=needed {
+  any less in 1..min(needed + 1, fuzz) {
     run(sections, copy patched, :forward, less).is_change_to(patched)
   }
 }
 
 // `files` is none unless every change was in the state that the direction needs.
-data Run { files: Files?, report: List<Entry> }
+pub data Run { files: Files?, report: List<Entry> }
 
-fn Run.is_change_to(self, start: Files) -> Bool { @files is some(end) and end != start }
+pub fn Run.is_change_to(self, start: Files) -> Bool { @files is some(end) and end != start }
 
 fn Run.has_misfit(self) -> Bool { @report.any(entry => entry.finding.state() == :unclear) }
 
-fn run(
+pub fn run(
   sections: [Section],
   take files: Files,
   direction: Direction,
