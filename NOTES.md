@@ -1,7 +1,7 @@
 # Notes
 
 ## Open questions about the spec
-- **Should a dry run finish an installation that was cut short?** A dry run is to change no file, but rule 1 says that the next run finishes it, and rule 9 needs a report on the files that the real run would find. So it does finish one, and says so, even if that run had the same patch. The other choice is to stop with code 3 and ask for `recover`, which would need an exception to rule 1.
+None.
 
 ## Rules that must always hold
 1. My files get every edit or none. If the run is killed or the power fails, the next run finishes it.

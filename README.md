@@ -28,7 +28,7 @@ Results are staged and synced in `.whole-staging`, then the intent is recorded t
 
 The report is printed last. If it can't be written, the code is 101, or 141 for a closed pipe, though the patch may have landed.
 
-Without `-N`, `diff -ru` leaves out new and deleted files, and only says "Only in". A run that ends with code 0 repeats each such line on standard error, as `whole: not in the patch: Only in b: util`. Copy or remove those files yourself, or ask for a patch from `diff -ruN` to begin with.
+Without `-N`, `diff -ru` leaves out new and deleted files, and only says "Only in". A run that ends with code 0 repeats each such line on standard error, as `whole: not in the patch: Only in b: util`. Copy or remove those files yourself, or ask for a patch from `LC_ALL=C diff -ruN` to begin with.
 
 NOTES.md has the rules for matching, line endings and restarts.
 
@@ -74,6 +74,27 @@ There are two limits, where code 0 can come with the wrong block changed, or tak
 
 The end of a file can mislead in the same way, since it wins even while the edit's result is above the expected line, as when `[dev]` has a setting that's to be added under `[prod]`. If you add lines that end the file as it ended before the patch, a second run can make the edit there again, where it removed the last lines or the first run found it moved up.
 
+## Other limits
+**Diff's remarks are understood only in English.** In any other language, a binary change is skipped without a word, with code 0, and "Only in" lines aren't repeated. So make patches with `LC_ALL=C diff`.
+
+These also end with code 0, and files that aren't what was meant:
+- A whole diff that's quoted in a commit message is applied, as by `git apply`, unless it's indented.
+- A patch or a series that adds a copy of nearby lines can be called applied when it isn't, once the file has moved. With fuzz, so can a series that edits a block and then removes it.
+- An edit with less context below than above goes to the end of the file if it matches there, even past a nearer match.
+- A patch that only deletes files is "already applied" in the wrong folder.
+- Beside `/dev/null`, the one name is used as it is. So `git diff --no-index app.orig app` deletes from `app.orig`, unless you apply it inside `app` with `-p2`.
+- `diff -N` leaves out a new empty file, and without `-r` it leaves out subfolders. Neither gets a warning.
+- A patch that's cut off just after `new file mode` creates an empty file.
+- A file that's emptied is deleted if it's dated at the start of 1970. Subversion's `(nonexistent)` only empties a file, and a new file from `diff -T` gets a tab before each line.
+- A file that a series deletes and restores loses its permissions and line endings. New folders get the default permissions, even for files that move out of a private one.
+- After a kill, only a run on the same top folder finishes the installation, and it deletes again a deleted file that you've put back.
+
+These are slow:
+- One edit that adds or removes a copy of 200,000 lines takes minutes once the file has moved.
+- Recognizing thousands of edits from `diff -B` in the author's own new file takes minutes.
+- A large `--fuzz` with thousands of context lines can take a minute for one edit. With any fuzz, removing 20,000 equal lines from among as many more in the context takes 3 s, and that grows with the square.
+- Renaming a file takes five to ten times its size in memory.
+
 ## What's proved
 The proofs start once the options, the patch and the files have been read, and end at the calls that write, sync, rename and remove. They say nothing of a run that panics, except that its calls were in the right order until then.
 
@@ -93,7 +114,7 @@ These are about an edit that gets no fuzz.
 - A patch that's applied or recognized without fuzz gets the same files and report with it. In any other, only an edit that has no match gets fuzz.
 - At most N lines are ignored. They're all outer context, and never the line just above the first change or just below the last. All the other old lines match where the edit is made, and all the other new ones where it counts as made.
 - That place is the file's one near match for this N, with the fewest lines ignored that it needs. An edit is refused for two near matches only if there are two, and for none only if there's none. src/matching.stet defines a near match.
-- That a refusal names the nearest two is only tested. So is the choice between "made", "not yet made" and "unclear" at the one near match.
+- That a refusal names the nearest two is only tested. So is the choice between "made", "not yet made" and "unclear" at the one near match, including the refusal of old lines that a run with more fuzz may have left.
 - A hint, such as "--fuzz 1 finds it", only rewords "has no match". That it names the right N and line is only tested.
 
 ### What the files become
@@ -101,6 +122,7 @@ These are about an edit that gets no fuzz.
 - If all of a section's edits are placed and none is made yet, they're refused only if two really overlap. The patch can still be refused for another section, or by the check on a second run below.
 - A patch is accepted only if every section fits, in order. The new files are then exactly what its edits, creations, deletions, renames and modes make of the old ones, and the report has each edit once. src/outcome.stet defines that. That the executable bit and the other permissions then reach the disk is only tested.
 - A patch counts as already applied only if every section can be undone, from the last to the first, and each new script is executable. In a series, an earlier section is looked for in the file with the later ones undone in memory, and that undoing is only tested.
+- Where a series both fits and can be undone, the choice between applying, recognizing and refusing it is only tested.
 - That a whole patch which fits is accepted, or recognized the second time, is only tested. So are the wording of the report and the "Only in" lines.
 
 ### All or nothing
@@ -118,14 +140,16 @@ These are about an edit that gets no fuzz.
 - That its printed lines, messages and code equal those of a real run that follows is only tested. So is noticing a read-only top folder.
 
 ## What's checked on every run
-- Before a patch is applied, it's tried again on its own result, and refused if it would change that. The check uses this run's `--fuzz` if the patch needed it, and otherwise none. If that leaves an edit with no clear place, it's repeated with each N up to the largest that an edit needed. That no other N changes the result is only tested. The check doesn't cover a second run after you've changed the files.
+- Before a patch is applied, it's tried again on its own result, and refused if it would change that. A series that a second run would recognize passes. The check uses this run's `--fuzz` if the patch needed it, and otherwise none. If that leaves an edit with no clear place, it's repeated with each N up to the largest that an edit needed. That no other N changes the result is only tested. The check doesn't cover a second run after you've changed the files.
 - Each path, in the patch or in a recorded intent, stays inside the tree and out of `.git`. The runtime also refuses to follow a link, or to write outside the tree.
 
 ## What's only tested
 - **Crashes:** a simulated kill, power cut or disk failure at each file operation, and a real SIGKILL at each system call that writes, syncs, renames or removes. After a simulated kill at each operation, each file is edited by hand, and has to survive the restart.
-- **Reading patches, and accepting or recognizing them whole:** examples, a model of drifted files, every diff between two small files, and random trees compared by git and GNU diff. The last two allow a refusal only where a file reads both as patched and as not, which is about one diff in 40 of files made of long runs of equal lines. Copies of a block are added and removed at each size, place and drift.
+- **Reading patches, and accepting or recognizing them whole:** examples, a model of drifted files, every diff between two small files, and random trees compared by git and GNU diff. The last two allow a refusal only where a file reads both as patched and as not, which is about one diff in 40 of files made of long runs of equal lines. Copies of a block are added and removed at each size, place and drift. A series adds and reworks lines at each place in a file.
+- **Which file a patch means:** each pair of names for an edit, a creation and a deletion, and each kind of change from git, with and without prefixes.
+- **Mails:** each pair of lines that could refuse a patch, in a message, and each such line outside one.
 - **A second run after lines were added:** for removed copies, and for each shape of edit among look-alikes, at a file's edges too.
-- **Fuzz:** a model that tries each way to ignore lines at each place, and hints and second runs on random, repetitive files.
+- **Fuzz:** a model that tries each way to ignore lines at each place, and hints and second runs on random, repetitive files, with any fuzz for either run.
 - **Dry runs:** against the real run, on those random trees, with read-only and unreadable files, beside another run, and after a simulated kill at each file operation.
 - **Skipping no part of a patch:** a patch cut off at each byte, and what git and GNU diff write when each kind of entry becomes each other kind, with and without `-N`.
 - **Read-only and unreadable files and folders:** on a real disk. If the tests run as root, the program runs as root without its capabilities, and not as another user.
