@@ -45,7 +45,7 @@ None.
 - A patch that's partly applied is refused.
 - A patch that would apply again to its own result, with this run's fuzz or with less, is refused the first time. The exception is a series that needs no fuzz and whose result would be recognized, if the files show none of its edits as made.
 - Several sections for one file, as in a series of commits, are applied in order and recognized as a whole.
-- A series can fit its own result, as when one commit adds a line at a file's edge and the next corrects it. It then counts as applied if undoing it and making it again gives the same files, and either only its result is on the expected lines, or its result is longer and its old lines aren't the only ones there. One more copy of a block only counts as longer on the expected line, at the end of a file.
+- A series can fit its own result, as when one commit adds a line at a file's edge and the next corrects it. It then counts as applied if undoing it and making it again gives the same files, and its result wins as an edit's would: the side that alone is on the expected lines, or else the longer. One more copy of a block only counts as longer on the expected line, at the end of a file.
 
 ### Line endings
 - Added lines are exactly the patch's if the edit's other lines have the file's endings. Otherwise each ends like the line above it.
