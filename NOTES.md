@@ -65,6 +65,6 @@ None.
 
 ### Restarting
 - Runs on the same top folder take turns, dry runs included, and a run keeps its turn while it waits for its patch on standard input.
-- `.whole-staging` is the program's own name, and whatever has it is removed if it holds no intent, though not by a dry run. In a sticky top folder like /tmp, one that belongs to neither the user nor that folder's owner stops every run with code 3.
+- `.whole-staging` is the program's own name, and a file or a folder that has it is removed if it holds no intent, though not by a dry run. A symbolic link of that name isn't removed, and stops every run with code 3. In a sticky top folder like /tmp, so does one that belongs to neither the user nor that folder's owner.
 - After a crash, a file that was installed and then edited keeps the edit. If one that wasn't yet installed has been edited, or an installed one put back, every run stops with code 3 until that's settled as its message says. Only its contents and its executable bit count as an edit, so any other change to its permissions is lost.
 - Other programs don't take the lock, so a write in the instant between a file's last check and its replacement or removal is lost.
