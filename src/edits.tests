@@ -1,11 +1,11 @@
-import ./patch
+import ./samples { letter_lines, sections_of }
 
 // A file is written as a letter for each line. Returns the result, or else the findings that are
 // in its way.
 fn outcome(letters: Str, edits: Str, direction: Direction = :forward) -> Text {
-  file = letters.char_list().map(letter => "{letter}\n").join("")
+  file = letter_lines(letters)
   text = "--- x\n+++ x\n{edits}"
-  edited = apply(file, patch.parse(text, 0)[0].hunks, direction)
+  edited = apply(file, sections_of(text)[0].hunks, direction)
   misfits = edited.findings.filter(finding => finding.state() != direction.needs)
   bytes = edited.bytes else return misfits.map(finding => finding.describe()).join("; ")
   bytes.utf8_lossy().replace("\n", "")
@@ -60,9 +60,9 @@ test "only the first overlap is reported, and only once every edit is placed" {
 
 test "how far each edit moved is measured from the patch's line numbers" {
   text = "--- x\n+++ x\n{first}{second}"
-  edited = apply("0\n1\na\nb\nc\n", patch.parse(text, 0)[0].hunks, :forward)
+  edited = apply("0\n1\na\nb\nc\n", sections_of(text)[0].hunks, :forward)
   expect edited.findings[0].describe() == "edit 1 at line 3, moved down 2 lines"
-  closer = apply("a\nb\nc\nx\ny\nz\n", patch.parse(text, 0)[0].hunks, :forward)
+  closer = apply("a\nb\nc\nx\ny\nz\n", sections_of(text)[0].hunks, :forward)
   expect closer.findings.map(finding => finding.describe())
     == ["edit 1 at line 1, not moved", "edit 2 at line 4, moved up 1 line"]
 }
@@ -71,7 +71,7 @@ const wide = "@@ -1,5 +1,6 @@\n a\n b\n-c\n+C\r\n+C\n d\n e\n"
 
 fn with_fuzz(file: Str, edits: Str, direction: Direction = :forward) -> Edited {
   text = "--- x\n+++ x\n{edits}"
-  apply(file, patch.parse(text, 0)[0].hunks, direction, fuzz: 2)
+  apply(file, sections_of(text)[0].hunks, direction, fuzz: 2)
 }
 
 test "the next edit is expected to have moved as far as the first kept line" {

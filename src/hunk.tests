@@ -1,23 +1,19 @@
+import ./samples { hunk_of }
 import ./source { Malformed, Problem }
 
-fn parse(text: Str) -> Hunk {
-  var patch = Source.new(text)
-  read(edit patch)
-}
-
 fn sides(text: Str) -> (Text, Text) {
-  hunk = parse(text)
+  hunk = hunk_of(text)
   (concat(hunk.before).utf8_lossy(), concat(hunk.after).utf8_lossy())
 }
 
 test "an edit has two sides, and a start for each" {
   text = "@@ -7,3 +9,2 @@ fn main() \{\n a\n-b\r\n-c\n+d\n"
   expect sides(text) == ("a\nb\r\nc\n", "a\nd\n")
-  expect (parse(text).before_start, parse(text).after_start) == (6, 8)
+  expect (hunk_of(text).before_start, hunk_of(text).after_start) == (6, 8)
 }
 
 test "a count of one may be left out, and an empty range names the line before it" {
-  hunk = parse("@@ -0,0 +1 @@\n+a\n")
+  hunk = hunk_of("@@ -0,0 +1 @@\n+a\n")
   expect (hunk.before_start, hunk.after_start, hunk.after.size) == (0, 0, 1)
 }
 
@@ -32,7 +28,7 @@ test "a header, a signature or prose may follow" {
 }
 
 fn expect_malformed(text: Str, line_number: Int, problem: Problem) {
-  _ = parse(text) catch e {
+  _ = hunk_of(text) catch e {
     expect e == Malformed { line_number, problem }
     return
   }

@@ -1,17 +1,15 @@
-import ./source { Source }
+import ./samples { hunk_of, letter_lines, lines_of }
 
 // A file is written as a letter for each line, and an edit as its rows, with _ for the space.
 fn find(letters: Str, rows: Str, expected: Int) -> Match {
-  file = letters.char_list().map(letter => "{letter}\n").join("")
-  find_in(file, rows.words().map(row => "{row.replace("_", " ")}\n").join(""), expected)
+  find_in(letter_lines(letters), lines_of(rows).replace("_", " "), expected)
 }
 
 fn find_in(file: Str, rows: Str, expected: Int) -> Match {
   before = rows.lines().count(row => row[0] is ' ' | '-')
   after = rows.lines().count(row => row[0] is ' ' | '+')
   text = "@@ -1,{before} +1,{after} @@\n{rows}"
-  var patch = Source.new(text)
-  locate(Index.new(lines.split(file)), hunk.read(edit patch), expected)
+  locate(Index.new(lines.split(file)), hunk_of(text), expected)
 }
 
 const replace_b = "_a -b +B _c"

@@ -4,6 +4,7 @@ import server/scenarios {
   CommandResult, check_all_or_nothing, check_concurrent, main_host, read_file, run_command,
   write_file,
 }
+import ./samples { lines_of }
 import ./scene { has_folder, snapshot }
 
 const sample = """
@@ -468,8 +469,6 @@ test "only a run that succeeds repeats the Only in lines, and just those that it
     expect if code == 0 { result.stderr == warnings } else { not result.stderr.contains("Only in") }
   })
 }
-
-fn lines_of(words: Str, ending: Str = "\n") -> Text { words.replace(" ", ending) + ending }
 
 const replace_d = "@@ -1,7 +1,7 @@\n a\n b\n c\n-d\n+D\n e\n f\n g\n"
 const spell_4 = "@@ -1,7 +1,7 @@\n 1\n 2\n 3\n-4\n+four\n 5\n 6\n 7\n"

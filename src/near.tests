@@ -1,10 +1,11 @@
 import random
 import ./hunk { Row }
+import ./samples { letter_lines, lines_of }
 
 // Each letter is a line, and the edit is written as its rows, with _ for the space.
 fn find_in(letters: Str, rows: Str, fuzz: Size, expected: Int = 0) -> Located {
-  contents = letters.char_list().map(letter => "{letter}\n").join("")
-  text = rows.words().map(row => "{row}\n").join("")
+  contents = letter_lines(letters)
+  text = lines_of(rows)
   hunk = Hunk.new(lines.split(text).map(line => row_of(line)), 0, 0)
   var index = Index.new(lines.split(contents))
   located = find(index, hunk, expected, fuzz)

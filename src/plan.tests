@@ -1,16 +1,11 @@
 import diff
 import random
-import ./patch
-
-fn files_of(pairs: [(Str, Str)]) -> Files {
-  Map.of(
-    pairs,
-    ((path, text)) => (TreePath.of(path) else panic("a safe path"), File { bytes: text.bytes }),
-  )
+import ./samples {
+  files_of, lines_of, marked, numbered, random_lines, scribble, sections_of, shifted,
 }
 
 fn verdict(text: Str, pairs: [(Str, Str)]) -> Verdict {
-  decide(patch.parse(text, 0), files_of(pairs)).verdict
+  decide(sections_of(text), files_of(pairs)).verdict
 }
 
 const change_x = "--- x\n+++ x\n@@ -1,2 +1,2 @@\n a\n-b\n+B\n"
@@ -71,21 +66,17 @@ test "a renamed file keeps its drift, and replaces nothing" {
 
 test "a change of mode is made once, and doesn't hold up the file's edits" {
   var files = files_of([("x", "a\nb\n")])
-  sections = patch.parse(make_executable, 0)
+  sections = sections_of(make_executable)
   var executable = copy files
   for _, edit file in executable { file.is_executable = true }
   expect decide(sections, files).verdict == :apply(executable)
   expect decide(sections, executable).verdict == :already_applied
-  expect decide(patch.parse("{make_executable}{change_x}", 0), executable).verdict is :apply(_)
+  expect decide(sections_of("{make_executable}{change_x}"), executable).verdict is :apply(_)
 }
 
 // A file is a list of stretches. Every line is unique, so each edit has just one right place.
 type Few = Int where 0 <= it <= 3
 data Stretch { drift: Few, lost: Few, removed: Few, added: Few, is_dos: Bool, is_spoiled: Bool }
-
-fn numbered(name: Str, count: Int, ending: Str, mark: Str = "") -> Text {
-  List.filled_by(count, i => "{mark}{name}.{i}{ending}").join("")
-}
 
 test "a drifted file gets exactly its edits, or none" (stretches: List<Stretch>) {
   var text = "--- x\n+++ x\n", before = "", after = "", old_line = 1, new_line = 1
@@ -108,7 +99,7 @@ test "a drifted file gets exactly its edits, or none" (stretches: List<Stretch>)
   }
 
   if moves.is_empty() { return }
-  plan = decide(patch.parse(text, 0), files_of([("x", before)]))
+  plan = decide(sections_of(text), files_of([("x", before)]))
   if before.contains("mine") {
     expect plan.verdict == :no_fit
   } else {
@@ -127,7 +118,7 @@ fn binary_file(number: Int) -> Text {
 // can't show whether the edit has been made.
 fn reads_both_ways(text: Str, file: Str, is_patched: Bool) -> Bool {
   rows = file.bytes.split_inclusive('\n')
-  patch.parse(text, 0)[0].hunks.any(hunk => {
+  sections_of(text)[0].hunks.any(hunk => {
     rest = rows[if is_patched { hunk.after_start } else { hunk.before_start }..]
     rest.first_items(hunk.before.size) == hunk.before
       and rest.first_items(hunk.after.size) == hunk.after
@@ -159,8 +150,6 @@ test "a diff between two small files applies and is then recognized, unless it r
     }
   }
 }
-
-fn marked(rows: [Str], mark: Str) -> Text { rows.map(row => "{mark}{row}\n").join("") }
 
 // Returns an edit that adds or removes `size` lines at `at` in `longer`, with up to three of
 // context.
@@ -245,18 +234,13 @@ test "no look-alike is changed by a second run, wherever lines were added" {
 
 // Nothing can show that old lines on the very line that the patch gives are the wrong ones.
 fn expect_no_second_change(text: Str, file: Str) {
-  hunk = patch.parse(text, 0)[0].hunks[0]
+  hunk = sections_of(text)[0].hunks[0]
   expect verdict(text, [("x", file)]) is not :apply(_)
     or lines.has_at(lines.split(file), hunk.before_start, hunk.before)
 }
 
-// Adds lines at the top, or removes them.
-fn shifted(file: Str, drift: Int) -> Text {
-  numbered("drift", max(drift, 0), "\n") + marked(file.lines()[max(-drift, 0)..], "")
-}
-
 fn reads_as_result(text: Str, file: Str) -> Bool {
-  hunk = patch.parse(text, 0)[0].hunks[0]
+  hunk = sections_of(text)[0].hunks[0]
   lines.has_at(lines.split(file), hunk.after_start, hunk.after)
 }
 
@@ -267,7 +251,7 @@ test "a script that can't be run doesn't count as created" {
 }
 
 fn with_fuzz(text: Str, words: Str, fuzz: Size = 2) -> Plan {
-  decide(patch.parse(text, 0), files_of([("x", marked(words.words().list(), ""))]), fuzz)
+  decide(sections_of(text), files_of([("x", lines_of(words))]), fuzz)
 }
 
 fn replacing(from: Str, to: Str) -> Text {
@@ -284,7 +268,7 @@ test "with fuzz, a series is applied in order, and recognized as a whole" {
 test "fuzz doesn't change what becomes of a series that fits without it" {
   series = replacing("1", "2") + replacing("2", "3")
   words = "a b {each(1, 3)} d e A b 1 d e"
-  exact = decide(patch.parse(series, 0), files_of([("x", marked(words.words().list(), ""))]))
+  exact = decide(sections_of(series), files_of([("x", lines_of(words))]))
   expect exact.verdict is :apply(_) | :already_applied
   expect with_fuzz(series, words) == exact
 }
@@ -306,18 +290,6 @@ test "fuzz can take a lone look-alike for a series that has hidden its own resul
   expect with_fuzz(series, "d e a b 1 d E").verdict == :apply(files_of([("x", "d\ne\nd\nE\n")]))
 }
 
-// Replaces up to two lines with up to two others, of so few kinds that look-alikes are common.
-fn scribble(edit rng: random.Rng, file: Str, kinds: Int) -> Text {
-  rows = file.lines()
-  at = rng.below(rows.size + 1)
-  added = random_lines(edit rng, rng.below(3), kinds)
-  marked(rows[..at], "") + added + marked(rows[min(at + rng.below(3), rows.size)..], "")
-}
-
-fn random_lines(edit rng: random.Rng, count: Int, kinds: Int) -> Text {
-  List.filled_by(count, _ => "{rng.below(kinds)}\n").join("")
-}
-
 test "with any fuzz, a second run on a drifted file changes nothing, apart from that limit" {
   var rng = random.new(1), fuzzed = 0
   for _ in 0..10_000 {
@@ -334,7 +306,7 @@ test "with any fuzz, a second run on a drifted file changes nothing, apart from 
     }
 
     if text.is_empty() { continue }
-    sections = patch.parse(text, 0)
+    sections = sections_of(text)
     :apply(patched) = decide(sections, files, fuzz).verdict else continue
     needs_fuzz = decide(sections, files).verdict is not :apply(_)
     if needs_fuzz { fuzzed += 1 }
@@ -354,7 +326,7 @@ test "a hint names the first larger fuzz that places the edit, and the line wher
     after = scribble(edit rng, scribble(edit rng, before, kinds), kinds)
     if after == before { continue }
     text = "--- x\n+++ x\n{diff.unified(before, after, 3).utf8_lossy()}"
-    sections = patch.parse(text, 0)
+    sections = sections_of(text)
     files =
       files_of([("x", scribble(edit rng, if rng.below(2) == 0 { before } else { after }, kinds))])
     for i, entry in decide(sections, files, fuzz).report {
@@ -380,7 +352,7 @@ test "whatever fuzz either run has, the second changes nothing, and no hint lead
     before = random_lines(edit rng, 12, kinds)
     after = scribble(edit rng, scribble(edit rng, before, kinds), kinds)
     if after == before { continue }
-    sections = patch.parse("--- x\n+++ x\n{diff.unified(before, after, context).utf8_lossy()}", 0)
+    sections = sections_of("--- x\n+++ x\n{diff.unified(before, after, context).utf8_lossy()}")
     files = files_of([("x", scribble(edit rng, before, kinds))])
     first = decide(sections, files, 1 + rng.below(6))
     :apply(patched) = first.verdict else continue
@@ -413,7 +385,7 @@ fn series_through(versions: [Text], name: Str = "x") -> Text {
 fn reworked(at: Int, drafts: [Str]) -> List<Text> {
   file = numbered("line", 8, "\n")
   (above, below) = (marked(file.lines()[..at], ""), marked(file.lines()[at..], ""))
-  [file] + drafts.map(draft => above + marked(draft.words().list(), "") + below)
+  [file] + drafts.map(draft => above + lines_of(draft) + below)
 }
 
 test "a series lands on its original and is recognized on its result, wherever it adds lines" {
@@ -433,7 +405,7 @@ test "a series lands on its original and is recognized on its result, wherever i
   (original, result) = (versions[0], versions[versions.size - 1])
   expect verdict(text, [("x", original)]) == :apply(files_of([("x", result)]))
   for fuzz in 0..=4 {
-    expect decide(patch.parse(text, 0), files_of([("x", result)]), fuzz).verdict == :already_applied
+    expect decide(sections_of(text), files_of([("x", result)]), fuzz).verdict == :already_applied
   }
 }
 
@@ -472,7 +444,7 @@ test "a look-alike of a series' result doesn't keep it from the lines where it's
 test "a series that fits, and adds one more copy of a block, isn't taken as done" {
   block = numbered("block", each(1..=5), "\n")
   file = "top\n{block.repeat(4)}"
-  sections = patch.parse(series_through([file, "{file}teh\n", file + block]), 0)
+  sections = sections_of(series_through([file, "{file}teh\n", file + block]))
   for drift in 0..12 {
     mine = shifted(file, drift)
     fits = run(sections, files_of([("x", mine)]), :forward, 0).files is not none
@@ -486,16 +458,13 @@ test "a series that fits, and adds one more copy of a block, isn't taken as done
 }
 
 test "a series isn't taken as done on its original if it adds to the top of a run" {
-  versions = ["a b c 0 0 0 0 z", "a b c x 0 0 0 0 z", "a b c 0 0 0 0 0 z"].map(
-    words => marked(words.words().list(), "")
-  )
+  versions =
+    ["a b c 0 0 0 0 z", "a b c x 0 0 0 0 z", "a b c 0 0 0 0 0 z"].map(words => lines_of(words))
   expect verdict(series_through(versions), [("x", versions[0])]) == :would_repeat
 }
 
 test "a series isn't made again on its result, even if it could be made only once more" {
-  versions = ["end a b c", "x y z end a b c", "end w y z end a b c"].map(
-    words => marked(words.words().list(), "")
-  )
+  versions = ["end a b c", "x y z end a b c", "end w y z end a b c"].map(words => lines_of(words))
   text = series_through(versions)
   expect verdict(text, [("x", versions[2])]) == :already_applied
   expect verdict(text, [("x", versions[0])]) == :apply(files_of([("x", versions[2])]))

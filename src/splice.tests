@@ -1,18 +1,13 @@
-import ./source { Source }
-
-fn parse(text: Str) -> Hunk {
-  var patch = Source.new(text)
-  hunk.read(edit patch)
-}
+import ./samples { hunk_of }
 
 fn apply_one(file: Str, text: Str, at: Size) -> Text {
-  apply(lines.split(file), [Placed { hunk: parse(text), at }]).utf8_lossy()
+  apply(lines.split(file), [Placed { hunk: hunk_of(text), at }]).utf8_lossy()
 }
 
 const replace_b = "@@ -1,3 +1,4 @@\n a\n-b\n+B\n+B\n c\n"
 
 test "the lines around the edits are kept" {
-  (first, second) = (parse(replace_b), parse("@@ -9,2 +9 @@\n y\n-z\n"))
+  (first, second) = (hunk_of(replace_b), hunk_of("@@ -9,2 +9 @@\n y\n-z\n"))
   edits = [Placed { hunk: first, at: 1 }, Placed { hunk: second, at: 5 }]
   expect apply(lines.split("0\r\na\nb\nc\n\r\r\ny\nz\nend"), edits)
     == "0\r\na\nB\nB\nc\n\r\r\ny\nend".bytes
