@@ -1,62 +1,17 @@
 // These tests run the real main on a simulated machine.
-import sim
 import server/scenarios {
   CommandResult, check_all_or_nothing, check_concurrent, main_host, read_file, run_command,
   write_file,
 }
 import ./samples { lines_of }
-import ./scene { has_folder, snapshot }
+import ./scene {
+  apply_edits, expect_refusal, has_folder, interrupt_apply, interrupt_sample_at, kill_sample_at,
+  max_operations, new_tree, old_tree, sample, snapshot, traded_tree, with_file, with_tree,
+}
 
-const sample = """
-  --- a/src/x
-  +++ b/src/x
-  @@ -1,3 +1,3 @@
-   a
-  -b
-  +B
-   c
-  --- /dev/null
-  +++ b/new/y
-  @@ -0,0 +1 @@
-  +new
-  --- a/old/z
-  +++ /dev/null
-  @@ -1 +0,0 @@
-  -old
-
-  """
-
-// It fits both before and after the sample.
-const other = "--- a/src/x\n+++ b/src/x\n@@ -1,2 +1,2 @@\n-top\n+TOP\n a\n"
-
-// The file src/x becomes a folder, and the folder old becomes a file.
-const trade = """
-  diff --git a/src/x b/src/x/x
-  rename from src/x
-  rename to src/x/x
-  diff --git a/old/z b/old
-  rename from old/z
-  rename to old
-
-  """
-
-const traded_tree: List<Text> = ["old=old|", "src/x/x=top|a|b|c|"]
-const old_tree: List<Text> = ["old/z=old|", "src/x=top|a|b|c|"]
-const new_tree: List<Text> = ["new/y=new|", "src/x=top|a|B|c|"]
-
-fn with_tree(scene: fn()) {
-  scenarios.run(
-    main,
-    autostart: false,
-    files: [
-      ("sample.patch", sample),
-      ("other.patch", other),
-      ("trade.patch", trade),
-      ("src/x", "top\na\nb\nc\n"),
-      ("old/z", "old\n"),
-    ],
-    scene,
-  )
+// Only this module can name main.
+pub fn with_files(files: [(Str, [u8])], scene: fn()) {
+  scenarios.run(main, autostart: false, files: files, scene)
 }
 
 test "a patch is applied and reported, and then left alone" with scenarios {
@@ -152,27 +107,6 @@ test "a recovery can be cut short too" with scenarios {
   ]))
 }
 
-// Leaves an installation in which old/z has been removed and src/x is in place, but not new/y.
-fn interrupt_apply() {
-  for operation in 1..1000 {
-    _ = sim.pause_at_file_operation(
-      operation,
-      1m,
-      () => run_command("apply sample.patch"),
-      caller => sim.kill(caller),
-    )
-    if read_file("src/x") == "top\na\nB\nc\n" {
-      expect read_file("new/y") is none
-      return
-    }
-
-    main_host().edit_disk(disk => disk.files.retain((path, _) => not path.starts_with(".whole")))
-    write_file("old/z", "old\n")
-  }
-
-  expect false
-}
-
 test "a restart finishes the installation, and keeps an edit to a file that was installed"
     with scenarios {
   with_tree(() => {
@@ -226,17 +160,10 @@ test "names that the disk can't hold are refused before anything changes" with s
 }
 
 test "a file that someone creates during a run is never overwritten" with scenarios {
-  operation = each(1..=250)
+  operation = each(1..=max_operations)
   with_tree(() => {
-    (_, written) = sim.pause_at_file_operation(
-      operation,
-      1m,
-      () => run_command("apply sample.patch"),
-      _ => write_file("new/y", "mine\n"),
-    )
-
-    if operation == 250 { expect written is none }  // So no operation was left out.
-    expect read_file("new/y") == if written is none { "new\n" } else { "mine\n" }
+    is_written = interrupt_sample_at(operation, _ => write_file("new/y", "mine\n"))
+    expect read_file("new/y") == if is_written { "mine\n" } else { "new\n" }
   })
 }
 
@@ -250,16 +177,9 @@ test "whoever gives up on an installation is told where the staged files are" wi
 }
 
 test "wherever a run is killed, what someone then writes survives the restart" with scenarios {
-  (operation, path) = (each(1..=250), each("src/x", "new/y", "old/z"))
+  (operation, path) = (each(1..=max_operations), each("src/x", "new/y", "old/z"))
   with_tree(() => {
-    (_, killed) = sim.pause_at_file_operation(
-      operation,
-      1m,
-      () => run_command("apply sample.patch"),
-      caller => sim.kill(caller),
-    )
-
-    if operation == 250 { expect killed is none }  // So no operation was left out.
+    kill_sample_at(operation)
     write_file(path, "mine\n")
     before = snapshot()
     result = run_command("recover")
@@ -325,25 +245,6 @@ test "a file's name can't send control characters to the terminal" with scenario
     result = run_command("apply", input: "--- /dev/null\n+++ \"b/\\033c\"\n@@ -0,0 +1 @@\n+a\n")
     expect result.exit_code == 0 and read_file("\u{1b}c") == "a\n"
     expect result.stdout.contains("c: created") and not result.stdout.has(0x1b)
-  })
-}
-
-fn with_file(contents: Str, scene: fn()) {
-  scenarios.run(main, autostart: false, files: [("f", contents)], scene)
-}
-
-fn apply_edits(edits: Str, command: Str = "apply") -> CommandResult {
-  run_command(command, input: "--- a/f\n+++ b/f\n{edits}")
-}
-
-fn expect_refusal(contents: Str, edits: Str, finding: Str, command: Str = "apply") {
-  with_file(contents, () => {
-    expect apply_edits(edits, command) == CommandResult {
-      exit_code: 1,
-      stderr: "f: {finding}\nwhole: the patch doesn't fit; no file changed\n",
-    }
-
-    expect read_file("f") == contents
   })
 }
 
@@ -572,7 +473,7 @@ test "a dry run gives the real run's report, and changes nothing" with scenarios
   report = "old: deleted\ndoc/new: created\nlist: edit 1 at line 2, moved down 1 line\n"
   stderr = "whole: not in the patch: Only in b: logo.png\n"
   files: [(Str, [u8])] = [("old", "bye\n"), ("list", "top\none\ntwo\nthree\n")]
-  scenarios.run(main, autostart: false, files: files, () => {
+  with_files(files, () => {
     expect run_command("apply --dry-run", input: text)
       == CommandResult { stdout: "{report}dry run: 3 files would change\n", stderr }
     expect snapshot() == ["list=top|one|two|three|", "old=bye|"]
@@ -613,7 +514,7 @@ test "a dry run shows where fuzz would put an edit, or hints at it" with scenari
 
 test "a dry run follows a series through a file, and counts that file once" with scenarios {
   series = "{spell_2}--- a/list\n+++ b/list\n@@ -1,3 +1,3 @@\n one\n-2\n+II\n three\n"
-  scenarios.run(main, autostart: false, files: [("src/list", "one\ntwo\nthree\n")], () => {
+  with_files([("src/list", "one\ntwo\nthree\n")], () => {
     expect run_command("-C src apply -n", input: series) == CommandResult {
       stdout: "{"list: edit 1 at line 1, not moved\n".repeat(2)}dry run: 1 file would change\n",
     }
@@ -631,7 +532,7 @@ test "a dry run fails just as the real run does" with scenarios {
     ("", "{spell_2}--- /dev/null\n+++ b/doc/mine\n@@ -0,0 +1 @@\n+keep\n", 1, "only a part"),
   )
   files: [(Str, [u8])] = [("list", "one\ntwo\nthree\n"), ("doc/mine", "keep\n")]
-  scenarios.run(main, autostart: false, files: files, () => {
+  with_files(files, () => {
     result = run_command("apply --dry-run{arguments}", input: text)
     expect result.exit_code == code and result.stdout == "" and result.stderr.contains(message)
     expect snapshot() == ["doc/mine=keep|", "list=one|two|three|"]
@@ -659,16 +560,9 @@ test "a dry run finishes an earlier installation, and makes none of its own chan
 
 test "wherever a run is killed, a dry run only finishes it, and then agrees with the real run"
     with scenarios {
-  operation = each(1..=250)
+  operation = each(1..=max_operations)
   with_tree(() => {
-    (_, killed) = sim.pause_at_file_operation(
-      operation,
-      1m,
-      () => run_command("apply sample.patch"),
-      caller => sim.kill(caller),
-    )
-
-    if operation == 250 { expect killed is none }  // So no operation was left out.
+    kill_sample_at(operation)
     (before, has_staging) = (snapshot(), has_folder(".whole-staging"))
     has_intent = read_file(".whole-staging/intent") is not none
     dry = run_command("apply -n sample.patch")
@@ -758,7 +652,7 @@ test "a patch from git diff --no-prefix is refused without -p, and lands with -p
     ("pkg/__init__.py", ""),
     ("pkg/m.py", "x\n"),
   ]
-  scenarios.run(main, autostart: false, files: files, () => {
+  with_files(files, () => {
     before = snapshot()
     refusal = run_command(each("apply", "apply -n"), input: text)
     expect refusal.exit_code == 2 and refusal.stdout == "" and refusal.stderr.contains("-p0")
