@@ -1,12 +1,10 @@
-// These tests run the real main on a simulated machine.
-import server/scenarios {
-  CommandResult, check_all_or_nothing, check_concurrent, main_host, read_file, run_command,
-  write_file,
-}
+// The command's reports, options and exit codes. These tests run the real main on a simulated
+// machine, and so do those in scenes/.
+import server/scenarios { CommandResult, check_concurrent, read_file, run_command, write_file }
 import ./samples { lines_of }
-import ./scene {
-  apply_edits, expect_refusal, has_folder, interrupt_apply, interrupt_sample_at, kill_sample_at,
-  max_operations, new_tree, old_tree, sample, snapshot, traded_tree, with_file, with_tree,
+import ./scenes/scene {
+  apply_edits, expect_refusal, has_folder, interrupt_apply, kill_sample_at, max_operations,
+  new_tree, old_tree, sample, snapshot, with_file, with_tree,
 }
 
 // Only this module can name main.
@@ -82,129 +80,11 @@ test "a patch that can't be read changes nothing" with scenarios {
   })
 }
 
-test "two runs at once act as if one ran after the other" with scenarios {
-  second = each("apply sample.patch", "apply other.patch", "recover")
-  with_tree(() => check_concurrent("apply sample.patch", second))
-}
-
-test "whatever fails, the next run leaves the old tree or the new one" with scenarios {
-  (name, patched) = each(("sample", new_tree), ("trade", traded_tree))
-  with_tree(() => {
-    result = simulate(() => run_command("apply {name}.patch"))
-    expect run_command("recover").exit_code == 0
-    main_host().power_loss()
-    expect snapshot() == patched or (snapshot() == old_tree and result.exit_code != 0)
-    if result.exit_code == 2 { expect snapshot() == old_tree }
-
-    expect run_command("apply {name}.patch").exit_code == 0
-    expect snapshot() == patched
-  })
-}
-
-test "a recovery can be cut short too" with scenarios {
-  with_tree(() => check_all_or_nothing("apply sample.patch", reads: [
-    "recover", "apply sample.patch",
-  ]))
-}
-
-test "a restart finishes the installation, and keeps an edit to a file that was installed"
-    with scenarios {
-  with_tree(() => {
-    interrupt_apply()
-    write_file("src/x", "mine\n")
-    expect run_command("recover") == CommandResult {
-      stdout: "nothing is left to install\n",
-      stderr: "whole: finished an installation that was cut short\n",
-    }
-
-    expect snapshot() == ["new/y=new|", "src/x=mine|"]
-  })
-}
-
-test "a restart stops, and touches nothing, rather than overwrite or install the wrong thing"
-    with scenarios {
-  (path, contents, message) = each(
-    ("new/y", "mine\n", "new/y has been edited"),
-    ("old/z", "mine\n", "old/z has been edited"),
-    ("src/x", "top\na\nb\nc\n", "src/x has been put back"),
-    (".whole-staging/files/new/y", "junk", "what was staged is damaged"),
-    (".whole-staging/intent", "junk", "what was staged is damaged"),
-  )
-  with_tree(() => {
-    interrupt_apply()
-    write_file(path, contents)
-    before = snapshot()
-    result = run_command(each("recover", "apply other.patch", "apply -n other.patch"))
-    expect result.exit_code == 3 and result.stderr.contains(message)
-    expect snapshot() == before
-  })
-}
-
-test "the installation goes on once an edited file is moved aside" with scenarios {
-  with_tree(() => {
-    interrupt_apply()
-    write_file("new/y", "mine\n")
-    expect run_command("recover").exit_code == 3
-    _ = main_host().edit_disk(disk => disk.files.swap_remove("new/y"))
-    expect run_command("recover").exit_code == 0
-    expect snapshot() == new_tree
-  })
-}
-
 test "names that the disk can't hold are refused before anything changes" with scenarios {
   name = each("new/y/z", "fresh/{"n".repeat(300)}")
   with_tree(() => {
     result = run_command("apply", input: "{sample}--- /dev/null\n+++ b/{name}\n@@ -0,0 +1 @@\n+a\n")
     expect result.exit_code == 2 and snapshot() == old_tree and not has_folder("new")
-  })
-}
-
-test "a file that someone creates during a run is never overwritten" with scenarios {
-  operation = each(1..=max_operations)
-  with_tree(() => {
-    is_written = interrupt_sample_at(operation, _ => write_file("new/y", "mine\n"))
-    expect read_file("new/y") == if is_written { "mine\n" } else { "new\n" }
-  })
-}
-
-test "whoever gives up on an installation is told where the staged files are" with scenarios {
-  with_tree(() => {
-    interrupt_apply()
-    write_file("new/y", "mine\n")
-    expect run_command("recover").stderr.contains("rename .whole-staging, which has the files")
-    expect read_file(".whole-staging/files/new/y") == "new\n"
-  })
-}
-
-test "wherever a run is killed, what someone then writes survives the restart" with scenarios {
-  (operation, path) = (each(1..=max_operations), each("src/x", "new/y", "old/z"))
-  with_tree(() => {
-    kill_sample_at(operation)
-    write_file(path, "mine\n")
-    before = snapshot()
-    result = run_command("recover")
-    expect read_file(path) == "mine\n"
-    if result.exit_code == 0 {
-      others = snapshot().filter(file => not file.starts_with(path))
-      expect [old_tree, new_tree].any(
-        tree => others == tree.filter(file => not file.starts_with(path))
-      )
-    } else {
-      expect result.exit_code == 3 and result.stderr.contains("{path} has been edited")
-      expect snapshot() == before
-    }
-  })
-}
-
-test "a restart that the disk stops says so, and the next one finishes" with scenarios {
-  with_tree(() => {
-    interrupt_apply()
-    main_host().edit_disk(disk => disk.denied = [".whole-staging/files/new/y"])
-    result = run_command(each("recover", "apply other.patch", "apply -n other.patch"))
-    expect result.exit_code == 3 and result.stderr.contains("denied; mend that")
-
-    main_host().edit_disk(disk => disk.denied = [])
-    expect run_command("recover").exit_code == 0 and snapshot() == new_tree
   })
 }
 
@@ -246,88 +126,6 @@ test "a file's name can't send control characters to the terminal" with scenario
     expect result.exit_code == 0 and read_file("\u{1b}c") == "a\n"
     expect result.stdout.contains("c: created") and not result.stdout.has(0x1b)
   })
-}
-
-const tls_off = "port=80\ntls=off\nlog=on\n"
-const tls_on = "port=80\ntls=on\nlog=on\n"
-const turn_tls_on = " port=80\n-tls=off\n+tls=on\n log=on\n"
-
-test "a nearer look-alike is neither changed nor taken for the edit's result" with scenarios {
-  expect_refusal(
-    "#1\n#2\n#3\n[dev]\n{each(tls_off, tls_on)}[prod]\n{tls_off}",
-    "@@ -6,3 +6,3 @@\n{turn_tls_on}",
-    "edit 1 matches equally well at lines 5 and 9",
-  )
-}
-
-test "of three look-alikes, the nearest two are named" with scenarios {
-  expect_refusal(
-    "[dev]\n{tls_off}[prod]\n{tls_off}[test]\n{tls_off}",
-    "@@ -9,3 +9,3 @@\n{turn_tls_on}",
-    "edit 1 matches equally well at lines 6 and 10",
-  )
-}
-
-test "an earlier edit shows which look-alike is meant" with scenarios {
-  edits = "@@ -1,2 +1,2 @@\n-name=a\n+name=b\n #\n@@ -9,3 +9,3 @@\n{turn_tls_on}"
-  patched = "#1\n#2\n#3\nname=b\n#\n#\n[dev]\n{tls_off}[prod]\n{tls_on}"
-  with_file("#1\n#2\n#3\nname=a\n#\n#\n[dev]\n{tls_off}[prod]\n{tls_off}", () => {
-    expect apply_edits(edits) == CommandResult {
-      stdout: """
-        f: edit 1 at line 4, moved down 3 lines
-        f: edit 2 at line 12, moved down 3 lines
-        applied: 1 file changed
-
-        """,
-    }
-
-    expect read_file("f") == patched
-    expect apply_edits(edits) == CommandResult {
-      stdout: """
-        f: edit 1 is already at line 4, moved down 3 lines
-        f: edit 2 is already at line 12, moved down 3 lines
-        already applied: no file changed
-
-        """,
-    }
-
-    expect read_file("f") == patched
-  })
-}
-
-test "the end of the file shows which look-alike is meant" with scenarios {
-  contents = "#1\n#2\n#3\n[dev]\n{tls_off}[prod]\n{tls_off}"
-  with_file(contents, () => {
-    expect apply_edits("@@ -7,2 +7,3 @@\n tls=off\n log=on\n+cache=on\n") == CommandResult {
-      stdout: "f: edit 1 at line 10, moved down 3 lines\napplied: 1 file changed\n",
-    }
-
-    expect read_file("f") == "{contents}cache=on\n"
-  })
-}
-
-test "a second run doesn't remove another copy of a block that has moved" with scenarios {
-  expect_refusal(
-    "mine\nt1\nt2\nt3\nt4\nt5\nt6\nt7\nt8\nt9\n{"a\nb\nc\nd\ne\nf\ng\nh\n".repeat(2)}y\nz\nw\n",
-    "@@ -23,14 +23,6 @@\n f\n g\n h\n-a\n-b\n-c\n-d\n-e\n-f\n-g\n-h\n y\n z\n w\n",
-    "edit 1 matches at line 16 both as made and as not yet made",
-  )
-}
-
-test "a second run doesn't go to a look-alike once lines are added at the edge" with scenarios {
-  (contents, edits, finding) = each(
-    (
-      "mine\na\nb\n.\nold\na\nb\n",
-      "@@ -1,3 +1,2 @@\n-old\n a\n b\n",
-      "edit 1 matches at line 5 both as made and as not yet made",
-    ),
-    (
-      "mine\nmine\na\nb\n.\na\nb\nnew\nmine\na\nb\n",
-      "@@ -4,2 +4,3 @@\n a\n b\n+new\n",
-      "edit 1 matches equally well at lines 3 and 6",
-    ),
-  )
-  expect_refusal(contents, edits, finding)
 }
 
 test "a file that diff left out of the patch is named" with scenarios {
@@ -750,26 +548,4 @@ test "a second run with less fuzz doesn't make the edit again, and no hint asks 
     ("apply", "has no match"),
   )
   expect_refusal(patched, edits, "edit 1 {finding}", command)
-}
-
-test "a series that adds a line at an edge and corrects it lands, and is then recognized"
-    with scenarios {
-  text = "--- a/f\n+++ b/f\n@@ -3,3 +3,4 @@\n 3\n 4\n 5\n+teh\n"
-    + "--- a/g\n+++ b/g\n@@ -1,3 +1,4 @@\n+teh\n 1\n 2\n 3\n"
-    + "--- a/f\n+++ b/f\n@@ -3,4 +3,4 @@\n 3\n 4\n 5\n-teh\n+the\n"
-    + "--- a/g\n+++ b/g\n@@ -1,4 +1,4 @@\n-teh\n+the\n 1\n 2\n 3\n"
-  report = "f: edit 1 at line 3, not moved\ng: edit 1 at line 1, not moved\n".repeat(2)
-  patched: List<Text> = ["f=1|2|3|4|5|the|", "g=the|1|2|3|4|5|"]
-  with_file(lines_of("1 2 3 4 5"), () => {
-    write_file("g", lines_of("1 2 3 4 5"))
-    expect run_command("apply", input: text)
-      == CommandResult { stdout: "{report}applied: 2 files changed\n" }
-    expect snapshot() == patched
-
-    expect run_command(each("apply", "apply --fuzz 2"), input: text) == CommandResult {
-      stdout: "{report.replace(" at ", " is already at ")}already applied: no file changed\n",
-    }
-
-    expect snapshot() == patched
-  })
 }

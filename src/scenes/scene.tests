@@ -1,7 +1,7 @@
 // Helpers for tests that run the real main on a simulated machine.
 import sim
 import server/scenarios { CommandResult, main_host, read_file, run_command, write_file }
-import ./main { with_files }
+import /src/main { with_files }
 
 // Returns every file but the patches, as "path=contents", with | for each newline.
 pub fn snapshot() -> List<Text> {
