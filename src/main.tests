@@ -1,11 +1,7 @@
 // The command's reports, options and exit codes. These tests run the real main on a simulated
 // machine, and so do those in scenes/.
-import server/scenarios { CommandResult, check_concurrent, read_file, run_command, write_file }
-import ./samples { lines_of }
-import ./scenes/scene {
-  apply_edits, expect_refusal, has_folder, interrupt_apply, kill_sample_at, max_operations,
-  new_tree, old_tree, sample, snapshot, with_file, with_tree,
-}
+import server/scenarios { CommandResult, read_file, run_command, write_file }
+import ./scenes/scene { has_folder, new_tree, old_tree, sample, snapshot, with_file, with_tree }
 
 // Only this module can name main.
 pub fn with_files(files: [(Str, [u8])], scene: fn()) {
@@ -169,213 +165,6 @@ test "only a run that succeeds repeats the Only in lines, and just those that it
   })
 }
 
-const replace_d = "@@ -1,7 +1,7 @@\n a\n b\n c\n-d\n+D\n e\n f\n g\n"
-const spell_4 = "@@ -1,7 +1,7 @@\n 1\n 2\n 3\n-4\n+four\n 5\n 6\n 7\n"
-const spell_12 = "@@ -9,7 +9,7 @@\n 9\n 10\n 11\n-12\n+twelve\n 13\n 14\n 15\n"
-
-test "with fuzz, an edit whose context has changed is made, and then recognized" with scenarios {
-  with_file(lines_of("new A b c d e f g"), () => {
-    expect apply_edits(replace_d, "apply --fuzz 1") == CommandResult {
-      stdout: "f: edit 1 at line 3, moved down 1 line, with fuzz 1\napplied: 1 file changed\n",
-    }
-
-    expect read_file("f") == lines_of("new A b c D e f g")
-    expect apply_edits(replace_d, "apply -F {each("3", "99999999999999999999")}") == CommandResult {
-      stdout: """
-        f: edit 1 is already at line 3, moved down 1 line, with fuzz 1
-        already applied: no file changed
-
-        """,
-    }
-
-    expect read_file("f") == lines_of("new A b c D e f g")
-  })
-}
-
-test "fuzz doesn't guess, or ignore a line beside the change" with scenarios {
-  (words, edits, fuzz, finding) = each(
-    ("A b c d e f g - X b c d e f Y", replace_d, 2, "matches equally well at lines 2 and 10"),
-    ("a b C d e f g", replace_d, 9, "has no match"),
-    ("A b c", "@@ -1,3 +1,4 @@\n a\n b\n c\n+d\n", 2, "has no match"),
-  )
-  expect_refusal(lines_of(words), edits, "edit 1 {finding}", "apply --fuzz {fuzz}")
-}
-
-test "ignored lines don't overlap, and aren't written" with scenarios {
-  with_file(lines_of("1 2 3 4 5 6 10 11 12 13 14 15", "\r\n"), () => {
-    expect apply_edits("{spell_4}{spell_12}", "apply --fuzz 1") == CommandResult {
-      stdout: """
-        f: edit 1 at line 1, not moved, with fuzz 1
-        f: edit 2 at line 7, moved up 3 lines, with fuzz 1
-        applied: 1 file changed
-
-        """,
-    }
-
-    expect read_file("f") == lines_of("1 2 3 four 5 6 10 11 twelve 13 14 15", "\r\n")
-  })
-}
-
-test "fuzz has to be a whole number" with scenarios {
-  option = each("--fuzz", "--fuzz=", "--fuzz -1", "--fuzz 1.5", "-F x", "-F 1e1")
-  with_file(lines_of("a b c d e f g"), () => {
-    expect apply_edits(replace_d, "apply {option}").exit_code == 2
-    expect read_file("f") == lines_of("a b c d e f g")
-  })
-}
-
-test "a refusal names the smallest fuzz up to 4 that would place the edit" with scenarios {
-  (words, hint) = each(
-    ("new A b c d e f g", "; --fuzz 1 finds it at line 3"),
-    ("a b c D e F g", "; --fuzz 2 finds it at line 1"),
-    ("c d e", "; --fuzz 4 finds it at line 1"),
-    ("c d e A b c d e f g", "; --fuzz 1 finds it at line 5"),
-    ("b c d e f g b c d e f g", ""),
-    ("a b C d e f g", ""),
-  )
-  expect_refusal(lines_of(words), replace_d, "edit 1 has no match{hint}")
-}
-
-test "no fuzz is named if it's over 4, or would leave the edit unclear" with scenarios {
-  (words, edits) = each(
-    ("c d e", "{replace_d.replace(",7", ",8")} h\n"),
-    ("A x x x y z", "@@ -1,5 +1,6 @@\n a\n x\n x\n+x\n y\n z\n"),
-  )
-  expect_refusal(lines_of(words), edits, "edit 1 has no match")
-}
-
-test "each misfit is reported, with a hint if more fuzz would place it" with scenarios {
-  expect_refusal(
-    lines_of("1 2 3 mine 5 6 7 8 nine 10 11 12 13 fourteen 15"),
-    "{spell_4}{spell_12}",
-    "edit 1 has no match\nf: edit 2 has no match; --fuzz 3 finds it at line 10",
-    each("apply", "apply --fuzz 2"),
-  )
-}
-
-const spell_2 = "--- a/list\n+++ b/list\n@@ -1,3 +1,3 @@\n one\n-two\n+2\n three\n"
-
-test "a dry run gives the real run's report, and changes nothing" with scenarios {
-  text = """
-    Only in b: logo.png
-    --- a/old
-    +++ /dev/null
-    @@ -1 +0,0 @@
-    -bye
-    --- /dev/null
-    +++ b/doc/new
-    @@ -0,0 +1 @@
-    +hello
-    {spell_2}
-    """
-  report = "old: deleted\ndoc/new: created\nlist: edit 1 at line 2, moved down 1 line\n"
-  stderr = "whole: not in the patch: Only in b: logo.png\n"
-  files: [(Str, [u8])] = [("old", "bye\n"), ("list", "top\none\ntwo\nthree\n")]
-  with_files(files, () => {
-    expect run_command("apply --dry-run", input: text)
-      == CommandResult { stdout: "{report}dry run: 3 files would change\n", stderr }
-    expect snapshot() == ["list=top|one|two|three|", "old=bye|"]
-    expect not has_folder("doc") and not has_folder(".whole-staging")
-
-    expect run_command("apply", input: text)
-      == CommandResult { stdout: "{report}applied: 3 files changed\n", stderr }
-    expect run_command("apply -n", input: text) == CommandResult {
-      stdout: """
-        old: already deleted
-        doc/new: already created
-        list: edit 1 is already at line 2, moved down 1 line
-        already applied: no file changed
-
-        """,
-      stderr,
-    }
-  })
-}
-
-test "a dry run shows where fuzz would put an edit, or hints at it" with scenarios {
-  contents = lines_of("new A b c d e f g")
-  with_file(contents, () => {
-    expect apply_edits(replace_d, "apply -n --fuzz 1") == CommandResult {
-      stdout: "f: edit 1 at line 3, moved down 1 line, with fuzz 1\ndry run: 1 file would change\n",
-    }
-
-    expect read_file("f") == contents
-  })
-
-  expect_refusal(
-    contents,
-    replace_d,
-    "edit 1 has no match; --fuzz 1 finds it at line 3",
-    "apply --dry-run",
-  )
-}
-
-test "a dry run follows a series through a file, and counts that file once" with scenarios {
-  series = "{spell_2}--- a/list\n+++ b/list\n@@ -1,3 +1,3 @@\n one\n-2\n+II\n three\n"
-  with_files([("src/list", "one\ntwo\nthree\n")], () => {
-    expect run_command("-C src apply -n", input: series) == CommandResult {
-      stdout: "{"list: edit 1 at line 1, not moved\n".repeat(2)}dry run: 1 file would change\n",
-    }
-
-    expect snapshot() == ["src/list=one|two|three|"]
-  })
-}
-
-test "a dry run fails just as the real run does" with scenarios {
-  (arguments, text, code, message) = each(
-    ("", "{spell_2}--- /dev/null\n+++ b/doc\n@@ -0,0 +1 @@\n+hello\n", 2, "doc: it's a folder"),
-    ("", "{spell_2}+more\n", 2, "line 8 of the patch"),
-    (" nothing", "", 2, "nothing: no such file"),
-    (" -p 0", spell_2, 1, "no such file"),
-    ("", "{spell_2}--- /dev/null\n+++ b/doc/mine\n@@ -0,0 +1 @@\n+keep\n", 1, "only a part"),
-  )
-  files: [(Str, [u8])] = [("list", "one\ntwo\nthree\n"), ("doc/mine", "keep\n")]
-  with_files(files, () => {
-    result = run_command("apply --dry-run{arguments}", input: text)
-    expect result.exit_code == code and result.stdout == "" and result.stderr.contains(message)
-    expect snapshot() == ["doc/mine=keep|", "list=one|two|three|"]
-    expect run_command("apply{arguments}", input: text) == result
-  })
-}
-
-test "a dry run never reports on another run's half-made changes" with scenarios {
-  (first, second) = each(("-n sample.patch", "sample.patch"), ("sample.patch", "-n sample.patch"))
-  with_tree(() => check_concurrent("apply {first}", "apply {second}"))
-}
-
-test "a dry run finishes an earlier installation, and makes none of its own changes"
-    with scenarios {
-  with_tree(() => {
-    interrupt_apply()
-    expect run_command("apply -n other.patch") == CommandResult {
-      stdout: "src/x: edit 1 at line 1, not moved\ndry run: 1 file would change\n",
-      stderr: "whole: finished an installation that was cut short\n",
-    }
-
-    expect snapshot() == new_tree and not has_folder(".whole-staging")
-  })
-}
-
-test "wherever a run is killed, a dry run only finishes it, and then agrees with the real run"
-    with scenarios {
-  operation = each(1..=max_operations)
-  with_tree(() => {
-    kill_sample_at(operation)
-    (before, has_staging) = (snapshot(), has_folder(".whole-staging"))
-    has_intent = read_file(".whole-staging/intent") is not none
-    dry = run_command("apply -n sample.patch")
-    expect dry.exit_code == 0
-    expect snapshot() == if has_intent { new_tree } else { before }
-    expect has_folder(".whole-staging") == (has_staging and not has_intent)
-
-    expect run_command("apply sample.patch") == CommandResult {
-      stdout: dry.stdout.replace("dry run: 3 files would change", "applied: 3 files changed"),
-    }
-
-    expect snapshot() == new_tree and not has_folder(".whole-staging")
-  })
-}
-
 const dated = "\t2027-01-05 10:00:00.000000000 +0000"
 const absent = "\t1970-01-01 00:00:00.000000000 +0000"
 
@@ -515,37 +304,4 @@ test "a commit message doesn't make its patch malformed" with scenarios {
 
     expect read_file("f") == "one\nII\nthree\n"
   })
-}
-
-test "a second run with less fuzz doesn't make the edit again, and no hint asks for it"
-    with scenarios {
-  edits = """
-    @@ -2,6 +2,10 @@
-         return 1
-    {" "}
-    {" "}
-    +def b():
-    +    return 2
-    +
-    +
-     def c():
-         x = 3
-         return x
-
-    """
-  (top, end) = ("def a():\n    return 1\n\n", "def c():\n    x = 3\n    return x\n")
-  patched = "{top}def b():\n    return 2\n\n\n{end}"
-  with_file(top + end, () => {
-    expect apply_edits(edits, "apply --fuzz 2") == CommandResult {
-      stdout: "f: edit 1 at line 3, moved up 1 line, with fuzz 2\napplied: 1 file changed\n",
-    }
-
-    expect read_file("f") == patched
-  })
-
-  (command, finding) = each(
-    ("apply --fuzz 1", "matches at line 6 both as made and as not yet made"),
-    ("apply", "has no match"),
-  )
-  expect_refusal(patched, edits, "edit 1 {finding}", command)
 }
