@@ -1,7 +1,9 @@
 // The command's reports, options and exit codes. These tests run the real main on a simulated
 // machine, and so do those in scenes/.
 import server/scenarios { CommandResult, read_file, run_command, write_file }
-import ./scenes/scene { has_folder, new_tree, old_tree, sample, snapshot, with_tree }
+import ./scenes/scene {
+  apply_edits, has_folder, new_tree, old_tree, sample, snapshot, with_file, with_tree,
+}
 
 // Only this module can name main.
 pub fn with_files(files: [(Str, [u8])], scene: fn()) {
@@ -81,6 +83,16 @@ test "names that the disk can't hold are refused before anything changes" with s
   with_tree(() => {
     result = run_command("apply", input: "{sample}--- /dev/null\n+++ b/{name}\n@@ -0,0 +1 @@\n+a\n")
     expect result.exit_code == 2 and snapshot() == old_tree and not has_folder("new")
+  })
+}
+
+test "one name that leads outside the tree refuses the whole patch" with scenarios {
+  edits = "@@ -1,3 +1,3 @@\n a\n-b\n+B\n c\n--- /dev/null\n+++ b/../planted\n@@ -0,0 +1 @@\n+x\n"
+  with_file("a\nb\nc\n", () => {
+    result = apply_edits(edits)
+    expect result.exit_code == 2 and result.stdout == ""
+    expect result.stderr.contains("line 8 of the patch: the file's name leads outside")
+    expect snapshot() == ["f=a|b|c|"]
   })
 }
 

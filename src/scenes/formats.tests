@@ -184,3 +184,70 @@ test "a commit message doesn't make its patch malformed" with scenarios {
     expect read_file("f") == "one\nII\nthree\n"
   })
 }
+
+test "a binary change in a mail refuses the patch, whatever its message says" with scenarios {
+  binary = "diff --git a/logo b/logo\nindex 1234567..89abcde 100644\n"
+    + "Binary files a/logo and b/logo differ\n"
+  text = mail("Files in src and lib differ", "two", "2").replace("\n-- \n", "\n{binary}-- \n")
+  with_file("one\ntwo\nthree\n", () => {
+    expect run_command("apply", input: text) == CommandResult {
+      exit_code: 2,
+      stderr: "whole: line 21 of the patch: changes to binary files aren't supported\n",
+    }
+
+    expect snapshot() == ["f=one|two|three|"]
+  })
+}
+
+test "a patch can have a byte-order mark and CR LF, and add a final newline" with scenarios {
+  text = "\u{feff}--- a/f\n+++ b/f\n@@ -1,2 +1,2 @@\n one\n-two\n\\ No newline at end of file\n+2\n"
+  with_file("one\ntwo", () => {
+    expect run_command("apply", input: text.replace("\n", "\r\n"))
+      == CommandResult { stdout: "f: edit 1 at line 1, not moved\napplied: 1 file changed\n" }
+    expect read_file("f") == "one\n2\n"
+  })
+}
+
+test "one section can rename a file, edit it and make it executable" with scenarios {
+  text = """
+    diff --git a/old.sh b/bin/new.sh
+    old mode 100644
+    new mode 100755
+    similarity index 66%
+    rename from old.sh
+    rename to bin/new.sh
+    index de98044..7be73ce
+    --- a/old.sh
+    +++ b/bin/new.sh
+    @@ -1,3 +1,3 @@
+     a
+    -b
+    +B
+     c
+
+    """
+  with_files([("old.sh", "mine\na\nb\nc\n"), ("fix.patch", text)], () => {
+    expect run_command("apply fix.patch") == CommandResult {
+      stdout: """
+        bin/new.sh: renamed
+        bin/new.sh: edit 1 at line 2, moved down 1 line
+        bin/new.sh: mode changed
+        applied: 2 files changed
+
+        """,
+    }
+
+    expect run_command("apply fix.patch") == CommandResult {
+      stdout: """
+        bin/new.sh: already renamed
+        bin/new.sh: edit 1 is already at line 2, moved down 1 line
+        bin/new.sh: already has its new mode
+        already applied: no file changed
+
+        """,
+    }
+
+    expect run_command("recover") == CommandResult { stdout: "nothing is left to install\n" }
+    expect snapshot() == ["bin/new.sh=mine|a|B|c|"]
+  })
+}
