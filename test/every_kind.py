@@ -9,7 +9,9 @@ import shutil
 import subprocess
 from pathlib import Path
 
-ENV = {**os.environ, "LC_ALL": "C", "GIT_CONFIG_GLOBAL": os.devnull, "GIT_CONFIG_NOSYSTEM": "1"}
+from trees import GIT_ENV, File, read_tree
+
+ENV = {**GIT_ENV, "LC_ALL": "C"}  # Diff's remarks are only understood in English.
 DIFF = ["diff", "-ru", "--no-dereference"]
 GIT = ["git", "diff", "--no-index", "--no-prefix", "--no-renames"]
 
@@ -40,13 +42,6 @@ def make_tree(top, kind):
     KINDS[kind](Path(top, "subject"))
 
 
-def read_tree(top):
-    def describe(path):
-        return os.readlink(path) if path.is_symlink() else path.read_bytes() if path.is_file() else path.is_dir()
-
-    return {path.relative_to(top): describe(path) for path in Path(top).rglob("*")}
-
-
 def check(command, before, after):
     make_tree("old", before)
     make_tree("new", after)
@@ -62,7 +57,7 @@ def check(command, before, after):
     elif run.returncode == 0:
         folder = "new" if before == "absent" else "old"
         assert run.stderr.decode() == f"whole: not in the patch: Only in {folder}: subject\n", (command, before, after, run)
-        assert read_tree("old") == {**old, Path("edited"): b"new\n"}, (command, before, after, run)
+        assert read_tree("old") == {**old, "edited": File(b"new\n", False)}, (command, before, after, run)
     else:
         assert before != after and not {before, after} <= ORDINARY, (command, before, after, run)
         assert run.returncode == 2 and read_tree("old") == old, (command, before, after, run)

@@ -10,7 +10,8 @@ import shutil
 import subprocess
 from pathlib import Path
 
-ENV = {**os.environ, "GIT_CONFIG_GLOBAL": os.devnull, "GIT_CONFIG_NOSYSTEM": "1"}
+from trees import GIT_ENV, read_files
+
 NAMES = ["f", "two words", "d/f", "d/e/f", "a/f", "d/two words", "d d/f f", "d/é", 'd/q"uote']
 LINES = "".join(f"{n}\n" for n in range(20))
 
@@ -27,12 +28,7 @@ CHANGES = {
 
 
 def git(*arguments):
-    return subprocess.run(["git", "-C", "new", *arguments], stdout=subprocess.PIPE, env=ENV, check=True).stdout
-
-
-def read_tree(top):
-    return {path.relative_to(top): (path.read_bytes(), path.stat().st_mode & 0o100)
-            for path in Path(top).rglob("*") if path.is_file() and ".git" not in path.parts}
+    return subprocess.run(["git", "-C", "new", *arguments], stdout=subprocess.PIPE, env=GIT_ENV, check=True).stdout
 
 
 def apply(patch, *options):
@@ -55,13 +51,13 @@ def check(name, kind, option):
     change(Path("new", name))
     git("add", "-A")
     patch = git("diff", "--cached", option, tree)
-    before = read_tree("old")
+    before = read_files("old")
     run = apply(patch)
     if option == "--no-prefix" and "/" in name and kind != "rename":
-        assert run.returncode == 2 and b"-p0" in run.stderr and read_tree("old") == before, (patch, run)
+        assert run.returncode == 2 and b"-p0" in run.stderr and read_files("old") == before, (patch, run)
         run = apply(patch, "-p0")
 
-    assert run.returncode == 0 and read_tree("old") == read_tree("new"), (patch, run)
+    assert run.returncode == 0 and read_files("old") == read_files("new"), (patch, run)
 
 
 for case in itertools.product(NAMES, CHANGES, ["--no-prefix", "--src-prefix=a/"]):

@@ -13,11 +13,12 @@ import subprocess
 from collections import namedtuple
 from pathlib import Path
 
+from trees import GIT_ENV, read_files
+
 PROGRAM = os.environ["PROGRAM"]
 FIRST = int(os.environ.get("FIRST", "0"))
 ROUNDS = int(os.environ.get("ROUNDS", "150"))
 NAMES = ["x", "with space", "d/é", "d/e/f", 'q"uote', os.fsdecode(b"raw\xff")]
-GIT_ENV = {**os.environ, "GIT_CONFIG_GLOBAL": os.devnull, "GIT_CONFIG_NOSYSTEM": "1"}
 
 
 def random_lines(rng, count):
@@ -72,11 +73,6 @@ def write_tree(top, tree):
         path.parent.mkdir(parents=True, exist_ok=True)
         path.write_bytes(contents)
         path.chmod(0o755 if is_executable else 0o644)
-
-
-def read_tree(top):
-    return {str(path.relative_to(top)): (path.read_bytes(), bool(path.stat().st_mode & 0o100))
-            for path in Path(top).rglob("*") if path.is_file()}
 
 
 def make_patch(is_git):
@@ -134,7 +130,7 @@ def reads_both_ways(edit, tree, is_patched):
 def check_refusal(run, patch, old, new, is_patched):
     summary = run.stderr.splitlines()[-1].decode()
     assert run.returncode == 1 and run.stdout == b""
-    assert read_tree("old") == (new if is_patched else old)
+    assert read_files("old") == (new if is_patched else old)
 
     is_about_result = summary == "whole: the patch would match again after it was applied; no file changed"
     assert is_about_result or summary in (
@@ -152,9 +148,9 @@ def read_stamps(top):
 
 def apply_after_dry_run(patch):
     command = [PROGRAM, "-C", "old", "apply", "-p1"]
-    before = read_tree("old"), read_stamps("old")
+    before = read_files("old"), read_stamps("old")
     dry = subprocess.run(command + ["--dry-run"], input=patch, capture_output=True)
-    assert (read_tree("old"), read_stamps("old")) == before, patch
+    assert (read_files("old"), read_stamps("old")) == before, patch
 
     run = subprocess.run(command, input=patch, capture_output=True)
     foretold = re.sub(rb"(?m)^applied: (.*) changed\n\Z", rb"dry run: \1 would change\n", run.stdout)
@@ -177,7 +173,7 @@ def check_round(make_trees, seed):
                 return check_refusal(run, patch, old, new, is_patched)
             assert run.stdout.splitlines()[-1].startswith(summary)
             assert b"moved up" not in run.stdout and b"moved down" not in run.stdout
-            assert read_tree("old") == new
+            assert read_files("old") == new
         except AssertionError as error:
             raise AssertionError(make_trees.__name__, seed, run) from error
 
