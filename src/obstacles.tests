@@ -56,7 +56,7 @@ test "a folder on another disk is found" {
 const me = 1000
 const someone = 2000
 
-// Runs as an ordinary user, in a tree where `folder` is sticky and anyone may write in it.
+// Gives `folder` to `owner`, makes it sticky, and lets anyone write in it.
 fn make_sticky(folder: Path, owner: Int) {
   file_details.chown(folder, owner, none)
   file_details.chmod(folder, 0o1777)
