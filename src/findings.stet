@@ -1,5 +1,6 @@
 // What was found for each change in a patch, and how that's reported.
 import ./locate { State }
+import ./tree_path { TreePath }
 import ./trim { Trim }
 
 pub table FileFinding | state: State | message: Str {
@@ -31,6 +32,9 @@ pub type Finding =
   | needs_fuzz(number: Int, fuzz: Size, at: Size)
   | overlap(number: Int, other: Int)
   | file(FileFinding)
+
+// One line of the report.
+pub data Entry { path: TreePath, finding: Finding }
 
 // A change that can't be placed is `unclear`.
 pub fn Finding.state(self) -> State {

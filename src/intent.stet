@@ -1,7 +1,7 @@
 // The record of an installation, and what each of its steps still needs after a crash.
 import bytes { Bytes }
 import sha256
-import ./plan { Change, File }
+import ./file_set { Change, File }
 import ./tree_path { TreePath }
 
 pub data Fingerprint { digest: [u8; 32], is_executable: Bool }

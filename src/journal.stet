@@ -10,9 +10,9 @@ import file_changes
 import file_details
 import io
 import sha256
+import ./file_set { Change, File }
 import ./intent { Fingerprint, Intent, Step }
 import ./obstacles
-import ./plan { Change, File }
 import ./tree
 import ./tree_path { TreePath, is_above, is_in_staging, staging_folder }
 

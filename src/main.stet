@@ -3,10 +3,12 @@ import cli
 import io
 import printf
 import system
+import ./file_set
+import ./findings { Entry }
 import ./journal { Unfinished }
 import ./obstacles
 import ./patch
-import ./plan { Entry, Plan }
+import ./plan { Plan }
 import ./source { Malformed }
 import ./tree
 import ./tree_path
@@ -121,7 +123,7 @@ fn apply_patch(root: io.Folder, top: Path, take bytes: List<u8>, options: Apply)
   claim before journal.land(_, changes) {
     last plan.decide(_, files, _) returned decided
       and decided.verdict is :apply(patched)
-      and changes == plan.changes(files, patched)
+      and changes == file_set.changes(files, patched)
       and obstacles.check(changes: changes) returned _
   }
 
@@ -146,7 +148,7 @@ fn apply_patch(root: io.Folder, top: Path, take bytes: List<u8>, options: Apply)
     last plan.decide(_, files, _) returned decided
       and (decided.verdict == :already_applied
         or (decided.verdict is :apply(patched)
-          and obstacles.check(changes: plan.changes(files, patched)) returned _))
+          and obstacles.check(changes: file_set.changes(files, patched)) returned _))
   }
 
   claim never uses files except [files.read, journal.land]
@@ -159,7 +161,7 @@ fn apply_patch(root: io.Folder, top: Path, take bytes: List<u8>, options: Apply)
   Plan { verdict, report } = plan.decide(sections, files, options.fuzz.value)
   match verdict {
     :apply(patched) => {
-      changes = plan.changes(files, patched)
+      changes = file_set.changes(files, patched)
       obstacles.check(root, top, changes)
       count = changes.size.with_noun("file", "files")
       if options.is_dry_run {

@@ -3,7 +3,7 @@ import file_details
 import io
 import system { OpenFile }
 import unix { FileInfo, Metadata, Process }
-import ./plan { Change }
+import ./file_set { Change }
 import ./tree_path
 
 // `top` is the path that `root` was opened by.

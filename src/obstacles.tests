@@ -1,6 +1,6 @@
 import system { FakeDisk }
 import unix
-import ./plan { File }
+import ./file_set { File }
 import ./tree_path { TreePath }
 
 with Fs, Disk, FileInfo, FileControl = FakeDisk.new(), Process = unix.FakeProcess.new()

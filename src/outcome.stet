@@ -1,9 +1,9 @@
 // What it means to apply a patch to a set of files, or to undo it. Only claims use this.
 import ./edits { Direction }
-import ./findings { FileFinding, Finding }
+import ./file_set { File, Files }
+import ./findings { Entry, FileFinding, Finding }
 import ./lines { Line }
 import ./patch { Section }
-import ./plan { Entry, File, Files }
 import ./tree_path { TreePath }
 
 // The files before each step and after the last, and what each section reported.

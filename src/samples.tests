@@ -1,8 +1,8 @@
 // Files and patches for tests to build their cases from.
 import random
+import ./file_set { File, Files }
 import ./hunk { Hunk }
 import ./patch { Section }
-import ./plan { File, Files }
 import ./source { Source }
 import ./tree_path { TreePath }
 

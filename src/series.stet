@@ -2,10 +2,12 @@
 // it, the first commit's context still matches, and its own result is gone. This tells such a
 // result from the files that the series was made for. No fuzz is used.
 import ./edits
+import ./file_set { File, Files }
+import ./findings { Entry }
 import ./lines
 import ./outcome { Trace }
 import ./patch { Section }
-import ./plan { Entry, File, Files }
+import ./plan
 import ./tree_path { TreePath }
 
 // For a patch that fits `files`. Returns the report if they are its result.

@@ -1,7 +1,7 @@
 // Reads the files that a patch names. No link is followed, so nothing outside the tree is reached.
 import file_details
 import io
-import ./plan { File, Files }
+import ./file_set { File, Files }
 import ./tree_path { TreePath }
 
 // A folder counts as no file, since a patch may put one in place of the other.
