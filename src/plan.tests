@@ -1,5 +1,8 @@
 import diff
 import random
+import ./edits
+import ./findings { Finding }
+import ./lines
 import ./samples {
   files_of, lines_of, marked, numbered, random_lines, scribble, sections_of, shifted,
 }
@@ -447,7 +450,7 @@ test "a series that fits, and adds one more copy of a block, isn't taken as done
   sections = sections_of(series_through([file, "{file}teh\n", file + block]))
   for drift in 0..12 {
     mine = shifted(file, drift)
-    fits = run(sections, files_of([("x", mine)]), :forward, 0).files is not none
+    fits = trial.run(sections, files_of([("x", mine)]), :forward, 0).files is not none
     expect match decide(sections, files_of([("x", mine)])).verdict {
       :apply(files) => files == files_of([("x", mine + block)])
       // Both are limits in README.md: the result is on the expected line, or the old lines tie.

@@ -7,8 +7,8 @@ import ./findings { Entry }
 import ./lines
 import ./outcome { Trace }
 import ./patch { Section }
-import ./plan
 import ./tree_path { TreePath }
+import ./trial
 
 // For a patch that fits `files`. Returns the report if they are its result.
 pub fn recognize(sections: [Section], files: Files) -> List<Entry>? {
@@ -22,19 +22,19 @@ pub fn recognize(sections: [Section], files: Files) -> List<Entry>? {
 
   // Most patches stop here, at little cost.
   if patch.paths(sections).size >= sections.size { return none }
-  if plan.run(sections.last_items(1), files, :backward, 0).files is none { return none }
+  if trial.run(sections.last_items(1), files, :backward, 0).files is none { return none }
 
   // What's undone has to be what the series would make, and not a look-alike of that.
-  backward = plan.run(sections, files, :backward, 0)
+  backward = trial.run(sections, files, :backward, 0)
   original = try backward.files
-  redone = try plan.run(sections, original, :forward, 0).files
+  redone = try trial.run(sections, original, :forward, 0).files
   if have_same_bytes(original, files) or not have_same_bytes(redone, files) { return none }
 
   // As for one edit, the side that's on the expected lines counts, or else the longer. One more
   // copy of a block only shows on the expected line, at the end of a file.
   has_grown = size_of(files) > size_of(original)
   is_copy = original.any((path, file) => files.get(path) is some(now) and gains_copy(file, now))
-  forward = plan.run(sections, files, :forward, 0)
+  forward = trial.run(sections, files, :forward, 0)
   is_result = match (has_moved(forward.report), has_moved(backward.report)) {
     (true, false) => true
     (false, true) => false
