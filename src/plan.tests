@@ -1,14 +1,16 @@
 import diff
 import random
-import ./edits
-import ./findings { Finding }
 import ./lines
 import ./samples {
   files_of, lines_of, marked, numbered, random_lines, scribble, sections_of, shifted,
 }
 
-fn verdict(text: Str, pairs: [(Str, Str)]) -> Verdict {
+pub fn verdict(text: Str, pairs: [(Str, Str)]) -> Verdict {
   decide(sections_of(text), files_of(pairs)).verdict
+}
+
+pub fn with_fuzz(text: Str, words: Str, fuzz: Size = 2) -> Plan {
+  decide(sections_of(text), files_of([("x", lines_of(words))]), fuzz)
 }
 
 const change_x = "--- x\n+++ x\n@@ -1,2 +1,2 @@\n a\n-b\n+B\n"
@@ -56,6 +58,7 @@ test "a series that undoes itself is applied, and changes nothing" {
 
 const rename_x = "diff --git x w\nrename from x\nrename to w\n"
 const make_executable = "diff --git x x\nold mode 100644\nnew mode 100755\n"
+const create_script = "diff --git y y\nnew file mode 100755\n{create_y}"
 
 test "a renamed file keeps its drift, and replaces nothing" {
   text = "{rename_x}{change_x.replace("+++ x", "+++ w")}"
@@ -75,6 +78,10 @@ test "a change of mode is made once, and doesn't hold up the file's edits" {
   expect decide(sections, files).verdict == :apply(executable)
   expect decide(sections, executable).verdict == :already_applied
   expect decide(sections_of("{make_executable}{change_x}"), executable).verdict is :apply(_)
+}
+
+test "a script that can't be run doesn't count as created" {
+  expect verdict(create_script, [("y", "new\n")]) == :no_fit
 }
 
 // A file is a list of stretches. Every line is unique, so each edit has just one right place.
@@ -247,16 +254,6 @@ fn reads_as_result(text: Str, file: Str) -> Bool {
   lines.has_at(lines.split(file), hunk.after_start, hunk.after)
 }
 
-const create_script = "diff --git y y\nnew file mode 100755\n{create_y}"
-
-test "a script that can't be run doesn't count as created" {
-  expect verdict(create_script, [("y", "new\n")]) == :no_fit
-}
-
-fn with_fuzz(text: Str, words: Str, fuzz: Size = 2) -> Plan {
-  decide(sections_of(text), files_of([("x", lines_of(words))]), fuzz)
-}
-
 fn replacing(from: Str, to: Str) -> Text {
   "--- x\n+++ x\n@@ -1,5 +1,5 @@\n a\n b\n-{from}\n+{to}\n d\n e\n"
 }
@@ -321,33 +318,6 @@ test "with any fuzz, a second run on a drifted file changes nothing, apart from 
   expect fuzzed > 300
 }
 
-test "a hint names the first larger fuzz that places the edit, and the line where it then is" {
-  var rng = random.new(1), hinted = 0
-  for _ in 0..3000 {
-    (kinds, fuzz) = (2 + rng.below(8), rng.below(4))
-    before = random_lines(edit rng, 20, kinds)
-    after = scribble(edit rng, scribble(edit rng, before, kinds), kinds)
-    if after == before { continue }
-    text = "--- x\n+++ x\n{diff.unified(before, after, 3).utf8_lossy()}"
-    sections = sections_of(text)
-    files =
-      files_of([("x", scribble(edit rng, if rng.below(2) == 0 { before } else { after }, kinds))])
-    for i, entry in decide(sections, files, fuzz).report {
-      if entry.finding is not (:no_match(_) | :needs_fuzz(_, _, _)) { continue }
-      var expected = Finding.no_match(i + 1)
-      for larger in reverse fuzz + 1..5 {
-        found = edits.apply(files.values()[0].bytes, sections[0].hunks[i..=i], :forward, larger)
-        if found.findings[0].spot() is some(spot) { expected = :needs_fuzz(i + 1, larger, spot.at) }
-      }
-
-      expect entry.finding == expected
-      if expected is :needs_fuzz(_, _, _) { hinted += 1 }
-    }
-  }
-
-  expect hinted > 100
-}
-
 test "whatever fuzz either run has, the second changes nothing, and no hint leads to a change" {
   var rng = random.new(1), fuzzed = 0
   for _ in 0..20_000 {
@@ -375,107 +345,4 @@ test "edits that each add a look-alike of the other's old lines aren't made twic
     + "@@ -1,6 +1,11 @@\n a\n b\n c\n+q\n+r\n+s\n+t\n+u\n d\n e\n f\n"
     + "@@ -8,6 +13,11 @@\n p\n q\n r\n+b\n+c\n+d\n+e\n+f\n s\n t\n u\n"
   expect with_fuzz(text, "c d e f . r s t u", each(2, 3, 9)).verdict == :would_repeat
-}
-
-fn series_through(versions: [Text], name: Str = "x") -> Text {
-  List
-    .filled_by(versions.size - 1, i => diff.unified(versions[i], versions[i + 1], 3).utf8_lossy())
-    .map(edits => "--- {name}\n+++ {name}\n{edits}")
-    .join("")
-}
-
-// The versions of a file as lines are added at `at`, and then reworked.
-fn reworked(at: Int, drafts: [Str]) -> List<Text> {
-  file = numbered("line", 8, "\n")
-  (above, below) = (marked(file.lines()[..at], ""), marked(file.lines()[at..], ""))
-  [file] + drafts.map(draft => above + lines_of(draft) + below)
-}
-
-test "a series lands on its original and is recognized on its result, wherever it adds lines" {
-  drafts = each(
-    "teh,the",
-    "teh,the,thy",
-    "A B,A",
-    "A B,B",
-    "A B,A C B",
-    "A,A B,a B",
-    "A,,teh,the",
-    "A B C D E,a B C D E",
-    "A B C D E,A B C D e",
-  )
-  versions = reworked(each(0..=8), drafts.split(',').list())
-  text = series_through(versions)
-  (original, result) = (versions[0], versions[versions.size - 1])
-  expect verdict(text, [("x", original)]) == :apply(files_of([("x", result)]))
-  for fuzz in 0..=4 {
-    expect decide(sections_of(text), files_of([("x", result)]), fuzz).verdict == :already_applied
-  }
-}
-
-test "such a series lands once on a file with lines of mine at its edges" {
-  versions = reworked(each(0, 8), ["teh", "the"])
-  text = series_through(versions)
-  (top, end) = (numbered("mine", each(0, 1, 2, 9), "\n"), each("", "mine\n"))
-  (original, result) = (top + versions[0] + end, top + versions[2] + end)
-  expect verdict(text, [("x", original)]) == :apply(files_of([("x", result)]))
-  expect verdict(text, [("x", result)]) == :already_applied
-}
-
-test "such a series is refused if a commit, a file or an edit of it is there already" {
-  at = each(0, 8)
-  versions = reworked(at, ["teh", "the", "thy"])
-  text = series_through(versions)
-  expect verdict(text, [("x", versions[each(1, 2)])]) is :no_fit | :partly_applied | :would_repeat
-
-  both = text + series_through(versions, "y")
-  (x, y) = each((versions[0], versions[3]), (versions[3], versions[0]))
-  expect verdict(both, [("x", x), ("y", y)]) == :would_repeat
-
-  file = versions[0]
-  both_edges = series_through([file, "teh\n{file}teh\n", "the\n{file}the\n"])
-  expect verdict(both_edges, [("x", if at == 0 { "the\n{file}" } else { "{file}the\n" })])
-    == :would_repeat
-}
-
-test "a look-alike of a series' result doesn't keep it from the lines where it's expected" {
-  file = "[dev]\na\nb\nc\nthe\n[prod]\na\nb\nc\n"
-  text = series_through([file, "{file}teh\n", "{file}the\n"])
-  expect verdict(text, [("x", file)]) == :apply(files_of([("x", "{file}the\n")]))
-  expect verdict(text, [("x", "{file}the\n")]) == :already_applied
-}
-
-test "a series that fits, and adds one more copy of a block, isn't taken as done" {
-  block = numbered("block", each(1..=5), "\n")
-  file = "top\n{block.repeat(4)}"
-  sections = sections_of(series_through([file, "{file}teh\n", file + block]))
-  for drift in 0..12 {
-    mine = shifted(file, drift)
-    fits = trial.run(sections, files_of([("x", mine)]), :forward, 0).files is not none
-    expect match decide(sections, files_of([("x", mine)])).verdict {
-      :apply(files) => files == files_of([("x", mine + block)])
-      // Both are limits in README.md: the result is on the expected line, or the old lines tie.
-      :already_applied => (drift > 0 and drift % block.lines().size == 0) or not fits
-      else => true
-    }
-  }
-}
-
-test "a series isn't taken as done on its original if it adds to the top of a run" {
-  versions =
-    ["a b c 0 0 0 0 z", "a b c x 0 0 0 0 z", "a b c 0 0 0 0 0 z"].map(words => lines_of(words))
-  expect verdict(series_through(versions), [("x", versions[0])]) == :would_repeat
-}
-
-test "a series isn't made again on its result, even if it could be made only once more" {
-  versions = ["end a b c", "x y z end a b c", "end w y z end a b c"].map(words => lines_of(words))
-  text = series_through(versions)
-  expect verdict(text, [("x", versions[2])]) == :already_applied
-  expect verdict(text, [("x", versions[0])]) == :apply(files_of([("x", versions[2])]))
-}
-
-test "files that trade names aren't taken as having done so" {
-  text = [("x", "t"), ("y", "x"), ("t", "y")]
-    .map(((from, to)) => "diff --git {from} {to}\nrename from {from}\nrename to {to}\n")
-    .join("")
-  expect verdict(text, [("x", "a\n"), ("y", each("b\n", "long\n"))]) == :would_repeat
 }

@@ -1,4 +1,5 @@
 // Files and patches for tests to build their cases from.
+import diff
 import random
 import ./file_set { File, Files }
 import ./hunk { Hunk }
@@ -46,6 +47,14 @@ pub fn files_of(pairs: [(Str, Str)]) -> Files {
     pairs,
     ((path, text)) => (TreePath.of(path) else panic("a safe path"), File { bytes: text.bytes }),
   )
+}
+
+// Returns a patch with a section for each step from one version to the next.
+pub fn series_through(versions: [Text], name: Str = "x") -> Text {
+  List
+    .filled_by(versions.size - 1, i => diff.unified(versions[i], versions[i + 1], 3).utf8_lossy())
+    .map(edits => "--- {name}\n+++ {name}\n{edits}")
+    .join("")
 }
 
 // Reads a patch whose names have no prefixes.
