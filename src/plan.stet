@@ -3,6 +3,7 @@ import ./file_set { Files }
 import ./findings { Entry }
 import ./outcome { Trace }
 import ./patch { Section }
+import ./second_run
 import ./series
 import ./trial
 
@@ -11,7 +12,7 @@ pub type Verdict =
   | already_applied
   | no_fit  // an edit can't be placed
   | partly_applied
-  | would_repeat  // a second run wouldn't see that it had been applied
+  | would_repeat  // a second run might make it again, or this may be that run
 
 pub data Plan { verdict: Verdict, report: List<Entry> }
 
@@ -109,17 +110,8 @@ fn decide_with(sections: [Section], files: Files, fuzz: Size) -> Plan {
       return Plan { verdict: :already_applied, report }
     }
 
-    // Someone whose run was killed can't know how far it got, so a second run has to be harmless.
-    second = trial.run(sections, patched, :forward, fuzz)
-    would_repeat = if second.is_change_to(patched) {
-      fuzz > 0
-        or series.recognize(sections, patched) is none
-        or series.may_be_begun(sections, files, forward.report)
-    } else {
-      second.has_misfit() and repeats_with_less_fuzz(sections, patched, fuzz, forward.report)
-    }
-
-    verdict: Verdict = if would_repeat { :would_repeat } else { :apply(patched) }
+    danger = second_run.find_danger(sections, files, patched, fuzz, forward.report)
+    verdict: Verdict = if danger is none { :apply(patched) } else { :would_repeat }
     return Plan { verdict, report: forward.report }
   }
 
@@ -132,14 +124,5 @@ fn decide_with(sections: [Section], files: Files, fuzz: Size) -> Plan {
   Plan {
     verdict: if forward.has_misfit() { :no_fit } else { :partly_applied },
     report: forward.report,
-  }
-}
-
-// Less fuzz can settle a tie the wrong way. At the most that the first run needed, every result is
-// in sight, and more than that can only add ties.
-fn repeats_with_less_fuzz(sections: [Section], patched: Files, fuzz: Size, first: [Entry]) -> Bool {
-  needed = first.filter_map(entry => entry.finding.spot()?.ignored.size()).max() else 0
-  any less in 1..min(needed + 1, fuzz) {
-    trial.run(sections, copy patched, :forward, less).is_change_to(patched)
   }
 }

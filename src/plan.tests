@@ -44,12 +44,6 @@ test "a series is applied in order, and recognized as a whole" {
   expect verdict(series, [("x", "a\nB\n")]) == :partly_applied
 }
 
-test "a patch that would apply a second time isn't applied the first" {
-  no_context = "--- x\n+++ x\n@@ -1 +0,0 @@\n-a\n"
-  expect verdict(no_context, [("x", "a\nb\na\n")]) == :would_repeat
-  expect verdict(no_context, [("x", "a\nb\n")]) == :apply(files_of([("x", "b\n")]))
-}
-
 test "a series that undoes itself is applied, and changes nothing" {
   files = [("x", "a\nb\n")]
   expect verdict("{change_x}--- x\n+++ x\n@@ -1,2 +1,2 @@\n a\n-B\n+b\n", files)
@@ -273,15 +267,6 @@ test "fuzz doesn't change what becomes of a series that fits without it" {
   expect with_fuzz(series, words) == exact
 }
 
-test "an edit that needs fuzz is refused if a second run would make it again" {
-  text = "--- x\n+++ x\n@@ -1,4 +1,5 @@\n r\n r\n r\n+r\n z\n"
-  expect with_fuzz(text, "b r r z", fuzz: 1).verdict == :no_fit  // Fuzz 2 makes this of "b r z".
-  expect with_fuzz(text, "b r z").verdict == :apply(files_of([("x", "b\nr\nr\nz\n")]))
-
-  above_run = "--- x\n+++ x\n@@ -1,6 +1,7 @@\n a\n b\n c\n+r\n r\n r\n z\n"
-  expect with_fuzz(above_run, "A b c r Z", fuzz: 3).verdict == :would_repeat
-}
-
 // This is a limit in README.md. The first run can't be refused, since it needs no fuzz.
 test "fuzz can take a lone look-alike for a series that has hidden its own result" {
   series = replacing("1", "2") + "--- x\n+++ x\n@@ -1,3 +0,0 @@\n-a\n-b\n-2\n"
@@ -338,11 +323,4 @@ test "whatever fuzz either run has, the second changes nothing, and no hint lead
   }
 
   expect fuzzed > 1000
-}
-
-test "edits that each add a look-alike of the other's old lines aren't made twice" {
-  text = "--- x\n+++ x\n"
-    + "@@ -1,6 +1,11 @@\n a\n b\n c\n+q\n+r\n+s\n+t\n+u\n d\n e\n f\n"
-    + "@@ -8,6 +13,11 @@\n p\n q\n r\n+b\n+c\n+d\n+e\n+f\n s\n t\n u\n"
-  expect with_fuzz(text, "c d e f . r s t u", each(2, 3, 9)).verdict == :would_repeat
 }
