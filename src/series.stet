@@ -30,19 +30,23 @@ pub fn recognize(sections: [Section], files: Files) -> List<Entry>? {
   redone = try trial.run(sections, original, :forward, 0).files
   if have_same_bytes(original, files) or not have_same_bytes(redone, files) { return none }
 
-  // As for one edit, the side that's on the expected lines counts, or else the longer. One more
-  // copy of a block only shows on the expected line, at the end of a file.
-  has_grown = size_of(files) > size_of(original)
-  is_copy = original.any((path, file) => files.get(path) is some(now) and gains_copy(file, now))
-  forward = trial.run(sections, files, :forward, 0)
-  is_result = match (has_moved(forward.report), has_moved(backward.report)) {
-    (true, false) => true
-    (false, true) => false
-    (true, true) => has_grown and not is_copy
-    (false, false) => has_grown and not (is_copy and end_as_expected(sections, files))
-  }
+  if reads_as_result(sections, original, files, backward.report) { backward.report } else { none }
+}
 
-  if is_result { backward.report } else { none }
+// The files have both the series' old lines and its result, and undoing it gives `original`. As for
+// one edit, the side that alone is on the expected lines counts, or else the longer.
+fn reads_as_result(sections: [Section], original: Files, files: Files, undone: [Entry]) -> Bool {
+  are_old_lines_in_place = not has_moved(trial.run(sections, files, :forward, 0).report)
+  is_result_in_place = not has_moved(undone)
+  if is_result_in_place != are_old_lines_in_place { return is_result_in_place }
+
+  is_result_longer = size_of(files) > size_of(original)
+  if not is_result_longer { return false }
+
+  // The files may have had one more copy of a block all along. They only show that it was added if
+  // it's on the expected line, and makes a file end later than the series expects.
+  is_copy = original.any((path, file) => files.get(path) is some(now) and gains_copy(file, now))
+  not is_copy or (is_result_in_place and not end_as_expected(sections, files))
 }
 
 // Whether the files may have the result of some edit already. `report` is that of making them all.
