@@ -33,8 +33,8 @@ pub type Finding =
   | overlap(number: Int, other: Int)
   | file(FileFinding)
 
-// One line of the report.
-pub data Entry { path: TreePath, finding: Finding }
+// One line of the report, which is in the order of the patch. Sections count from 0.
+pub data Entry { section: Size, path: TreePath, finding: Finding }
 
 // A change that can't be placed is `unclear`.
 pub fn Finding.state(self) -> State {

@@ -1,21 +1,60 @@
 // Tells of the smallest fuzz that would place each edit that has no match.
-import ./findings { Finding }
+import ./file_set { Files }
+import ./findings { Entry, Finding }
 import ./hunk { Hunk }
 import ./line_index { Index }
 import ./lines
 import ./near
+import ./patch { Section }
+import ./tree_path { TreePath }
+import ./trial
 
 const max_fuzz = 4
 
-// `findings` are what `fuzz` gave for these edits.
-pub fn add(edit findings: List<Finding>, bytes: [u8], hunks: [Hunk], fuzz: Size) {
+// `report` is what `fuzz` gave for this patch and these files.
+pub fn add(edit report: List<Entry>, sections: [Section], take files: Files, fuzz: Size) {
   // A hint only rewords a refusal.
-  claim findings.size == (old findings).size and every i, finding in old findings {
-    findings[i] == finding or (finding is :no_match(_) and findings[i] is :needs_fuzz(_, _, _))
+  claim is_hinted(report, old report)
+
+  if fuzz >= max_fuzz or not report.any(entry => entry.finding is :no_match(_)) { return }
+
+  var last_to_name = Map<TreePath, Size>()
+  for at, section in sections {
+    for path in section.paths() { last_to_name[path] = at }
   }
 
-  unmatched = findings.filter_map(finding => if finding is :no_match(n) { some(n) } else { none })
-  if unmatched.is_empty() or fuzz >= max_fuzz { return }
+  for at, section in sections {
+    paths = section.paths()
+    if paths.first_where(path => files.has(path)) is some(path) {
+      start = report.partition_point(entry => entry.section < at)
+      end = report.partition_point(entry => entry.section <= at)
+      add_for_section(edit report[start..end], files[path].bytes, section.hunks, fuzz)
+    }
+
+    // In a series, later edits were looked for in what this section made of the file. It's made
+    // again here, since keeping each version for a refusal could take far more memory.
+    if paths.any(path => last_to_name[path] > at) {
+      _ = trial.run_section(section, edit files, :forward, fuzz)
+    }
+  }
+}
+
+// Whether the reports differ only by hints for edits that have no match.
+pub spec fn is_hinted(report: [Entry], plain: [Entry]) -> Bool {
+  report.size == plain.size and every i, entry in plain {
+    report[i] == entry
+      or (report[i].path == entry.path
+        and entry.finding is :no_match(_)
+        and report[i].finding is :needs_fuzz(_, _, _))
+  }
+}
+
+fn add_for_section(edit entries: [Entry], bytes: [u8], hunks: [Hunk], fuzz: Size) {
+  claim is_hinted(entries, old entries)
+
+  unmatched =
+    entries.filter_map(entry => if entry.finding is :no_match(n) { some(n) } else { none })
+  if unmatched.is_empty() { return }
 
   var index = Index.new(lines.split(bytes))
   if unmatched.size > 1 {
@@ -23,8 +62,10 @@ pub fn add(edit findings: List<Finding>, bytes: [u8], hunks: [Hunk], fuzz: Size)
     index.prepare(unmatched.flat_map(number => near.wanted_lines(hunks[number - 1], larger)))
   }
 
-  for edit finding in findings {
-    if finding is :no_match(number) { finding = with_hint(index, number, hunks[number - 1], fuzz) }
+  for edit entry in entries {
+    if entry.finding is :no_match(number) {
+      entry.finding = with_hint(index, number, hunks[number - 1], fuzz)
+    }
   }
 }
 

@@ -22,10 +22,11 @@ pub fn Section.path(self) -> TreePath {
   @new_path else @old_path else panic("a section has at least one path")
 }
 
+// The old path and then the new, of those that it has.
+pub fn Section.paths(self) -> List<TreePath> { [@old_path, @new_path].filter_map(path => path) }
+
 pub fn paths(sections: [Section]) -> Set<TreePath> {
-  Set.of(
-    sections.flat_map(section => [section.old_path, section.new_path].filter_map(path => path))
-  )
+  Set.of(sections.flat_map(section => section.paths()))
 }
 
 // If even the headers end in CR LF, the patch was converted on its way here. This undoes that.

@@ -1,6 +1,7 @@
 // Decides what a patch does to a set of files, all in memory.
 import ./file_set { Files }
 import ./findings { Entry }
+import ./hints
 import ./outcome { Trace }
 import ./patch { Section }
 import ./second_run
@@ -25,7 +26,7 @@ pub fn decide(sections: [Section], files: Files, fuzz: Size = 0) -> Plan {
   // Any other gets what this fuzz makes of it, apart from the hints in a refusal.
   claim if without.verdict is not (:apply(_) | :already_applied) {
     fuzzy = decide_with(sections, files, fuzz)
-    identical(result.verdict, fuzzy.verdict) and is_hinted(result.report, fuzzy.report)
+    identical(result.verdict, fuzzy.verdict) and hints.is_hinted(result.report, fuzzy.report)
   }
 
   var plan = decide_with(sections, files, 0)
@@ -33,15 +34,7 @@ pub fn decide(sections: [Section], files: Files, fuzz: Size = 0) -> Plan {
   if fuzz > 0 { plan = decide_with(sections, files, fuzz) }
 
   // Hints take more searches, so they wait until the patch is sure to be refused.
-  if plan.verdict == :no_fit and plan.report.any(entry => entry.finding is :no_match(_)) {
-    hinted = trial.run(sections, files, :forward, fuzz, with_hints: true).report
-    for i, edit entry in plan.report {
-      if entry.finding is :no_match(_) and hinted[i].finding is :needs_fuzz(_, _, _) {
-        entry.finding = hinted[i].finding
-      }
-    }
-  }
-
+  if plan.verdict == :no_fit { hints.add(edit plan.report, sections, files, fuzz) }
   plan
 }
 
@@ -51,16 +44,6 @@ pub proof fn second_run_changes_nothing(sections: [Section], files: Files, fuzz:
     if decide_with(sections, patched, fuzz) returns second and second.verdict is :apply(again) {
       again == patched
     }
-  }
-}
-
-// Whether the reports differ only by hints for edits that have no match.
-spec fn is_hinted(report: [Entry], plain: [Entry]) -> Bool {
-  report.size == plain.size and every i, entry in plain {
-    report[i] == entry
-      or (report[i].path == entry.path
-        and entry.finding is :no_match(_)
-        and report[i].finding is :needs_fuzz(_, _, _))
   }
 }
 

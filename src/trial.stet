@@ -3,7 +3,6 @@
 import ./edits { Direction }
 import ./file_set { File, Files }
 import ./findings { Entry, FileFinding, Finding }
-import ./hints
 import ./lines { Line }
 import ./outcome { Trace }
 import ./patch { Section }
@@ -15,13 +14,7 @@ pub fn Trial.is_change_to(self, start: Files) -> Bool { @files is some(end) and 
 
 pub fn Trial.has_misfit(self) -> Bool { @report.any(entry => entry.finding.state() == :unclear) }
 
-pub fn run(
-  sections: [Section],
-  take files: Files,
-  direction: Direction,
-  fuzz: Size,
-  with_hints: Bool = false,
-) -> Trial {
+pub fn run(sections: [Section], take files: Files, direction: Direction, fuzz: Size) -> Trial {
   claim (result.files is not none)
     == result.report.all(entry => entry.finding.state() == direction.needs)
   claim if result.files is some(end) {
@@ -50,8 +43,9 @@ pub fn run(
 
     index = if direction == :forward { step } else { sections.size - 1 - step }
     section = sections[index]
-    findings = run_section(section, edit files, direction, fuzz, with_hints)
-    reports[index] = findings.map(finding => Entry { path: section.path(), finding })
+    findings = run_section(section, edit files, direction, fuzz)
+    reports[index] =
+      findings.map(finding => Entry { section: index, path: section.path(), finding })
     prove reports[index].map(entry => entry.finding) == findings
 
     spec stages += [files]
@@ -80,12 +74,11 @@ pub fn run(
   Trial { files: if is_complete { files } else { none }, report }
 }
 
-fn run_section(
+pub fn run_section(
   section: Section,
   edit files: Files,
   direction: Direction,
   fuzz: Size,
-  with_hints: Bool,
 ) -> List<Finding> {
   claim if result.all(finding => finding.state() == direction.needs) {
     outcome.is_step(section, direction, fuzz, old files, files, result)
@@ -105,10 +98,6 @@ fn run_section(
   // If it has its other name already, the trial has failed, but its edits belong in the report.
   var file = files.swap_remove(from) else files.swap_remove(to) else return [:file(:missing)]
   var edited = edits.apply(file.bytes, section.hunks, direction, fuzz)
-  if with_hints {
-    hints.add(edit edited.findings, file.bytes, section.hunks, fuzz)
-  }
-
   findings.append(take edited.findings)
   if take edited.bytes is some(bytes) { file.bytes = bytes }
 
