@@ -205,7 +205,7 @@ fn index_for(file: [Line], hunks: [Hunk], fuzz: Size) -> Index {
     or hunks.all(hunk => locate.state_on(file, hunk, hunk.after_start) == :made)
   var index = Index.new(file)
   if hunks.size > 1 and not is_unmoved {
-    index.prepare(hunks.flat_map(hunk => near.wanted_lines(hunk, [fuzz])))
+    index.prepare(hunks.flat_map(hunk => line_index.wanted_lines(hunk, [fuzz])))
   }
 
   index

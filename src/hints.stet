@@ -59,7 +59,7 @@ fn add_for_section(edit entries: [Entry], bytes: [u8], hunks: [Hunk], fuzz: Size
   var index = Index.new(lines.split(bytes))
   if unmatched.size > 1 {
     larger: List<Size> = List.filled_by(max_fuzz - fuzz, i => fuzz + 1 + i)
-    index.prepare(unmatched.flat_map(number => near.wanted_lines(hunks[number - 1], larger)))
+    index.prepare(unmatched.flat_map(number => line_index.wanted_lines(hunks[number - 1], larger)))
   }
 
   for edit entry in entries {

@@ -1,11 +1,13 @@
 // Finds every place where a file has some lines, without going through the file for each search.
 import fnv
+import ./hunk { Hunk }
 import ./lines { Line }
 import ./occurrences
+import ./trim { Trim }
 import ./window { Window }
 
 // A single line may be all over a file, so a key stands for several in a row. Most edits have six.
-pub const max_width = 6
+const max_width = 6
 type Width = Int where 1 <= it <= max_width
 
 // The places of just the keys that searches will need.
@@ -41,6 +43,20 @@ pub fn Index.prepare(edit self, sides: [[Line]]) {
       @by_width[width] = find_starts(wanted, keys_of(hashes, width))
     }
   }
+}
+
+// Returns what to prepare for an edit: its two sides, which any search needs, and the parts of them
+// that a search with each of these amounts of fuzz looks for.
+pub fn wanted_lines(hunk: Hunk, amounts: [Size]) -> List<[Line]> {
+  from hunk
+
+  utmost = trim.utmost(hunk) else Trim {}
+  parts = amounts
+    .flat_map(fuzz => utmost.widest_within(fuzz))
+    .flat_map(widest => [widest.kept(hunk.before), widest.kept(hunk.after)])
+
+  // A longer part has only keys that its whole side has too.
+  parts.filter(part => part.size < max_width) + [hunk.before[..], hunk.after[..]]
 }
 
 fn find_starts(wanted: [u64], keys: [u64]) -> Starts {

@@ -77,19 +77,6 @@ pub fn find(index: Index, hunk: Hunk, expected: Int, fuzz: Size) -> Located {
   Located { found: :found(at, if is_doubtful { :unclear } else { state }), ignored: first.ignored }
 }
 
-// Returns the lines to index, for searches with no fuzz or with any of these amounts.
-pub fn wanted_lines(hunk: Hunk, amounts: [Size]) -> List<[Line]> {
-  from hunk
-
-  utmost = trim.utmost(hunk) else Trim {}
-  parts = amounts
-    .flat_map(fuzz => utmost.widest_within(fuzz))
-    .flat_map(widest => [widest.kept(hunk.before), widest.kept(hunk.after)])
-
-  // A longer part has only keys that its whole side has too.
-  parts.filter(part => part.size < line_index.max_width) + [hunk.before[..], hunk.after[..]]
-}
-
 // Returns the nearest place, with the fewest lines ignored there.
 fn find_first(matches: [Near], expected: Int) -> Near? {
   claim (result is none) == matches.is_empty()

@@ -10,7 +10,7 @@ fn find_in(letters: Str, rows: Str, fuzz: Size, expected: Int = 0) -> Located {
   var index = Index.new(lines.split(contents))
   located = find(index, hunk, expected, fuzz)
   expect located == model(index, hunk, expected, fuzz)
-  index.prepare(wanted_lines(hunk, [fuzz]))
+  index.prepare(line_index.wanted_lines(hunk, [fuzz]))
   expect find(index, hunk, expected, fuzz) == located
   located
 }
