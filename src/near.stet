@@ -1,6 +1,7 @@
 // Finds an edit that has no match, by ignoring some of its outer context. There has to be just one
 // such place in the file.
 import ./hunk { Hunk }
+import ./kept { Near, find_kept, lists, lists_all }
 import ./line_index { Index }
 import ./lines { Line }
 import ./locate { Match }
@@ -10,12 +11,6 @@ import ./window { Window }
 
 // Positions in `found` are those of the first kept line.
 pub data Located { found: Match, ignored: Trim = Trim {} }
-
-// `start` is where the edit's first line would be, which may be above the file, and `end` is just
-// below its last kept line.
-data Near { start: Int, end: Int, ignored: Trim }
-
-fn Near.first_kept(self) -> Int { @start + @ignored.top }
 
 pub fn find(index: Index, hunk: Hunk, expected: Int, fuzz: Size) -> Located {
   // No more lines are ignored than `fuzz` allows, and all of the others match.
@@ -103,11 +98,6 @@ spec fn Search.is_match(self, start: Int, ignored: Trim) -> Bool {
   is_near_match(@index.file, @hunk, @fuzz, start, ignored)
 }
 
-// Whether the place is listed, with no line ignored but these.
-spec fn lists(matches: [Near], start: Int, ignored: Trim) -> Bool {
-  any near in matches { near.start == start and near.ignored.is_within(ignored) }
-}
-
 // Widens the search until it has two places, or has covered the file.
 fn Search.find_around(self, expected: Int) -> List<Near> {
   claim every near in result { @is_match(near.start, near.ignored) }
@@ -187,12 +177,12 @@ fn Search.find_matches(self, window: Window) -> List<Near> {
   extra = longer.size - shorter.size
   around = @find_side(longer, window.extended_up(extra)).sorted_by(near => near.start)
   whole = around.filter(near => near.start >= window.low)
-  apart = @find_apart(shorter, longer, around, window)
-  whole + apart
+  uncovered = @find_uncovered(shorter, longer, around, window)
+  whole + uncovered
 }
 
 // Finds the shorter side, where it isn't inside one of the places of the longer that are `around`.
-fn Search.find_apart(
+fn Search.find_uncovered(
   self,
   shorter: [Line],
   longer: [Line],
@@ -217,9 +207,9 @@ fn Search.find_apart(
 
   extra = longer.size - shorter.size
   parts = @find_side(shorter, window)
-  apart = parts.filter(near => not is_inside(near, around, extra))
-  prove every near in apart { not is_listed_around(near, around, extra) }
-  prove every near in parts { apart.has(near) or is_listed_around(near, around, extra) }
+  uncovered = parts.filter(near => not is_inside(near, around, extra))
+  prove every near in uncovered { not is_listed_around(near, around, extra) }
+  prove every near in parts { uncovered.has(near) or is_listed_around(near, around, extra) }
   prove every near in parts {
     if @is_covered(near.start, shorter, longer, near.ignored) {
       is_listed_around(near, around, extra)
@@ -234,7 +224,7 @@ fn Search.find_apart(
     }
   }
 
-  apart
+  uncovered
 }
 
 spec fn is_listed_around(near: Near, around: [Near], extra: Int) -> Bool {
@@ -305,62 +295,4 @@ fn Search.find_side(self, side: [Line], window: Window) -> List<Near> {
   }
 
   matches
-}
-
-// Whether every place in the window is listed, if it needs no line ignored but these.
-spec fn lists_all(
-  matches: [Near],
-  file: [Line],
-  side: [Line],
-  window: Window,
-  widest: Trim,
-) -> Bool {
-  every start in window.low..=window.high {
-    every ignored: Trim {
-      if ignored.is_within(widest) and has_kept(file, start, side, ignored) {
-        lists(matches, start, ignored)
-      }
-    }
-  }
-}
-
-fn find_kept(index: Index, side: [Line], window: Window, widest: Trim) -> List<Near> {
-  proved require widest.top + widest.bottom < side.size
-  claim every near in result {
-    window.has(near.start)
-      and near.ignored.is_within(widest)
-      and has_kept(index.file, near.start, side, near.ignored)
-  }
-
-  claim lists_all(result, index.file, side, window, widest)
-
-  places = index.find_in(widest.kept(side), window.moved_down(widest.top))
-  prove every at in 0..index.file.size {
-    if window.has(at - widest.top) and has_kept(index.file, at - widest.top, side, widest) {
-      places.has(at)
-    }
-  }
-
-  places.map(at => keep_most(index.file, side, at - widest.top, widest))
-}
-
-// Takes back the ignored lines that match after all, from the inside out.
-fn keep_most(file: [Line], side: [Line], start: Int, widest: Trim) -> Near {
-  proved require widest.top + widest.bottom < side.size
-  claim result.start == start and result.ignored.is_within(widest)
-  claim if has_kept(file, start, side, widest) { has_kept(file, start, side, result.ignored) }
-  claim every ignored: Trim {
-    if ignored.is_within(widest) and has_kept(file, start, side, ignored) {
-      result.ignored.is_within(ignored)
-    }
-  }
-
-  var top = widest.top, size = side.size - widest.bottom
-  while top > 0 and has_line(file, start + top - 1, side[top - 1]) { top -= 1 }
-  while size < side.size and has_line(file, start + size, side[size]) { size += 1 }
-  Near { start, end: start + size, ignored: Trim { top, bottom: side.size - size } }
-}
-
-fn has_line(file: [Line], at: Int, wanted: Line) -> Bool {
-  file.get(at) is some(line) and lines.is_alike(line, wanted)
 }
