@@ -110,6 +110,8 @@ pub fn state_on(file: [Line], hunk: Hunk, expected: Int) -> State? {
   Search.new(file, hunk, expected).state_at(try Size.of(expected))
 }
 
+const above_the_file = -1
+
 // Judges a near match, whose kept lines begin at `at`, as an edit that has moved.
 pub fn state_of_kept(index: Index, hunk: Hunk, ignored: Trim, at: Size) -> State {
   claim if result == :pending { lines.has_at(index.file, at, ignored.apply(hunk).before) }
@@ -117,7 +119,11 @@ pub fn state_of_kept(index: Index, hunk: Hunk, ignored: Trim, at: Size) -> State
 
   kept = ignored.apply(hunk)
   search = Search {
-    ..Search.new(index.file, kept, expected: -1),
+    // A near match gets no credit for being on the expected line, so it's expected on none.
+    ..Search.new(index.file, kept, expected: above_the_file),
+
+    // Having less context below than above shows that an edit was at the end of its file. Ignoring
+    // lines upsets that balance, so it's taken from the whole edit.
     was_at_end: hunk.is_at_end_of_file(),
   }
 
