@@ -2,6 +2,7 @@
 // such place in the file.
 import ./hunk { Hunk }
 import ./kept { Near, find_kept, lists, lists_all }
+import ./leftover
 import ./line_index { Index }
 import ./lines { Line }
 import ./locate { Match }
@@ -68,7 +69,7 @@ pub fn find(index: Index, hunk: Hunk, expected: Int, fuzz: Size) -> Located {
     locate.state_of_kept(index, hunk, first.ignored, at)
   }
 
-  is_doubtful = state == :pending and search.may_be_left_by_edit(first)
+  is_doubtful = state == :pending and leftover.may_be_left_by_edit(index, hunk, utmost, fuzz, first)
   Located { found: :found(at, if is_doubtful { :unclear } else { state }), ignored: first.ignored }
 }
 
@@ -126,41 +127,6 @@ fn Search.reach(self, expected: Int, count: Size) -> Int? {
       )
     )
     .min()
-}
-
-// An edit's result can look like its old lines, and need more fuzz than they do. So this looks
-// beside `found` for a result that a run with more fuzz would have left, and been able to leave.
-fn Search.may_be_left_by_edit(self, found: Near) -> Bool {
-  proved require @utmost.top + @utmost.bottom < @hunk.after.size
-
-  // Here the lines that can't be ignored touch or overlap those of `found`.
-  window = Window {
-    low: found.start - (@hunk.after.size - @utmost.size()),
-    high: found.start + (@hunk.before.size - @utmost.size()),
-  }
-
-  find_kept(@index, @hunk.after, window, @utmost).any(
-    made => made.ignored.size() > @fuzz and @is_apart(made, found) and not @was_rival(found, made)
-  )
-}
-
-// Otherwise `found` wins with any fuzz, so the check on a second run would have refused the first.
-fn Search.is_apart(self, made: Near, found: Near) -> Bool {
-  is_part = found.start <= made.start <= found.start + @hunk.before.size - @hunk.after.size
-    and found.ignored.top <= made.ignored.top
-    and found.ignored.bottom <= made.ignored.bottom
-  not is_part and (made.start != found.start or made.end > found.end)
-}
-
-// Whether `found` matches without the lines that changed at `made`, and with no more fuzz than that
-// needs. It was then a second near match, so the edit wouldn't have been made.
-fn Search.was_rival(self, found: Near, made: Near) -> Bool {
-  (first_change, end_of_change) =
-    (made.start + @utmost.top + 1, made.start + @hunk.after.size - @utmost.bottom - 1)
-  top = max(end_of_change - found.start, found.ignored.top)
-  bottom = max(found.start + @hunk.before.size - first_change, found.ignored.bottom)
-  (top <= @utmost.top and top + found.ignored.bottom <= made.ignored.size())
-    or (bottom <= @utmost.bottom and found.ignored.top + bottom <= made.ignored.size())
 }
 
 // The shorter side doesn't count where it's a part of the longer, with the same lines ignored.
