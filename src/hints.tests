@@ -26,6 +26,7 @@ test "each section's hint is for its file as the earlier sections left it" {
 }
 
 test "a hint follows a file that's renamed, or that has been already" {
+  // With prose between them, the rename and the edit are two sections.
   text = "diff --git w x\nrename from w\nrename to x\n{each("", "prose\n")}{replacing("1", "2")}"
   expect misfits(text, [(each("w", "x"), "A b 1 d e")])
     == ["x: edit 1 has no match; --fuzz 1 finds it at line 2"]

@@ -34,7 +34,7 @@ pub fn decide(sections: [Section], files: Files, fuzz: Size = 0) -> Plan {
   if fuzz > 0 { plan = decide_with(sections, files, fuzz) }
 
   // Hints take more searches, so they wait until the patch is sure to be refused.
-  if plan.verdict == :no_fit { hints.add(edit plan.report, sections, files, fuzz) }
+  if plan.verdict == :no_fit { hints.add(edit plan.report, sections, copy files, fuzz) }
   plan
 }
 
