@@ -176,6 +176,12 @@ test "a git section whose first line is damaged is never skipped" {
   expect sections == parse(git_sample, 1)
 }
 
+test "a header's line may be spaced loosely, but a stray one only counts as git spaces it" {
+  line = each("new  mode 100755", " new mode 100755", "new mode\t100755", "new mode 100755 ")
+  expect outline("diff --git a/x b/x\n{line}\n") == "x>x:0"
+  expect outline("{line}\n{sample}") == outline(sample)
+}
+
 test "prose that only begins like a change is skipped" {
   prose = each(
     "Submodule updates... at last",
