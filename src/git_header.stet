@@ -37,16 +37,41 @@ pub fn Header.paths_without_edits(self) -> (TreePath?, TreePath?) {
 
 const opening = "diff --git "
 
+// The lines that may follow the opening one. Each has these keywords, and then its value.
+table Field     | keywords: Str {
+  old_mode      | "old mode"
+  new_mode      | "new mode"
+  new_file      | "new file mode"
+  deleted_file  | "deleted file mode"
+  index         | "index"
+  similarity    | "similarity index"
+  dissimilarity | "dissimilarity index"
+  renamed       | "rename from"
+  copied        | "copy from"
+}
+
+// For a line that's spaced just as git writes it. Returns its field, and its value if it has one.
+fn exact_field(line: [u8]) -> (Field, [u8]?)? {
+  field = try Field.all.first_where(each => line.starts_with(each.keywords))
+  (rest_of_keyword, value) = line[field.keywords.size..].cut(' ')
+  if rest_of_keyword.is_empty() { (field, value) } else { none }
+}
+
+// For a line with any spacing. Returns its field, and the words of its value.
+fn loose_field(line: [u8]) -> (Field, List<[u8]>)? {
+  var words = line.words_n(5)
+  field = (try exact_field(words.join(" "))).0
+  words.remove_range(0, field.keywords.words().count())
+  (field, words)
+}
+
 pub fn is_next(patch: Source) -> Bool { patch.peek().starts_with(opening) }
 
 // Whether the line after the next is a header's second, which it isn't below a sentence.
 pub fn goes_on(patch: Source) -> Bool {
-  match patch.peek(1).words_n(4) {
-    ["old" | "new", "mode", ..] | ["new" | "deleted", "file", "mode", ..] => true
-    ["similarity" | "dissimilarity", "index", ..] | ["rename" | "copy", "from", ..] => true
-    ["index" | "---", _, ..] => true
-    else => false
-  }
+  line = patch.peek(1)
+  (field, words) = loose_field(line) else return line.words_n(2) is ["---", _]
+  field != :index or not words.is_empty()
 }
 
 // Whether the line opens a header with the very same name twice, and that name has a folder.
@@ -56,13 +81,15 @@ pub fn lacks_prefixes(line: Line) -> Bool {
   name.has('/') and pair == concat([name, " ", name])
 }
 
-// Whether the next line is one by which a header changes a file.
+// Whether the next line is one by which a header changes a file. Outside a header, it has to be
+// spaced exactly to be told from prose.
 pub fn is_at_change(patch: Source) -> Bool {
-  match lines.text_of(patch.peek()).split(' ').list() {
-    ["new" | "deleted", "file", "mode", mode] | ["new", "mode", mode] =>
-      mode.parse_digits(8) is not none
-    ["rename" | "copy", "from", ..] => patch.peek(1).words_n(3) is ["rename" | "copy", "to", ..]
-    else => false
+  (field, value) = exact_field(lines.text_of(patch.peek())) else return false
+  match field {
+    :new_mode | :new_file | :deleted_file =>
+      value is some(mode) and mode.parse_digits(8) is not none
+    :renamed | :copied => patch.peek(1).words_n(3) is ["rename" | "copy", "to", ..]
+    :old_mode | :index | :similarity | :dissimilarity => false
   }
 }
 
@@ -90,25 +117,26 @@ fn shared_name(pair: [u8], strip: Size) -> TreePath? {
 // Returns false if the next line isn't a part of the header.
 fn Header.read_field(edit self, edit patch: Source, strip: Size) -> Bool {
   line = lines.text_of(patch.peek())
-  if line.strip_prefix("rename from ") is some(from) {
-    to = lines.text_of(patch.peek(1)).strip_prefix("rename to ") else fail Problem.bad_git_header
-    @rename = (names.parse_unprefixed(from, strip), names.parse_unprefixed(to, strip))
-    patch.advance()
-    return true
-  }
-
-  match line.words_n(5) {
-    ["new", "file", "mode", mode] => (@action, @is_executable) = (:create, parse_mode(mode))
-    ["deleted", "file", "mode", mode] => (@action, @is_executable) = (:delete, parse_mode(mode))
-    ["new", "mode", mode] => @is_executable = parse_mode(mode)
-    ["old", "mode", mode] => _ = parse_mode(mode)
-    ["index", hashes, ..] => {
-      if line.words().get(2) is some(mode) { _ = parse_mode(mode) }
+  (field, words) = loose_field(line) else return false
+  match (field, words) {
+    (:old_mode, [mode]) => _ = parse_mode(mode)
+    (:new_mode, [mode]) => @is_executable = parse_mode(mode)
+    (:new_file, [mode]) => (@action, @is_executable) = (:create, parse_mode(mode))
+    (:deleted_file, [mode]) => (@action, @is_executable) = (:delete, parse_mode(mode))
+    (:index, [hashes, ..]) => {
+      if words.get(1) is some(mode) { _ = parse_mode(mode) }
       @promises_edits = not hashes.split_bytes("..").all(hash => is_hash_of_nothing(hash))
     }
-    ["similarity", "index", share] => @promises_edits = share != "100%".bytes
-    ["dissimilarity", "index", _] => @promises_edits = true
-    ["copy", "from", ..] => fail Problem.copied
+    (:similarity, [share]) => @promises_edits = share != "100%".bytes
+    (:dissimilarity, [_]) => @promises_edits = true
+    (:renamed, _) => {
+      // Spaces may be a part of the name.
+      (_, some(from)) = exact_field(line) else return false
+      to = lines.text_of(patch.peek(1)).strip_prefix("rename to ") else fail Problem.bad_git_header
+      @rename = (names.parse_unprefixed(from, strip), names.parse_unprefixed(to, strip))
+      patch.advance()
+    }
+    (:copied, _) => fail Problem.copied
     else => return false
   }
 
