@@ -20,7 +20,7 @@ pub fn skip_message(edit patch: Source) {
   patch.advance()
   while not patch.is_at_end() and not is_next(patch) and not is_at_diff(patch) {
     if is_divider(patch.peek()) { return }
-    if damage is none { damage = stray_header(patch) }
+    if damage is none { damage = damage_unless_prose(patch) }
     patch.advance()
   }
 
@@ -37,7 +37,9 @@ fn is_at_diff(patch: Source) -> Bool {
     or prose.is_at_other_format(patch)
 }
 
-fn stray_header(patch: Source) -> Malformed? {
+// What's wrong with the next line, if it belongs to the patch and not to the message. Here even a
+// diff --git line is stray, since `is_at_diff` has found no header below it.
+fn damage_unless_prose(patch: Source) -> Malformed? {
   if git_header.is_next(patch) { return patch.malformed(:no_edits) }
   patch.malformed(try prose.stray_header(patch))
 }

@@ -52,7 +52,7 @@ pub fn parse(text: [u8], chosen_strip: Size?) -> List<Section> {
     if git_header.is_next(patch) {
       sections.push(read_git_section(edit patch, strip))
     } else if patch.is_at_labels() {
-      sections.push(read_plain_section(edit patch, strip))
+      sections.push(read_labeled_section(edit patch, strip))
     } else if mail.is_next(patch) {
       mail.skip_message(edit patch)
     } else if prose.unsupported_change(patch) is some(problem) {
@@ -84,7 +84,7 @@ fn read_git_section(edit patch: Source, strip: Size) -> Section {
   if prose.unsupported_change(patch) is some(problem) { fail patch.malformed(problem) }
 
   var section = if patch.is_at_labels() {
-    read_plain_section(edit patch, strip)
+    read_labeled_section(edit patch, strip)
   } else {
     (old_path, new_path) = header.paths_without_edits() catch problem {
       fail Malformed { line_number, problem }
@@ -105,8 +105,9 @@ fn read_git_section(edit patch: Source, strip: Size) -> Section {
   section
 }
 
-// Reads the --- and +++ lines, and the edits below them.
-fn read_plain_section(edit patch: Source, strip: Size) -> Section {
+// Reads the --- and +++ lines, and the edits below them. That's all of a section from diff, and the
+// rest of one from git.
+fn read_labeled_section(edit patch: Source, strip: Size) -> Section {
   line_number = patch.line_number()
   old_label = read_label(edit patch)
   new_label = read_label(edit patch)
