@@ -7,7 +7,7 @@ import ./file_set
 import ./findings { Entry }
 import ./journal { Unfinished }
 import ./obstacles
-import ./patch
+import ./patch { Patch }
 import ./plan { Plan }
 import ./source { Malformed }
 import ./tree
@@ -114,7 +114,7 @@ fn apply_patch(root: io.Folder, top: Path, take bytes: List<u8>, options: Apply)
   claim before plan.decide(sections, files, fuzz) {
     fuzz == options.fuzz.value
       and last patch.parse returned parsed
-      and identical(parsed, sections)
+      and identical(parsed.sections, sections)
       and last tree.read_files(_, paths) returned found
       and identical(paths, patch.paths(sections))
       and identical(found, files)
@@ -155,8 +155,7 @@ fn apply_patch(root: io.Folder, top: Path, take bytes: List<u8>, options: Apply)
   claim if succeeds and result == :refused { journal.land never called }
 
   text = patch.restore_endings(bytes)
-  sections = patch.parse(text, options.strip)
-  omissions = patch.omissions(text)
+  Patch { sections, omissions } = patch.parse(text, options.strip)
   files = tree.read_files(root, patch.paths(sections))
   Plan { verdict, report } = plan.decide(sections, files, options.fuzz.value)
   match verdict {

@@ -29,25 +29,25 @@ pub fn paths(sections: [Section]) -> Set<TreePath> {
   Set.of(sections.flat_map(section => section.paths()))
 }
 
+// `omissions` are the "Only in" lines, which name what diff left out of the patch.
+pub data Patch { sections: List<Section>, omissions: List<Text> }
+
 // If even the headers end in CR LF, the patch was converted on its way here. This undoes that.
 pub fn restore_endings(take text: List<u8>) -> List<u8> {
-  is_converted = lines.split(text).all(line => lines.ending_of(line) != "\n".bytes)
+  is_converted = text.find_all_bytes("\n").all(at => text[..at].ends_with("\r"))
   if is_converted { text.replace("\r\n", "\n") } else { text }
 }
 
-fn without_byte_order_mark(text: [u8]) -> [u8] { text.strip_prefix("\u{feff}") else text }
-
 // The whole patch is looked at first, since a rename can seem malformed for lack of prefixes.
-fn default_strip(text: [u8]) -> Size {
-  rows = lines.split(without_byte_order_mark(text))
-  at = rows.find_where(line => git_header.lacks_prefixes(line)) else return 1
+fn default_strip(patch: Source) -> Size {
+  at = patch.rows.find_where(line => git_header.lacks_prefixes(line)) else return 1
   fail Malformed { line_number: at + 1, problem: :no_prefix }
 }
 
 // `chosen_strip` is how many folders to drop from the start of each name, if the user has said.
-pub fn parse(text: [u8], chosen_strip: Size?) -> List<Section> {
-  strip = chosen_strip else default_strip(text)
-  var patch = Source.new(without_byte_order_mark(text)), sections = List<Section>()
+pub fn parse(text: [u8], chosen_strip: Size?) -> Patch {
+  var patch = Source.new(text), sections = List<Section>()
+  strip = chosen_strip else default_strip(patch)
   while not patch.is_at_end() {
     if git_header.is_next(patch) {
       sections.push(read_git_section(edit patch, strip))
@@ -67,12 +67,12 @@ pub fn parse(text: [u8], chosen_strip: Size?) -> List<Section> {
     fail Malformed { line_number: patch.line_number() - 1, problem: :cut_off }
   }
 
-  sections
+  Patch { sections, omissions: omissions_in(patch) }
 }
 
-// Returns the "Only in" lines, which `parse` skips. No line of a header or an edit begins like one.
-pub fn omissions(text: [u8]) -> List<Text> {
-  lines.split(without_byte_order_mark(text))
+// No line of a header or an edit begins like one of these.
+fn omissions_in(patch: Source) -> List<Text> {
+  patch.rows
     .map(line => lines.text_of(line))
     .filter(line => prose.is_only_in(line))
     .map(line => system.decode_file_name(line))

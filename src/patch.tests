@@ -4,7 +4,7 @@ const edit_text = "@@ -1 +1 @@\n-a\n+b\n"
 
 // Describes each section as "OLD>NEW:EDITS", or else says what's wrong.
 fn outline(text: Str, strip: Size? = 1) -> Text {
-  sections = parse(text, strip) catch e { return "line {e.line_number}: {e.problem.name}" }
+  sections = parse(text, strip).sections catch e { return "line {e.line_number}: {e.problem.name}" }
   sections
     .map(each => "{each.old_path else ""}>{each.new_path else ""}:{each.hunks.size}")
     .join(" ")
@@ -107,7 +107,7 @@ test "a damaged patch doesn't hang or crash the parser" (position: u16, new_byte
   if new_byte is some(byte) { text[index] = byte } else { text.truncate(index) }
   _ = tasks.isolated(
     limits: tasks.Limits { cpu: :total(1s), memory: 1 << 28 },
-    () => parse(text, 1).size catch _ { 0 },
+    () => parse(text, 1).sections.size catch _ { 0 },
   )
 }
 
@@ -138,7 +138,7 @@ const git_sample = """
 test "git's headers give renames, modes and empty files" {
   expect outline(git_sample) == "x y>x y:0 >é:0 empty>:0 d/p>q:0 r>s:1"
   modes: List<Bool?> = [true, false, true, none, none]
-  expect parse(git_sample, 1).map(section => section.is_executable) == modes
+  expect parse(git_sample, 1).sections.map(section => section.is_executable) == modes
 }
 
 test "with no strip given, the same name twice is refused if it has a folder" {
@@ -172,8 +172,8 @@ test "a git section whose first line is damaged is never skipped" {
   if not rows[at].starts_with("diff --git ") { return }
 
   text = List.filled_by(rows.size, i => "{if i == at { mark } else { "" }}{rows[i]}\n").join("")
-  sections = parse(text, 1) catch _ { return }
-  expect sections == parse(git_sample, 1)
+  sections = parse(text, 1).sections catch _ { return }
+  expect sections == parse(git_sample, 1).sections
 }
 
 test "a header's line may be spaced loosely, but a stray one only counts as git spaces it" {

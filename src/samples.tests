@@ -58,7 +58,7 @@ pub fn series_through(versions: [Text], name: Str = "x") -> Text {
 }
 
 // Reads a patch whose names have no prefixes.
-pub fn sections_of(text: Str) -> List<Section> { patch.parse(text, 0) }
+pub fn sections_of(text: Str) -> List<Section> { patch.parse(text, 0).sections }
 
 // Reads one edit, from its @@ line on.
 pub fn hunk_of(text: Str) -> Hunk {

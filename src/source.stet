@@ -27,9 +27,12 @@ pub table Problem | message: Str {
 
 pub data Malformed { line_number: Int, problem: Problem }
 
-pub type Source { rows: List<Line>, read_count: Size = 0 }
+pub type Source { pub readonly rows: List<Line>, read_count: Size = 0 }
 
-pub fn Source.new(patch: [u8]) -> Source { Source { rows: lines.split(patch) } }
+// A byte-order mark would hide the first line's meaning, so it's dropped.
+pub fn Source.new(patch: [u8]) -> Source {
+  Source { rows: lines.split(patch.strip_prefix("\u{feff}") else patch) }
+}
 
 // Returns an unread line with its ending, or nothing if the patch ends before it.
 pub fn Source.peek(self, ahead: Size = 0) -> Line { @rows.get(@read_count + ahead) else "".bytes }
