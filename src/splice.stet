@@ -1,4 +1,4 @@
-// Makes edits in a file, at places that have already been found.
+// Makes edits in a file, at places that have already been found. `spliced` says what the result is.
 import ./hunk { Hunk, Row }
 import ./lines { Line }
 
@@ -6,7 +6,8 @@ pub data Placed { hunk: Hunk, at: Size }
 
 pub fn Placed.end(self) -> Int { @at + @hunk.before.size }
 
-// The edits are in the file, from the top down, and no two share a line.
+// The edits are in the file, from the top down, and no two share a line. Without that, `spliced`
+// could leave out some of the file's lines, or have them twice.
 pub spec fn are_in_order(file: [Line], edits: [Placed]) -> Bool {
   every i, placed in edits {
     end_of(edits[..i]) <= placed.at and placed.end() <= file.size
@@ -55,7 +56,8 @@ spec fn between(file: [Line], from: Int, to: Int) -> [Line] {
 
 spec fn joined(part: [Line]) -> [u8] { part.flat_map(line => line) }
 
-// Where the file has an edit's old lines to the byte, it gets exactly the new ones.
+// Where the file has an edit's old lines to the byte, it gets exactly the new ones. This is a check
+// on `replacement` itself, which every other claim here takes on trust.
 pub proof fn exact_edit_gives_its_new_lines(hunk: Hunk) {
   claim replacement(hunk.before, hunk, hunk.rows) == joined(hunk.after)
 
@@ -78,111 +80,52 @@ proof fn exact_rows(hunk: Hunk, count: Size) {
   }
 }
 
-// What becomes of each line. Kept and dropped lines are the file's own, and never the patch's.
-type Piece = kept(Line) | dropped(Line) | added(text: [u8], ending: [u8])
-
-spec fn old_lines(pieces: [Piece]) -> [Line] {
-  pieces.filter_map(piece => if piece is :kept(line) | :dropped(line) { some(line) } else { none })
-}
-
-spec fn new_bytes(pieces: [Piece]) -> [u8] {
-  pieces.flat_map(piece => match piece {
-    :kept(line) => line
-    :dropped(_) => []
-    :added(text, ending) => text + ending
-  })
-}
-
 pub fn apply(file: [Line], edits: [Placed]) -> List<u8> {
-  require edits.all(placed => placed.end() <= file.size)
-  require every i in 1..edits.size { edits[i - 1].end() <= edits[i].at }
   proved require are_in_order(file, edits)
-  claim result == new_bytes(pieces_of(file, edits))
   claim result == spliced(file, edits)
 
-  var bytes = List<u8>()
-  for piece in pieces_of(file, edits) {
-    match piece {
-      :kept(line) => bytes.extend(line)
-      :dropped(_) => {}
-      :added(text, ending) => {
-        bytes.extend(text)
-        bytes.extend(ending)
-      }
-    }
-  }
-
-  bytes
-}
-
-fn pieces_of(file: [Line], edits: [Placed]) -> List<Piece> {
-  claim old_lines(result) == file
-  claim new_bytes(result) == spliced(file, edits)
-  claim result.count(piece => piece is :dropped(_))
-    == edits.sum(placed => placed.hunk.rows.count(row => row.role == :removed))
-
-  var pieces = List<Piece>(), done = 0
+  var bytes = List<u8>(), done = 0
   for i, placed in edits {
-    invariant done == end_of(edits[..i])
-      and new_bytes(pieces) == through_last_edit(file, edits[..i])
+    invariant done == end_of(edits[..i]) and bytes == through_last_edit(file, edits[..i])
 
-    keep(edit pieces, file[done..placed.at])
-    pieces.append(edited(file[placed.at..placed.end()], placed.hunk))
+    add_untouched(edit bytes, file[done..placed.at])
+    add_edited(edit bytes, file[placed.at..placed.end()], placed.hunk)
     done = placed.end()
   }
 
-  keep(edit pieces, file[done..])
-  pieces
+  add_untouched(edit bytes, file[done..])
+  bytes
 }
 
-fn keep(edit pieces: List<Piece>, untouched: [Line]) {
-  from untouched
+fn add_untouched(edit bytes: List<u8>, untouched: [Line]) {
+  claim bytes == old bytes + joined(untouched)
 
-  claim old_lines(pieces) == old_lines(old pieces) + untouched
-  claim new_bytes(pieces) == new_bytes(old pieces) + joined(untouched)
-  claim pieces.count(piece => piece is :dropped(_))
-    == (old pieces).count(piece => piece is :dropped(_))
-
-  for line in untouched { pieces.push(:kept(line)) }
+  for line in untouched { bytes.extend(line) }
 }
 
-// If the file's line endings aren't the patch's, an added line ends like the line above it.
-fn edited(found: [Line], hunk: Hunk) -> List<Piece> {
-  require found.size == hunk.before.size
-  claim old_lines(result) == found
-  claim new_bytes(result) == replacement(found, hunk, hunk.rows)
-  claim result.size == hunk.rows.size
-  claim result.count(piece => piece is :dropped(_)) == hunk.rows.count(row => row.role == :removed)
-  claim every i, row in hunk.rows {
-    match result[i] {
-      :kept(_) => row.role == :context
-      :dropped(_) => row.role == :removed
-      :added(text, _) => row.role == :added and text == lines.text_of(row.line)
-    }
-  }
+// Context lines are the file's own, and never the patch's. If the file's line endings aren't the
+// patch's, an added line ends like the line above it.
+fn add_edited(edit bytes: List<u8>, found: [Line], hunk: Hunk) {
+  claim bytes == old bytes + replacement(found, hunk, hunk.rows)
 
   is_exact = found == hunk.before
-  var pieces = List<Piece>(), used = 0
+  var used = 0
   for at, row in hunk.rows {
     invariant used == hunk.rows[..at].count(each => each.role != :added)
-      and old_lines(pieces) == found[..used]
-    invariant new_bytes(pieces) == replacement(found, hunk, hunk.rows[..at])
+    invariant bytes == old bytes + replacement(found, hunk, hunk.rows[..at])
 
-    if row.role == :added {
-      model = if is_exact or not lines.has_ending(row.line) {
-        row.line
-      } else {
-        neighbor(found, used)
+    match row.role {
+      :context => bytes.extend(found[used])
+      :removed => {}
+      :added if is_exact or not lines.has_ending(row.line) => bytes.extend(row.line)
+      :added => {
+        bytes.extend(lines.text_of(row.line))
+        bytes.extend(lines.ending_of(neighbor(found, used)))
       }
-
-      pieces.push(:added(lines.text_of(row.line), lines.ending_of(model)))
-    } else {
-      pieces.push(if row.role == :context { :kept(found[used]) } else { :dropped(found[used]) })
-      used += 1
     }
-  }
 
-  pieces
+    if row.role != :added { used += 1 }
+  }
 }
 
 // The endings differ somewhere, so at least the first line has one.
