@@ -59,10 +59,11 @@ fn exact_field(line: [u8]) -> (Field, [u8]?)? {
 
 // For a line with any spacing. Returns its field, and the words of its value.
 fn loose_field(line: [u8]) -> (Field, List<[u8]>)? {
-  var words = line.words_n(5)
+  if exact_field(line) is some((field, value)) { return (field, (value else []).words_n(3)) }
+
+  words = line.words_n(5)
   field = (try exact_field(words.join(" "))).0
-  words.remove_range(0, field.keywords.words().count())
-  (field, words)
+  (field, words[field.keywords.words().count()..])
 }
 
 pub fn is_next(patch: Source) -> Bool { patch.peek().starts_with(opening) }
