@@ -89,6 +89,10 @@ These also end with code 0, and files that aren't what was meant:
 - A file that a series deletes and restores loses its permissions and line endings. New folders get the default permissions, even for files that move out of a private one.
 - After a kill, only a run on the same top folder finishes the installation, and it deletes again a deleted file that you've put back.
 
+These are refused, though the patch is good:
+- A patch or a `-C` folder that's named through a link out of the working folder gets code 2. Give the patch on standard input, or use the real path.
+- A mail from `git format-patch --attach`, a mail whose `-- ` has lost its space, and two outputs of `git diff --stat -p` in a row get code 2. A rename from `git diff -B` that replaces another file gets code 1.
+
 These are slow:
 - One edit that adds or removes a copy of 200,000 lines takes minutes once the file has moved.
 - Recognizing thousands of edits from `diff -B` in the author's own new file takes minutes.
