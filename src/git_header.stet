@@ -1,7 +1,7 @@
 // The lines that git writes above a file's edits, from "diff --git" on.
 import ./lines { Line }
 import ./names
-import ./source { Malformed, Problem, Source }
+import ./source { Problem, Source }
 import ./tree_path { TreePath }
 
 pub type Action = create | delete | change

@@ -1,7 +1,6 @@
 // The message at the top of a mail from `git format-patch`, which may say anything.
 import ./git_header
 import ./hunk
-import ./lines
 import ./prose
 import ./source { Malformed, Source }
 

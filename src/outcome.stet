@@ -1,7 +1,7 @@
 // What it means to apply a patch to a set of files, or to undo it. Only claims use this.
 import ./edits { Direction }
 import ./file_set { File, Files }
-import ./findings { Entry, FileFinding, Finding }
+import ./findings { Entry, Finding }
 import ./lines { Line }
 import ./patch { Section }
 import ./tree_path { TreePath }
